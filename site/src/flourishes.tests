@@ -1,0 +1,40 @@
+import ./helpers { spell }
+
+// Writes "x" for each move that counted, and "." for each flourish.
+fn marks(routine: Str, moves: Str) -> Text {
+  mark_counted(spell(routine), spell(moves)).map(it => if it { "x" } else { "." }).join("")
+}
+
+test "whatever comes before, between or after the routine's moves is a flourish" {
+  expect marks("SBH", "LSRBLHS") == ".x.x.x."
+  expect marks("SBH", "SBH") == "xxx"
+  expect marks("SBH", "LR") == ".."
+  expect marks("SBH", "") == ""
+}
+
+test "of two moves that could each be spared, only one is a flourish" {
+  expect marks("SBH", "SSBH") == "x.xx"
+  expect marks("SBH", "BSH") == "x.x"
+}
+
+test "a move that once seemed to help can turn out to be a flourish" {
+  expect marks("SBH", "H") == "x"
+  expect marks("SBH", "HSB") == ".xx"
+}
+
+test "dropping any or all flourishes keeps the progress" (wanted: List<Move>, made: List<Move>) {
+  (routine, moves) = (wanted.first_items(6), made.first_items(12))
+  var counted = List<Move>()
+  for at, is_counted in mark_counted(routine, moves) {
+    if is_counted {
+      counted.push(moves[at])
+    } else {
+      var shorter = moves.list()
+      _ = shorter.remove(at)
+      expect progress(routine, shorter) == progress(routine, moves)
+    }
+  }
+
+  expect progress(routine, counted) == progress(routine, moves)
+  expect counted.size == progress(routine, moves)
+}
