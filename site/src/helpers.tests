@@ -1,6 +1,18 @@
+import ./lesson { Lesson }
 import ./moves { Move }
 
 // Reads moves from their initials, so that "LSB" is a left step, a spin and a bow.
 pub fn spell(initials: Str) -> List<Move> {
   initials.bytes.map(initial => Move.all["LRSBH".find(initial) else panic("no such move")])
+}
+
+// A lesson of up to eight moves a try, in which each of these tries has been made and finished.
+pub fn lesson_after(routine: Str, tries: List<Text>) -> Lesson {
+  var lesson = Lesson(spell(routine), 8)
+  for initials in tries {
+    for move in spell(initials) { _ = lesson.perform(move) }
+    lesson.finish_attempt()
+  }
+
+  lesson
 }

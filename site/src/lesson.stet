@@ -1,0 +1,85 @@
+// A lesson is all the tries at one trick, from the first move to the ending.
+import ./attempt { Attempt }
+import ./coach { Coach }
+import ./moves { Move }
+import ./progress { most_in_order }
+
+// Once could be a fluke.
+const wholes_to_master = 2
+
+pub type Status = learning | mastered | given_up
+
+pub type Lesson {
+  pub readonly routine: List<Move>,
+  pub readonly move_limit: Int,
+  pub readonly coach: Coach,
+  pub readonly finished: List<Attempt> = [],
+  pub readonly current: Attempt,
+  pub readonly status: Status = :learning,
+}
+  // The try in hand is always judged by her current standard, so she can't change it midway.
+  claim @current.standard == @coach.standard
+  claim @current.routine == @routine and @coach.routine_size == @routine.size
+  claim every attempt in @finished { attempt.routine == @routine }
+  claim @current.moves.size <= @move_limit
+
+pub fn Lesson.new(routine: [Move], move_limit: Int) -> Lesson {
+  require 1 <= routine.size <= move_limit
+
+  coach = Coach(routine.size)
+  Lesson { routine, move_limit, coach, current: Attempt(routine, coach.standard) }
+}
+
+// Whether the try in hand can take no more moves.
+pub fn Lesson.must_finish(self) -> Bool {
+  @current.moves.size == @move_limit or @current.is_whole()
+}
+
+pub fn Lesson.wholes(self) -> Int { @finished.count(attempt => attempt.is_whole()) }
+
+// She throws a fish with every bark.
+pub fn Lesson.fish(self) -> Int { @finished.sum(attempt => attempt.barks()) + @current.barks() }
+
+// Adds a move to the try in hand if it can take one, and returns whether she barks.
+pub fn Lesson.perform(edit self, move: Move) -> Bool {
+  spec is_open = old @status == :learning and not old @must_finish()
+  claim if is_open {
+    @current.moves == old @current.moves + [move]
+  } else {
+    identical(self, old self) and not result
+  }
+
+  claim identical(self, Lesson { ..old self, current: @current })
+  claim if result { most_in_order(@routine, @current.moves) >= @coach.standard }
+
+  if @status != :learning or @must_finish() { return false }
+  @current.perform(move)
+}
+
+// Ends the try in hand, unless it hasn't begun. Only here does her standard change.
+pub fn Lesson.finish_attempt(edit self) {
+  spec has_begun = old @status == :learning and not old @current.moves.is_empty()
+  claim if has_begun {
+    @finished == old @finished + [old @current]
+      and @current.moves.is_empty()
+      and (@status == :mastered) == (@wholes() >= 2)
+  } else {
+    identical(self, old self)
+  }
+
+  if @status != :learning or @current.moves.is_empty() { return }
+  var coach = @coach
+  coach.review(@current.progress())
+  @finished.push(@current)
+  @current = Attempt(@routine, coach.standard)
+  @coach = coach
+  if @wholes() >= wholes_to_master { @status = :mastered }
+}
+
+// Ends the lesson early. A try that was under way still goes in the record, and may even win.
+pub fn Lesson.give_up(edit self) {
+  claim @status != :learning and (old @status != :learning or @current.moves.is_empty())
+
+  @finish_attempt()
+  if @status == :learning { @status = :given_up }
+}

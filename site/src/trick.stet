@@ -1,0 +1,28 @@
+// The tricks that the seal can have in mind.
+import random
+import ./moves { Move }
+
+// A try may be longer than the routine, which leaves room to explore and to pick up bad habits.
+pub table Level | title: Str  | routine_size: Int | move_limit: Int {
+  rehearsal     | "Rehearsal" | 3                 | 6
+  matinee       | "Matinee"   | 4                 | 8
+  gala          | "Gala"      | 6                 | 10
+}
+
+// The same level and number always give the same routine.
+pub data Trick { level: Level, number: u32 }
+
+// There's only one of each step, so no routine is just a walk.
+const deck: List<Move> = [:left, :right, :spin, :spin, :bow, :bow, :header, :header]
+
+// Deals the routine from the deck, with no move twice running.
+pub fn Trick.routine(self) -> List<Move> {
+  var rng = random.stream(@number, Int(@level)), cards = deck, routine = List<Move>()
+  rng.shuffle(edit cards)
+  for _ in 0..@level.routine_size {
+    next = cards.find_where(card => routine.last() != card) else panic("the deck is too small")
+    routine.push(cards.remove(next))
+  }
+
+  routine
+}
