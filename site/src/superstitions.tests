@@ -1,0 +1,34 @@
+import ./helpers { lesson_after }
+
+// The routine is a spin, a bow, a header and a spin.
+fn beliefs(tries: List<Text>) -> List<Text> {
+  find(lesson_after("SBHS", tries).finished).map(it => {
+    "{it.move.name} before {it.leads_to.name} in {it.attempts().map(at => "{at + 1}").join(" ")}"
+  })
+}
+
+test "a flourish that's repeated on the way to a bark is a superstition" {
+  expect beliefs(["LS", "LSB"]) == ["left before spin in 1 2"]
+}
+
+test "one that's made in just one try isn't, however often" { expect beliefs(["LLLS", "SB"]) == [] }
+
+test "nor is one that never led to a bark" {
+  expect beliefs(["SL", "SBL", "SBHL"]) == []
+  expect beliefs(["SB", "LS", "LS"]) == []
+}
+
+test "the same move in two places is two different beliefs" {
+  expect beliefs(["LS", "SLB"]) == []
+  expect beliefs(["LSLB", "LSLB"]) == ["left before spin in 1 2", "left before bow in 1 2"]
+}
+
+test "a move of the routine is a superstition only where it's an extra" {
+  expect beliefs(["SB", "SBH", "SBHS"]) == []
+  expect beliefs(["SBBH", "SBBH"]) == ["bow before header in 1 2"]
+}
+
+test "beliefs that were outgrown are kept, and the strongest comes first" {
+  expect beliefs(["LS", "LSRB", "SRRBH", "SRBHS", "SBHS"])
+    == ["right before bow in 2 3 4", "left before spin in 1 2"]
+}
