@@ -1,0 +1,33 @@
+// The canvas, and the loop that paints it.
+import browser
+import ./art/pen { Pen }
+import ./art/scenery
+import ./layout
+
+pub view Stage() {
+  <canvas role="img" aria-label="The pool" on.mount={await animate(element)}></canvas>
+}
+
+fn animate(canvas: HTMLCanvasElement) {
+  pen = canvas.get_context("2d") else return
+  loop {
+    time = (await Window.next_frame()) / 1000.0
+    fit(canvas, pen)
+    scenery.draw(pen, time)
+  }
+}
+
+// Gives the canvas a pixel for each of the screen's, and scales the picture to cover it. A narrow
+// canvas loses the picture's sides, where nothing happens.
+fn fit(canvas: HTMLCanvasElement, pen: Pen) {
+  across = (F64(canvas.client_width) * window.device_pixel_ratio).round()
+  down = (F64(canvas.client_height) * window.device_pixel_ratio).round()
+  if F64(canvas.width) != across or F64(canvas.height) != down {
+    canvas.width = across.to_int_clamped(0, 16_000)
+    canvas.height = down.to_int_clamped(0, 16_000)
+  }
+
+  scale = max(across / layout.width, down / layout.height)
+  left = (across - layout.width * scale) / 2.0
+  pen.set_transform(scale, 0, 0, scale, left, down - layout.height * scale)
+}
