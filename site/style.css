@@ -13,7 +13,7 @@
   --gold: #ffc83d;
 }
 
-body {
+html {
   background: #12384a;
 }
 

@@ -13,7 +13,7 @@ pub const rock = Point { x: 480.0, y: 356.0 }
 const steps_in_a_lap = 26.0
 
 // The player's mark is this many steps to the left of the front, where they don't hide the seal.
-const mark = 3.5
+const mark = 2.5
 
 // The place on the deck that's this many steps to the right of the player's mark.
 pub fn on_deck(steps: F64) -> Point {

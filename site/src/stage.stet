@@ -1,7 +1,7 @@
 // The canvas, and the loop that paints it.
 import browser
 import ./art/pen { Pen }
-import ./art/scenery
+import ./art/scene { Scene }
 import ./layout
 
 pub view Stage() {
@@ -13,7 +13,7 @@ fn animate(canvas: HTMLCanvasElement) {
   loop {
     time = (await Window.next_frame()) / 1000.0
     fit(canvas, pen)
-    scenery.draw(pen, time)
+    scene.draw(pen, Scene {}, time, time)
   }
 }
 

@@ -37,7 +37,7 @@ fn draw_sea(pen: Pen, time: F64) {
   wash(pen, "#63bccb", "#2f94b3", horizon, deck_top)
   for wave in 0..22 {
     x = (F64(wave) * 167.0).floor_mod(width) + 7.0 * (time * 0.6 + F64(wave)).sin()
-    y = horizon + 7.0 + F64(wave * 13 % 38)
+    y = horizon + 7.0 + F64(wave * wave * 7 % 37)
     line(pen, "rgb(255 255 255 / 0.4)", 2.0, "M {x} {y} h {12 + wave % 3 * 8}")
   }
 }
