@@ -60,3 +60,143 @@ html {
   width: 100%;
   aspect-ratio: 960 / 560;
 }
+
+/* Moves */
+
+.move-left { --fill: #bfe3f7; --edge: #4a94c4 }
+.move-right { --fill: #c6ebc9; --edge: #4c9e62 }
+.move-spin { --fill: #ddd0f7; --edge: #8868cc }
+.move-bow { --fill: #fbcfd9; --edge: #d1607f }
+.move-header { --fill: #ffd9ae; --edge: #d98529 }
+
+.tiles {
+  display: flex;
+  gap: calc(var(--tile) / 9);
+  margin: 0;
+  padding: 0;
+  list-style: none;
+}
+
+.tile,
+.slot {
+  position: relative;
+  display: grid;
+  flex: 0 1 var(--tile);
+  place-items: center;
+  min-width: 0;
+  margin: 0;
+  aspect-ratio: 1;
+  border-radius: 26%;
+}
+
+.tile {
+  background: var(--fill);
+  box-shadow: inset 0 0 0 1.5px var(--edge);
+}
+
+.tile > svg {
+  width: 60%;
+  height: 60%;
+}
+
+.slot {
+  border: 1.5px dashed #cdbb9c;
+}
+
+.tile.ahead {
+  opacity: 0.4;
+}
+
+.tile.barked {
+  box-shadow: 0 0 0 2px var(--ink);
+}
+
+.bark-badge {
+  position: absolute;
+  inset: -24% -16% auto auto;
+  z-index: 1;
+  display: grid;
+  place-items: center;
+  width: 54%;
+  aspect-ratio: 1;
+  border-radius: 50%;
+  color: var(--gold);
+  background: var(--ink);
+}
+
+.bark-badge svg {
+  width: 72%;
+  height: 72%;
+}
+
+/* Controls */
+
+.controls {
+  display: grid;
+  gap: 14px;
+  padding: 14px 18px 20px;
+}
+
+.current {
+  --tile: 44px;
+  display: flex;
+  align-items: center;
+  justify-content: center;
+  gap: 14px;
+}
+
+.current h2 {
+  margin: 0;
+  font-size: 1.25rem;
+  white-space: nowrap;
+}
+
+.current .tiles {
+  min-width: 0;
+}
+
+.current li {
+  width: var(--tile);
+}
+
+.pad {
+  display: grid;
+  grid-template-columns: repeat(6, 1fr);
+  gap: 10px;
+}
+
+.pad button {
+  display: grid;
+  grid-template-columns: auto auto;
+  place-content: center;
+  place-items: center;
+  gap: 2px 8px;
+  height: 70px;
+  padding: 0;
+  border: 1.5px solid var(--edge);
+  color: var(--ink);
+  background: var(--fill);
+  box-shadow: 0 4px 0 var(--edge);
+  font-weight: 700;
+  touch-action: manipulation;
+}
+
+.pad button > svg {
+  grid-column: 1 / -1;
+  width: 28px;
+  height: 28px;
+}
+
+.pad button:hover {
+  filter: brightness(1.04);
+}
+
+.pad button:active {
+  translate: 0 3px;
+  box-shadow: 0 1px 0 var(--edge);
+}
+
+.pad .ta-da {
+  --fill: var(--gold);
+  --edge: #b98700;
+}

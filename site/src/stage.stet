@@ -1,7 +1,8 @@
 // The canvas, and the loop that paints it.
 import browser
 import ./art/pen { Pen }
-import ./art/scene { Scene }
+import ./art/scene
+import ./game
 import ./layout
 
 pub view Stage() {
@@ -13,7 +14,7 @@ fn animate(canvas: HTMLCanvasElement) {
   loop {
     time = (await Window.next_frame()) / 1000.0
     fit(canvas, pen)
-    scene.draw(pen, Scene {}, time, time)
+    scene.draw(pen, game.scene, game.now(), time)
   }
 }
 

@@ -26,3 +26,11 @@ pub fn Trick.routine(self) -> List<Move> {
 
   routine
 }
+
+// Names the trick in an address, without giving away its moves.
+pub fn Trick.code(self) -> Text { "{@level.name}-{@number}" }
+
+pub fn from_code(code: Str) -> Trick? {
+  (name, some(digits)) = code.cut('-') else return none
+  Trick { level: try Level.from_name(name), number: try u32.of(try digits.to_int()) }
+}

@@ -11,3 +11,13 @@ test "every level has plenty of routines" {
     expect seen.size > 50
   }
 }
+
+test "a trick can be read back from its code" (trick: Trick) {
+  expect from_code(trick.code()) == trick
+}
+
+test "a damaged code is no trick" {
+  for code in ["", "gala", "gala-", "gala--1", "gala-4294967296", "opera-7", "gala-7x"] {
+    expect from_code(code) is none
+  }
+}

@@ -1,0 +1,78 @@
+// The lesson in hand, and the timing that plays it out. The rules are all in lesson.stet.
+import router
+import ./art/scene { Scene }
+import ./cues { Cues }
+import ./lesson { Lesson }
+import ./motion { Act }
+import ./moves { Move }
+import ./trick { Level, Trick, from_code }
+
+// The player hurries when more cues are waiting.
+const easy_pace = 600ms
+const quick_pace = 400ms
+
+pub var trick = from_code(router.query("trick") else "") else random_trick(:matinee)
+pub var lesson = Lesson(@trick.routine(), @trick.level.move_limit)
+pub var cues = Cues()
+pub var scene = Scene {}
+
+live open_size = @cues.open_size(@lesson.current.moves.size)
+live is_open = @lesson.status == :learning and (@cues.has_finish() or not @lesson.must_finish())
+pub live can_move = @is_open and @open_size < @lesson.move_limit
+pub live can_finish = @lesson.status == :learning and @open_size > 0
+
+fn random_trick(level: Level) -> Trick { Trick { level, number: u32(Random.below(1_000_000)) } }
+
+// The time in seconds, as the scene counts it.
+pub fn now() -> F64 { F64(Clock.monotonic_micros()) / 1_000_000.0 }
+
+pub fn cue_move(move: Move) {
+  if not @can_move { return }
+  @cues.add(:move(move))
+  play_cues()
+}
+
+pub fn cue_finish() {
+  if not @can_finish { return }
+  @cues.add(:finish)
+  play_cues()
+}
+
+action play_cues() {
+  skip if running
+
+  while @lesson.status == :learning {
+    if @lesson.must_finish() or @cues.next() is some(:finish) {
+      await play_finish()
+    } else if @cues.next() is some(:move(move)) {
+      await play_move(move)
+    } else {
+      return
+    }
+  }
+}
+
+// A move counts at its height, so that's the moment at which she barks.
+fn play_move(move: Move) {
+  duration = if @cues.size() > 1 { quick_pace } else { easy_pace }
+  begin(:move(move), duration)
+  await sleep(duration / 2)
+  @cues.drop_next()
+  _ = @lesson.perform(move)
+  await sleep(duration / 2)
+}
+
+fn play_finish() {
+  begin(:ta_da, easy_pace)
+  await sleep(easy_pace)
+  @cues.drop_attempt()
+  @lesson.finish_attempt()
+  if @scene.player.to() != 0 {
+    begin(:walk_back, easy_pace)
+    await sleep(easy_pace)
+  }
+}
+
+fn begin(act: Act, duration: Duration) {
+  @scene.player = @scene.player.then(act, now(), F64(duration.ms()) / 1000.0)
+}

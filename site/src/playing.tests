@@ -1,0 +1,28 @@
+// Steps that the page tests share.
+import test_tabs { BrowserTab, css, open_tab, wait }
+
+// Opens the trick with this code. Few frames are drawn, which keeps a long game quick.
+pub fn open_trick(code: Str) -> BrowserTab {
+  tab = open_tab("/?trick={code}")
+  tab.set_frame_rate(2)
+  tab
+}
+
+// Presses a key for each initial, where T is for Ta-da, and doesn't wait.
+pub fn type_moves(tab: BrowserTab, initials: Str) {
+  keys = ["left", "right", "s", "down", "up", "t"]
+  for initial in initials.bytes {
+    tab.press(keys["LRSBHT".find(initial) else panic("no such move")])
+  }
+}
+
+// Presses those keys, and waits until it has all been played out.
+pub fn play(tab: BrowserTab, initials: Str) {
+  type_moves(tab, initials)
+  wait(600ms * (initials.size + 2))
+}
+
+pub fn current_tiles(tab: BrowserTab) -> List<Text> { tab.texts(css(".current .tile")) }
+
+// The routine of this trick is a spin, a left step, a bow and a header, or "SLBH".
+pub fn open_game() -> BrowserTab { open_trick("matinee-12") }
