@@ -43,6 +43,16 @@ html {
   color: var(--gold);
 }
 
+.fish {
+  display: flex;
+  align-items: center;
+  gap: 6px;
+  margin: 0 8px;
+  color: var(--gold);
+  font-weight: 700;
+  white-space: nowrap;
+}
+
 .page > main {
   display: grid;
   grid-template-columns: minmax(0, 1fr) 370px;
@@ -127,6 +137,7 @@ html {
 .bark-badge svg {
   width: 72%;
   height: 72%;
+  fill: currentColor;
 }
 
 /* Controls */
@@ -135,6 +146,12 @@ html {
   display: grid;
   gap: 14px;
   padding: 14px 18px 20px;
+}
+
+.narration {
+  margin: 0;
+  font: italic 1.2rem / 1.3 var(--font-heading);
+  text-align: center;
 }
 
 .current {
@@ -185,6 +202,13 @@ html {
   grid-column: 1 / -1;
   width: 28px;
   height: 28px;
+}
+
+.pad kbd {
+  border: 0;
+  color: var(--ink);
+  background: rgb(255 255 255 / 0.45);
+  box-shadow: none;
 }
 
 .pad button:hover {

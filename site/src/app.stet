@@ -1,10 +1,13 @@
+import icons { Icon }
 import ./controls { Controls }
+import ./game
 import ./stage { Stage }
 
 view Page() {
   <div class="page light" on.keydown={controls.press(event)}>
     <header class="masthead">
       <h1>"The Seal Trains " <em>"You"</em></h1>
+      <p class="fish"><Icon name={icons.fish}/>"{game.lesson.fish()} fish"</p>
     </header>
     <main>
       <section class="arena" aria-label="Poolside">

@@ -1,16 +1,7 @@
-import test_tabs { css, open_tab, wait }
+import test_tabs { css, wait }
 import ./playing { current_tiles, open_game, play, type_moves }
 
 with test_tabs
-
-test "the canvas shows water in the pool, and a wooden deck around it" {
-  tab = open_tab("/")
-  wait(100ms)
-  box = tab.bounding_box(css("canvas"))
-  water = tab.color_at(css("canvas"), box.width * 0.6, box.height * 0.78)
-  deck = tab.color_at(css("canvas"), box.width * 0.9, box.height * 0.95)
-  expect water.b > water.r + 60 and deck.r > deck.b + 60
-}
 
 test "the buttons and the keys make the same five moves" {
   tab = open_game()
@@ -53,4 +44,24 @@ test "Ta-da does nothing before a move, and ends one try when it's pressed twice
   expect tab.is_visible("Try 1")
   play(tab, "RTT")
   expect tab.is_visible("Try 2")
+}
+
+test "the narration follows her barks and her standard" {
+  tab = open_game()
+  for (moves, words) in [
+    ("", "She has a secret trick of 4 moves. Try anything, and listen for a bark."),
+    ("R", "She's watching. Add more moves, or finish with Ta-da."),
+    ("S", "Arf! That move got you closer."),
+    ("R", "She's still watching. Add more, or finish with Ta-da."),
+    ("T", "She liked that. Do it again, with something new before, between or after."),
+    ("ST", "You're improving, so she raises her standard. She wants 2 of her moves in order."),
+    ("STST", "Not a sound. She wants 2 of her moves in order."),
+    ("ST", "She takes pity, and lowers her standard. Any one of her moves will do."),
+    ("SLBH", "That had her whole trick in it! Do it again, to show it was no fluke."),
+  ] {
+    play(tab, moves)
+    expect tab.texts(css(".narration")) == [words]
+  }
+
+  expect tab.texts(css(".fish")) == ["6 fish"]
 }

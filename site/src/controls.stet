@@ -4,6 +4,7 @@ import widgets/shortcuts { Command, Keys }
 import ./cues { Cue }
 import ./game
 import ./moves { Move }
+import ./narration { narrate }
 import ./tiles { MoveIcon, Tile }
 
 const finish_key = "t"
@@ -36,6 +37,7 @@ pub fn press(event: KeyEvent) {
 
 pub view Controls() {
   <div class="controls">
+    <p class="narration" role="status">{narrate(game.lesson)}</p>
     <CurrentAttempt/>
     // A button that's really disabled would lose the focus at the end of every try.
     <div class="pad">

@@ -1,5 +1,6 @@
 // The lesson in hand, and the timing that plays it out. The rules are all in lesson.stet.
 import router
+import ./art/flag { Flag }
 import ./art/scene { Scene }
 import ./cues { Cues }
 import ./lesson { Lesson }
@@ -14,7 +15,7 @@ const quick_pace = 400ms
 pub var trick = from_code(router.query("trick") else "") else random_trick(:matinee)
 pub var lesson = Lesson(@trick.routine(), @trick.level.move_limit)
 pub var cues = Cues()
-pub var scene = Scene {}
+pub var scene = Scene { flag: Flag { notches: @lesson.routine.size } }
 
 live open_size = @cues.open_size(@lesson.current.moves.size)
 live is_open = @lesson.status == :learning and (@cues.has_finish() or not @lesson.must_finish())
@@ -58,7 +59,7 @@ fn play_move(move: Move) {
   begin(:move(move), duration)
   await sleep(duration / 2)
   @cues.drop_next()
-  _ = @lesson.perform(move)
+  if @lesson.perform(move) { @scene.barked_at = now() }
   await sleep(duration / 2)
 }
 
@@ -66,7 +67,9 @@ fn play_finish() {
   begin(:ta_da, easy_pace)
   await sleep(easy_pace)
   @cues.drop_attempt()
+  if not @lesson.current.is_rewarded() { @scene.sighed_at = now() }
   @lesson.finish_attempt()
+  @scene.flag.hoist(@lesson.coach.standard, now())
   if @scene.player.to() != 0 {
     begin(:walk_back, easy_pace)
     await sleep(easy_pace)

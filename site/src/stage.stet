@@ -6,7 +6,13 @@ import ./game
 import ./layout
 
 pub view Stage() {
-  <canvas role="img" aria-label="The pool" on.mount={await animate(element)}></canvas>
+  flag = game.scene.flag
+
+  <canvas
+    role="img"
+    aria-label="The seal's pool. Her flag says that she wants {flag.standard} of {flag.notches} moves."
+    on.mount={await animate(element)}
+  ></canvas>
 }
 
 fn animate(canvas: HTMLCanvasElement) {

@@ -20,6 +20,8 @@ pub view Tile(move: Move, is_barked: Bool = false, is_ahead: Bool = false) {
       if is_barked { ", bark" }
       if is_ahead { ", coming up" }
     </span>
-    if is_barked { <span class="bark-badge"><Icon name={icons.fish}/></span> }
+    if is_barked {
+      <span class="bark-badge"><Icon name={icons.fish_symbol}/></span>
+    }
   </li>
 }

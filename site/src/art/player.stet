@@ -26,13 +26,16 @@ pub fn draw(pen: Pen, pose: Pose, time: F64, is_gaping: Bool) {
   // The player looks and bows toward the seal. This is -1 if she's to the left, and 1 to the right.
   toward = ((rock.x - feet.x) / 30.0).clamp(-1.0, 1.0)
   lean = 1.35 * pose.bend * toward + 0.025 * (time * 2.1).sin()
+
+  // A bow is seen from the side.
+  turned = Pose { ..pose, turn: pose.turn + 1.15 * pose.bend * toward }
   placed(pen, feet.x, feet.y, scale: scale_at(feet), () => {
     oval(pen, "rgb(90 50 20 / 0.22)", 0.0, 0.0, 32.0 - 10.0 * pose.jump, 8.0)
     placed(pen, -12.0 * pose.bend * toward, -hip_height - 26.0 * pose.jump, () => {
-      draw_legs(pen, pose, toward)
+      draw_legs(pen, turned, toward)
       placed(pen, 0.0, 0.0, turn: lean, () => {
-        draw_body(pen, pose)
-        placed(pen, 0.0, -head_height, () => draw_head(pen, pose.turn + 0.4 * toward, is_gaping))
+        draw_body(pen, turned)
+        placed(pen, 0.0, -head_height, () => draw_head(pen, turned.turn + 0.4 * toward, is_gaping))
       })
 
       balance_ball(pen, pose, lean, time)
