@@ -18,7 +18,8 @@ html {
 }
 
 .page {
-  max-width: 1400px;
+  /* The picture shrinks on a short screen, so that the buttons under it stay in view. */
+  max-width: max(1040px, (100dvh - 292px) * 960 / 560 + 426px);
   margin-inline: auto;
   padding: 0 20px 20px;
   color: var(--ink);
@@ -223,4 +224,84 @@ html {
 .pad .ta-da {
   --fill: var(--gold);
   --edge: #b98700;
+}
+
+/* The notebook */
+
+.panel {
+  display: flex;
+  flex-direction: column;
+  gap: 10px;
+  /* It's as tall as the arena beside it, and scrolls if it holds more. */
+  contain: size;
+  overflow-y: auto;
+  padding: 18px;
+  border-radius: 18px;
+  background: var(--paper);
+}
+
+.panel h2 {
+  margin: 0;
+  font: 700 1.6rem / 1.2 var(--font-heading);
+}
+
+.how {
+  display: grid;
+  gap: 14px;
+  margin: 4px 0 0;
+  padding: 0;
+  list-style: none;
+  counter-reset: step;
+}
+
+.how li {
+  position: relative;
+  margin: 0;
+  padding-left: 38px;
+  counter-increment: step;
+}
+
+.how li::before {
+  content: counter(step);
+  position: absolute;
+  left: 0;
+  width: 26px;
+  border-radius: 50%;
+  background: var(--gold);
+  font-weight: 700;
+  line-height: 26px;
+  text-align: center;
+}
+
+.entries {
+  display: grid;
+  gap: 6px;
+  margin: 0 -8px;
+  padding: 0;
+  list-style: none;
+}
+
+.entry {
+  --tile: 30px;
+  display: grid;
+  grid-template-columns: minmax(0, 1fr) auto;
+  align-items: center;
+  gap: 8px 4px;
+  margin: 0;
+  padding: 6px 4px 10px 10px;
+  border-radius: 12px;
+  background: #f5f0e6;
+}
+
+.entry.rewarded {
+  background: #ffefc2;
+}
+
+.entry p {
+  margin: 0;
+  font-size: 0.8rem;
+}
+
+.entry button {
+  grid-area: 1 / 2 / 3;
 }

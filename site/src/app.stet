@@ -1,6 +1,8 @@
 import icons { Icon }
+import widgets/tooltips
 import ./controls { Controls }
 import ./game
+import ./notebook { Notebook }
 import ./stage { Stage }
 
 view Page() {
@@ -14,6 +16,8 @@ view Page() {
         <Stage/>
         <Controls/>
       </section>
+      <aside class="panel"><Notebook/></aside>
     </main>
+    <tooltips.Tooltips/>
   </div>
 }

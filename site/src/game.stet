@@ -21,6 +21,7 @@ live open_size = @cues.open_size(@lesson.current.moves.size)
 live is_open = @lesson.status == :learning and (@cues.has_finish() or not @lesson.must_finish())
 pub live can_move = @is_open and @open_size < @lesson.move_limit
 pub live can_finish = @lesson.status == :learning and @open_size > 0
+pub live can_repeat = @is_open and @open_size == 0
 
 fn random_trick(level: Level) -> Trick { Trick { level, number: u32(Random.below(1_000_000)) } }
 
@@ -31,6 +32,12 @@ pub fn cue_move(move: Move) {
   if not @can_move { return }
   @cues.add(:move(move))
   play_cues()
+}
+
+// Starts a try with these moves, and leaves it open for more.
+pub fn cue_again(moves: [Move]) {
+  if not @can_repeat { return }
+  for move in moves { cue_move(move) }
 }
 
 pub fn cue_finish() {

@@ -1,0 +1,56 @@
+// The record of finished tries, newest first. It shows only what the player could see and hear.
+import icons { Icon }
+import ./attempt { Attempt }
+import ./game
+import ./tiles { Tile }
+
+pub view Notebook() {
+  finished = game.lesson.finished
+
+  <h2>
+    if finished.is_empty() { "How to play" } else { "Your notebook" }
+  </h2>
+  if finished.is_empty() { <HowToPlay/> }
+  <ol class="entries">
+    for index in reverse 0..finished.size { <Entry attempt={finished[index]} number={index + 1}/> }
+  </ol>
+}
+
+view Entry(attempt: Attempt, number: Int) {
+  <li class="entry" class.rewarded={attempt.is_rewarded()}>
+    <p><b>"Try {number}"</b>" · wanted {attempt.standard} · {outcome(attempt)}"</p>
+    <ol class="tiles">
+      for at, move in attempt.moves key at { <Tile move={move} is_barked={attempt.is_barked[at]}/> }
+    </ol>
+    <button
+      class="icon ghost small"
+      aria-label="Repeat try {number}"
+      data-tip="Do these moves again"
+      aria-disabled={not game.can_repeat}
+      on.click={game.cue_again(attempt.moves)}
+    >
+      <Icon name={icons.repeat}/>
+    </button>
+  </li>
+}
+
+fn outcome(attempt: Attempt) -> Text {
+  if attempt.is_whole() { return "the whole trick!" }
+  if attempt.is_rewarded() { attempt.barks().with_noun("bark", "barks") } else { "silence" }
+}
+
+pub view HowToPlay() {
+  <ol class="how">
+    <li>
+      <b>"The seal is the coach today."</b>" She has a trick in mind, and her only word is a bark."
+    </li>
+    <li><b>"String some moves together,"</b>" and finish each try with Ta-da."</li>
+    <li>
+      <b>"Her flag is her standard."</b>
+      " She barks the moment you've done that many of her moves in order, and at each one more. "
+      "They needn't be her first moves, and extras in between do no harm."
+    </li>
+    <li><b>"She wants more as you improve,"</b>" and eases off after three silent tries."</li>
+    <li><b>"Do the whole trick twice"</b>" to see it, and to find out what you only imagined."</li>
+  </ol>
+}
