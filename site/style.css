@@ -44,6 +44,17 @@ html {
   color: var(--gold);
 }
 
+.masthead button {
+  border-color: rgb(255 255 255 / 0.3);
+  color: var(--paper);
+  background: none;
+  white-space: nowrap;
+}
+
+.masthead button:hover {
+  background: rgb(255 255 255 / 0.12);
+}
+
 .fish {
   display: flex;
   align-items: center;
@@ -120,6 +131,26 @@ html {
 
 .tile.barked {
   box-shadow: 0 0 0 2px var(--ink);
+}
+
+.tile.flourish {
+  border: 1.5px dashed var(--edge);
+  color: #76828c;
+  background: white;
+  box-shadow: none;
+}
+
+.tile.flourish::after {
+  content: "?" / "";
+  position: absolute;
+  inset: auto -10% -16% auto;
+  z-index: 1;
+  width: 1.4em;
+  border-radius: 50%;
+  color: white;
+  background: var(--coral);
+  font: 700 calc(var(--tile) / 3) / 1.4 var(--font-sans);
+  text-align: center;
 }
 
 .bark-badge {
@@ -302,6 +333,72 @@ html {
   font-size: 0.8rem;
 }
 
+.entry .tiles {
+  grid-column: 1;
+}
+
 .entry button {
   grid-area: 1 / 2 / 3;
+}
+
+/* The ending */
+
+.comparison {
+  --tile: 52px;
+  display: grid;
+  grid-template-columns: auto minmax(0, 560px);
+  align-content: center;
+  justify-content: center;
+  gap: 6px 24px;
+  min-height: 201px;
+  padding: 14px 18px;
+}
+
+.comparison h2 {
+  grid-row: span 2;
+  margin: 0;
+  font: 700 1.4rem / var(--tile) var(--font-heading);
+  text-align: right;
+}
+
+.comparison p {
+  margin: 0 0 4px;
+}
+
+.panel h2:focus {
+  outline: none;
+}
+
+.summary {
+  margin: 0 0 12px;
+}
+
+.belief {
+  --tile: 34px;
+  display: grid;
+  grid-template-columns: 72px 1fr;
+  align-items: center;
+  gap: 2px 12px;
+  margin: 0;
+  padding: 10px;
+  border-radius: 12px;
+  background: #f5f0e6;
+}
+
+.belief .tiles {
+  grid-row: span 2;
+}
+
+.belief h3 {
+  margin: 0;
+  font: italic 700 1.15rem / 1.2 var(--font-heading);
+}
+
+.belief p {
+  margin: 0;
+  font-size: 0.8rem;
+}
+
+.belief .kept {
+  color: var(--coral);
 }

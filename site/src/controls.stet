@@ -24,7 +24,7 @@ live commands = Move.all.map(move => {
 var listener = shortcuts.Listener()
 
 pub fn press(event: KeyEvent) {
-  if game.lesson.status != :learning { return }
+  if game.is_over { return }
   cue = @listener.press(event, @commands) else return
 
   // A key that's held down makes one move.

@@ -17,10 +17,12 @@ pub var lesson = Lesson(@trick.routine(), @trick.level.move_limit)
 pub var cues = Cues()
 pub var scene = Scene { flag: Flag { notches: @lesson.routine.size } }
 
+pub live is_over = @lesson.status != :learning
+
 live open_size = @cues.open_size(@lesson.current.moves.size)
-live is_open = @lesson.status == :learning and (@cues.has_finish() or not @lesson.must_finish())
+live is_open = not @is_over and (@cues.has_finish() or not @lesson.must_finish())
 pub live can_move = @is_open and @open_size < @lesson.move_limit
-pub live can_finish = @lesson.status == :learning and @open_size > 0
+pub live can_finish = not @is_over and @open_size > 0
 pub live can_repeat = @is_open and @open_size == 0
 
 fn random_trick(level: Level) -> Trick { Trick { level, number: u32(Random.below(1_000_000)) } }
@@ -46,10 +48,18 @@ pub fn cue_finish() {
   play_cues()
 }
 
+// Moves that were still waiting are never made.
+pub fn give_up() {
+  play_cues.stop()
+  @cues = Cues()
+  @lesson.give_up()
+  @scene.flag.hoist(@lesson.coach.standard, now())
+}
+
 action play_cues() {
   skip if running
 
-  while @lesson.status == :learning {
+  while not @is_over {
     if @lesson.must_finish() or @cues.next() is some(:finish) {
       await play_finish()
     } else if @cues.next() is some(:move(move)) {

@@ -40,6 +40,12 @@ pub fn Lesson.wholes(self) -> Int { @finished.count(attempt => attempt.is_whole(
 // She throws a fish with every bark.
 pub fn Lesson.fish(self) -> Int { @finished.sum(attempt => attempt.barks()) + @current.barks() }
 
+// The latest of the tries that got furthest.
+pub fn Lesson.best_attempt(self) -> Attempt? {
+  most = try @finished.map(attempt => attempt.progress()).max()
+  @finished.last_where(attempt => attempt.progress() == most)
+}
+
 // Adds a move to the try in hand if it can take one, and returns whether she barks.
 pub fn Lesson.perform(edit self, move: Move) -> Bool {
   spec is_open = old @status == :learning and not old @must_finish()

@@ -26,3 +26,13 @@ pub fn current_tiles(tab: BrowserTab) -> List<Text> { tab.texts(css(".current .t
 
 // The routine of this trick is a spin, a left step, a bow and a header, or "SLBH".
 pub fn open_game() -> BrowserTab { open_trick("matinee-12") }
+
+pub fn give_up(tab: BrowserTab) {
+  tab.click("Give up")
+  tab.click("Show me")
+}
+
+// Masters the trick in six tries, with a right step that's outgrown and a bow that never is.
+pub fn win_superstitiously(tab: BrowserTab) {
+  for moves in ["RST", "RSBT", "HHT", "RBSLBT", "BSLBH", "BSLHBH"] { play(tab, moves) }
+}

@@ -1,5 +1,7 @@
 // A move is shown everywhere as a tile of its own color and icon.
 import icons { Icon }
+import ./attempt { Attempt }
+import ./flourishes { mark_counted }
 import ./moves { Move }
 
 pub view MoveIcon(move: Move) {
@@ -12,16 +14,38 @@ pub view MoveIcon(move: Move) {
   }
 }
 
-pub view Tile(move: Move, is_barked: Bool = false, is_ahead: Bool = false) {
-  <li class="tile move-{move.name}" class.barked={is_barked} class.ahead={is_ahead}>
+pub view Tile(
+  move: Move,
+  is_barked: Bool = false,
+  is_ahead: Bool = false,
+  is_flourish: Bool = false,
+) {
+  <li
+    class="tile move-{move.name}"
+    class.barked={is_barked}
+    class.ahead={is_ahead}
+    class.flourish={is_flourish}
+  >
     <MoveIcon move={move}/>
     <span class="sr-only">
       {move.label}
       if is_barked { ", bark" }
+      if is_flourish { ", flourish" }
       if is_ahead { ", coming up" }
     </span>
     if is_barked {
       <span class="bark-badge"><Icon name={icons.fish_symbol}/></span>
     }
   </li>
+}
+
+// A try with its flourishes marked. That gives the routine away, so it's only for the ending.
+pub view MarkedTiles(attempt: Attempt) {
+  is_counted = mark_counted(attempt.routine, attempt.moves)
+
+  <ol class="tiles">
+    for at, move in attempt.moves key at {
+      <Tile move={move} is_barked={attempt.is_barked[at]} is_flourish={not is_counted[at]}/>
+    }
+  </ol>
 }

@@ -1,0 +1,121 @@
+// What the page shows once the lesson is over: her trick, the player's version, and their beliefs.
+import widgets/tabs
+import ./attempt { Attempt }
+import ./game
+import ./moves { Move }
+import ./superstitions { Superstition }
+import ./tiles { MarkedTiles, Tile }
+
+table Section | title: Str {
+  beliefs     | "Superstitions"
+  tries       | "Every try"
+}
+
+table nickname(move: Move) -> Str {
+  :left   => "The Sinister Shuffle"
+  :right  => "The Righteous Sidestep"
+  :spin   => "The Lucky Twirl"
+  :bow    => "The Needless Grovel"
+  :header => "The Hopeful Bonk"
+}
+
+pub view Comparison() {
+  <div class="comparison">
+    <h2>"Her trick"</h2>
+    <ol class="tiles hers">
+      for at, move in game.lesson.routine key at { <Tile move={move}/> }
+    </ol>
+    <p>{game.lesson.routine.map(move => move.label).join(", ")}</p>
+    if game.lesson.best_attempt() is some(best) {
+      <h2>"Your version"</h2>
+      <div class="yours"><MarkedTiles attempt={best}/></div>
+      <p>{tally(best)}</p>
+    }
+  </div>
+}
+
+fn tally(attempt: Attempt) -> Text {
+  flourishes = attempt.moves.size - attempt.progress()
+  extra = if flourishes == 0 {
+    "no flourishes"
+  } else {
+    flourishes.with_noun("flourish", "flourishes")
+  }
+
+  "{attempt.progress()} of her {attempt.routine.size} moves, and {extra}"
+}
+
+pub view Verdict() {
+  var section = Section.beliefs
+
+  tries = game.lesson.finished.size.with_noun("try", "tries")
+
+  <h2 tabindex="-1" autofocus>
+    if game.lesson.status == :mastered { "Trained in {tries}!" } else { "Untamed after {tries}" }
+  </h2>
+  <tabs.Tabs
+    id="verdict"
+    aria-label="The lesson in review"
+    items={Section.all}
+    selected={@section}
+    on.select={@section = value}
+  >
+    view label(item) { {item.title} }
+  </tabs.Tabs>
+  <tabs.Panel id="verdict">
+    match @section {
+      :beliefs => <Beliefs/>
+      :tries => <Review/>
+    }
+  </tabs.Panel>
+}
+
+view Beliefs() {
+  found = superstitions.find(game.lesson.finished)
+
+  <p class="summary">
+    if found.is_empty() {
+      "No superstitions: you never repeated a useless move on the way to a bark. The pigeons are baffled."
+    } else {
+      "You came to believe in {found.size.with_noun("useless flourish", "useless flourishes")}. "
+      "She'd have liked those tries just as much without."
+    }
+  </p>
+  <ol class="entries">
+    for at, superstition in found key at { <Belief superstition={superstition}/> }
+  </ol>
+}
+
+view Belief(superstition: Superstition) {
+  attempts = superstition.attempts()
+  is_kept = attempts.last() == game.lesson.finished.find_last_where(it => it.is_rewarded())
+
+  <li class="belief">
+    <ol class="tiles" aria-hidden="true">
+      <Tile move={superstition.move} is_flourish={true}/>
+      <Tile move={superstition.leads_to}/>
+    </ol>
+    <h3>{nickname(superstition.move)}</h3>
+    <p>
+      "An extra {superstition.move.noun} before the {superstition.leads_to.noun}, "
+      "in tries {attempts.map(at => "{at + 1}").join(", ")}. "
+      <b class.kept={is_kept}>
+        if is_kept { "Believed to the end." } else { "Outgrown." }
+      </b>
+    </p>
+  </li>
+}
+
+view Review() {
+  <p class="summary">
+    "Each move with a question mark could have been left out, with nothing lost."
+  </p>
+  <ol class="entries">
+    for index, attempt in game.lesson.finished key index {
+      <li class="entry" class.rewarded={attempt.is_rewarded()}>
+        <p><b>"Try {index + 1}"</b>" · wanted {attempt.standard} · got {attempt.progress()}"</p>
+        <MarkedTiles attempt={attempt}/>
+      </li>
+    }
+  </ol>
+}
