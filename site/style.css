@@ -125,6 +125,12 @@ html {
   border: 1.5px dashed #cdbb9c;
 }
 
+.tile.playing {
+  outline: 3px solid var(--gold);
+  translate: 0 -5px;
+  transition: translate 150ms;
+}
+
 .tile.ahead {
   opacity: 0.4;
 }
@@ -367,6 +373,24 @@ html {
 
 .panel h2:focus {
   outline: none;
+}
+
+.panel > footer {
+  position: sticky;
+  bottom: -18px;
+  z-index: 2;
+  display: flex;
+  flex-wrap: wrap;
+  gap: 8px;
+  margin: auto -18px -18px;
+  padding: 12px 18px 16px;
+  border-top: 1px solid var(--sand);
+  background: var(--paper);
+}
+
+.panel > footer button {
+  flex: 1;
+  white-space: nowrap;
 }
 
 .summary {

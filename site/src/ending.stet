@@ -1,6 +1,7 @@
 // What the page shows once the lesson is over: her trick, the player's version, and their beliefs.
 import widgets/tabs
 import ./attempt { Attempt }
+import ./curtain_call
 import ./game
 import ./moves { Move }
 import ./superstitions { Superstition }
@@ -23,12 +24,16 @@ pub view Comparison() {
   <div class="comparison">
     <h2>"Her trick"</h2>
     <ol class="tiles hers">
-      for at, move in game.lesson.routine key at { <Tile move={move}/> }
+      for at, move in game.lesson.routine key at {
+        <Tile move={move} is_playing={curtain_call.position_of(:seal) == at}/>
+      }
     </ol>
     <p>{game.lesson.routine.map(move => move.label).join(", ")}</p>
     if game.lesson.best_attempt() is some(best) {
       <h2>"Your version"</h2>
-      <div class="yours"><MarkedTiles attempt={best}/></div>
+      <div class="yours">
+        <MarkedTiles attempt={best} playing={curtain_call.position_of(:player)}/>
+      </div>
       <p>{tally(best)}</p>
     }
   </div>
@@ -68,6 +73,9 @@ pub view Verdict() {
       :tries => <Review/>
     }
   </tabs.Panel>
+  <footer>
+    <button on.click={curtain_call.replay()}>"Watch again"</button>
+  </footer>
 }
 
 view Beliefs() {

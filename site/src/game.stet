@@ -53,7 +53,7 @@ pub fn give_up() {
   play_cues.stop()
   @cues = Cues()
   @lesson.give_up()
-  @scene.flag.hoist(@lesson.coach.standard, now())
+  begin(:walk_back, easy_pace)
 }
 
 action play_cues() {

@@ -2,17 +2,18 @@
 import browser
 import ./art/pen { Pen }
 import ./art/scene
+import ./curtain_call
 import ./game
 import ./layout
 
 pub view Stage() {
-  flag = game.scene.flag
+  <canvas role="img" aria-label={description()} on.mount={await animate(element)}></canvas>
+}
 
-  <canvas
-    role="img"
-    aria-label="The seal's pool. Her flag says that she wants {flag.standard} of {flag.notches} moves."
-    on.mount={await animate(element)}
-  ></canvas>
+fn description() -> Text {
+  if game.is_over { return "The curtain call. {curtain_call.finale.caption}" }
+  flag = game.scene.flag
+  "The seal's pool. Her flag says that she wants {flag.standard} of {flag.notches} moves."
 }
 
 fn animate(canvas: HTMLCanvasElement) {
@@ -20,7 +21,11 @@ fn animate(canvas: HTMLCanvasElement) {
   loop {
     time = (await Window.next_frame()) / 1000.0
     fit(canvas, pen)
-    scene.draw(pen, game.scene, game.now(), time)
+    if game.is_over {
+      scene.draw_finale(pen, curtain_call.finale, game.now(), time)
+    } else {
+      scene.draw(pen, game.scene, game.now(), time)
+    }
   }
 }
 

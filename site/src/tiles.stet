@@ -19,12 +19,14 @@ pub view Tile(
   is_barked: Bool = false,
   is_ahead: Bool = false,
   is_flourish: Bool = false,
+  is_playing: Bool = false,
 ) {
   <li
     class="tile move-{move.name}"
     class.barked={is_barked}
     class.ahead={is_ahead}
     class.flourish={is_flourish}
+    class.playing={is_playing}
   >
     <MoveIcon move={move}/>
     <span class="sr-only">
@@ -40,12 +42,17 @@ pub view Tile(
 }
 
 // A try with its flourishes marked. That gives the routine away, so it's only for the ending.
-pub view MarkedTiles(attempt: Attempt) {
+pub view MarkedTiles(attempt: Attempt, playing: Int? = none) {
   is_counted = mark_counted(attempt.routine, attempt.moves)
 
   <ol class="tiles">
     for at, move in attempt.moves key at {
-      <Tile move={move} is_barked={attempt.is_barked[at]} is_flourish={not is_counted[at]}/>
+      <Tile
+        move={move}
+        is_barked={attempt.is_barked[at]}
+        is_flourish={not is_counted[at]}
+        is_playing={playing == at}
+      />
     }
   </ol>
 }

@@ -20,7 +20,7 @@ pub fn mouth(pose: Pose) -> Point {
   Point { x: feet.x, y: feet.y - (hip_height + head_height - 10.0) * scale_at(feet) }
 }
 
-pub fn draw(pen: Pen, pose: Pose, time: F64, is_gaping: Bool) {
+pub fn draw(pen: Pen, pose: Pose, time: F64, is_gaping: Bool = false, has_ball: Bool = true) {
   feet = on_deck(pose.place)
 
   // The player looks and bows toward the seal. This is -1 if she's to the left, and 1 to the right.
@@ -38,7 +38,7 @@ pub fn draw(pen: Pen, pose: Pose, time: F64, is_gaping: Bool) {
         placed(pen, 0.0, -head_height, () => draw_head(pen, turned.turn + 0.4 * toward, is_gaping))
       })
 
-      balance_ball(pen, pose, lean, time)
+      if has_ball { balance_ball(pen, pose, lean, time) }
     })
   })
 }

@@ -1,0 +1,69 @@
+// Once the lesson is over, the seal performs her trick, and then the player performs theirs.
+import ./art/finale { Finale, Performer }
+import ./flourishes { mark_counted }
+import ./game
+import ./motion { Act }
+import ./moves { Move }
+
+const act_seconds = 0.8
+const beat = 1100ms
+
+// This means nothing until the lesson is over.
+pub var finale = opening()
+var replays = 0
+
+fn opening() -> Finale {
+  Finale {
+    began_at: game.now(),
+    is_won: game.lesson.status == :mastered,
+    player: game.scene.player,
+  }
+}
+
+pub fn replay() { @replays += 1 }
+
+// The move that this performer is making now, if it's their turn.
+pub fn position_of(performer: Performer) -> Int? {
+  if @finale.star is some(star) and star == performer { @finale.position } else { none }
+}
+
+task perform {
+  run while game.is_over
+  restart on @replays
+
+  @finale = opening()
+  await sleep(beat)
+  routine = game.lesson.routine
+  await take_turn(:seal, "What she had in mind", routine, routine.map(_ => true))
+  if game.lesson.best_attempt() is some(best) {
+    await take_turn(:player, "What you did", best.moves, mark_counted(routine, best.moves))
+  }
+
+  @finale.star = none
+  @finale.caption = if @finale.is_won { "Good human!" } else { "Same time tomorrow?" }
+}
+
+fn take_turn(star: Performer, title: Str, moves: [Move], is_counted: [Bool]) {
+  @finale.star = star
+  @finale.caption = title
+  await sleep(beat)
+  for position, move in moves {
+    @finale.position = position
+    @finale.is_flourish = not is_counted[position]
+    @finale.caption = if is_counted[position] { move.label } else { "A needless {move.noun}" }
+    await act_out(star, :move(move))
+  }
+
+  @finale = Finale { ..@finale, position: none, is_flourish: false, caption: "Ta-da!" }
+  await act_out(star, :ta_da)
+  await act_out(star, :walk_back)
+}
+
+fn act_out(star: Performer, act: Act) {
+  match star {
+    :seal => @finale.seal = @finale.seal.then(act, game.now(), act_seconds)
+    :player => @finale.player = @finale.player.then(act, game.now(), act_seconds)
+  }
+
+  await sleep(beat)
+}
