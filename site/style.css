@@ -277,6 +277,10 @@ html {
   background: var(--paper);
 }
 
+.panel > * {
+  flex: none;
+}
+
 .panel h2 {
   margin: 0;
   font: 700 1.6rem / 1.2 var(--font-heading);

@@ -1,6 +1,7 @@
 // What the page shows once the lesson is over: her trick, the player's version, and their beliefs.
 import widgets/tabs
 import ./attempt { Attempt }
+import ./chart { LearningCurve }
 import ./curtain_call
 import ./game
 import ./moves { Move }
@@ -58,6 +59,7 @@ pub view Verdict() {
   <h2 tabindex="-1" autofocus>
     if game.lesson.status == :mastered { "Trained in {tries}!" } else { "Untamed after {tries}" }
   </h2>
+  if not game.lesson.finished.is_empty() { <LearningCurve lesson={game.lesson}/> }
   <tabs.Tabs
     id="verdict"
     aria-label="The lesson in review"
