@@ -4,6 +4,7 @@ import ./attempt { Attempt }
 import ./chart { LearningCurve }
 import ./curtain_call
 import ./game
+import ./menu
 import ./moves { Move }
 import ./superstitions { Superstition }
 import ./tiles { MarkedTiles, Tile }
@@ -77,6 +78,8 @@ pub view Verdict() {
   </tabs.Panel>
   <footer>
     <button on.click={curtain_call.replay()}>"Watch again"</button>
+    <button on.click={menu.copy_link()}>"Challenge a friend"</button>
+    <button class="primary" on.click={menu.choose_level()}>"Learn another trick"</button>
   </footer>
 }
 

@@ -15,7 +15,7 @@ const quick_pace = 400ms
 pub var trick = from_code(router.query("trick") else "") else random_trick(:matinee)
 pub var lesson = Lesson(@trick.routine(), @trick.level.move_limit)
 pub var cues = Cues()
-pub var scene = Scene { flag: Flag { notches: @lesson.routine.size } }
+pub var scene = opening_scene(@lesson)
 
 pub live is_over = @lesson.status != :learning
 
@@ -26,6 +26,23 @@ pub live can_finish = not @is_over and @open_size > 0
 pub live can_repeat = @is_open and @open_size == 0
 
 fn random_trick(level: Level) -> Trick { Trick { level, number: u32(Random.below(1_000_000)) } }
+
+fn opening_scene(lesson: Lesson) -> Scene { Scene { flag: Flag { notches: lesson.routine.size } } }
+
+// The address names the trick, so that it can be shared.
+task show_address {
+  restart on @trick
+
+  router.replace("?trick={@trick.code()}")
+}
+
+pub fn start_new(level: Level) {
+  play_cues.stop()
+  @cues = Cues()
+  @trick = random_trick(level)
+  @lesson = Lesson(@trick.routine(), level.move_limit)
+  @scene = opening_scene(@lesson)
+}
 
 // The time in seconds, as the scene counts it.
 pub fn now() -> F64 { F64(Clock.monotonic_micros()) / 1_000_000.0 }

@@ -1,0 +1,93 @@
+// The bar along the top, and the dialogs that it opens.
+import browser
+import icons { Icon }
+import widgets/dialog
+import widgets/toasts
+import ./game
+import ./notebook { HowToPlay }
+import ./trick { Level }
+
+type Opened = nothing | levels | help
+
+var opened = Opened.nothing
+
+pub fn choose_level() { @opened = :levels }
+
+fn close() { @opened = :nothing }
+
+fn offer_to_give_up() {
+  is_sure = await dialog.confirm(
+    "Give up on this trick?",
+    detail: "That ends the lesson, and she'll show you what she had in mind.",
+    accept: "Show me",
+    decline: "Keep trying",
+  )
+  if is_sure { game.give_up() }
+}
+
+pub action copy_link() {
+  skip if running
+
+  link = "{window.location.origin}{window.location.pathname}?trick={game.trick.code()}"
+  if await Clipboard.write(link) {
+    toasts.show("Link copied. She'll teach your friend the same trick.", kind: :success)
+  } else {
+    toasts.show("That couldn't be copied. Send your friend this page's address.", kind: :error)
+  }
+}
+
+pub view Masthead() {
+  <header class="masthead">
+    <h1>"The Seal Trains " <em>"You"</em></h1>
+    <p class="fish"><Icon name={icons.fish}/>"{game.lesson.fish()} fish"</p>
+    if not game.is_over {
+      <button on.click={await offer_to_give_up()}><Icon name={icons.eye}/>"Give up"</button>
+    }
+    <button on.click={choose_level()}><Icon name={icons.dices}/>"New trick"</button>
+    <button class="icon" aria-label="Help" data-tip="How to play" on.click={@opened = :help}>
+      <Icon name={icons.circle_question_mark}/>
+    </button>
+  </header>
+}
+
+pub view Dialogs() {
+  match @opened {
+    :levels => <Levels/>
+    :help => <Help/>
+    :nothing => {}
+  }
+  <dialog.ConfirmDialog/>
+  <toasts.ToastList/>
+}
+
+view Levels() {
+  <dialog.Dialog class="levels" aria-label="Choose a trick" on.close={close()}>
+    <h2>"Choose a trick"</h2>
+    if not game.is_over and not game.lesson.finished.is_empty() {
+      <p>"You'll leave this lesson without seeing her trick."</p>
+    }
+    for level in Level.all {
+      <button
+        class="level"
+        aria-label={level.title}
+        autofocus={level == game.trick.level}
+        on.click={
+          game.start_new(level)
+          close()
+        }
+      >
+        <b>{level.title}</b>
+        <span>"A trick of {level.routine_size} moves, with up to {level.move_limit} in a try"</span>
+      </button>
+    }
+    <button class="ghost" on.click={close()}>"Not now"</button>
+  </dialog.Dialog>
+}
+
+view Help() {
+  <dialog.Dialog aria-label="How to play" on.close={close()}>
+    <h2>"How to play"</h2>
+    <HowToPlay/>
+    <button class="primary" on.click={close()}>"Back to the pool"</button>
+  </dialog.Dialog>
+}

@@ -1,0 +1,55 @@
+import test_tabs { css, wait }
+import ./playing { current_tiles, give_up, open_game, open_trick, play, type_moves }
+
+with test_tabs
+
+test "a new trick starts afresh, even in the middle of a move" {
+  tab = open_game()
+  play(tab, "SLT")
+  type_moves(tab, "SLBH")
+  tab.click("New trick")
+  tab.click("Gala")
+  wait(5s)
+  expect tab.is_visible("Try 1") and current_tiles(tab) == [] and tab.count(css(".slot")) == 10
+  expect tab.texts(css(".fish")) == ["0 fish"]
+  expect (tab.attribute(css("canvas"), "aria-label") else "").ends_with("wants 1 of 6 moves.")
+  expect tab.address().starts_with("/?trick=gala-")
+  play(tab, "RT")
+  expect tab.is_visible("Try 2")
+}
+
+test "backing out of a new trick keeps the lesson" {
+  tab = open_game()
+  play(tab, "ST")
+  tab.click("New trick")
+  expect tab.is_visible("You'll leave this lesson without seeing her trick.")
+  tab.click("Not now")
+  expect tab.is_visible("Try 2") and tab.address() == "/?trick=matinee-12"
+}
+
+test "the ending offers a link to the same trick, and another lesson" {
+  tab = open_game()
+  give_up(tab)
+  tab.click("Challenge a friend")
+  wait(100ms)
+  expect "{tab.copied() else ""}".ends_with("/?trick=matinee-12")
+  tab.click("Learn another trick")
+  tab.click("Rehearsal")
+  play(tab, "R")
+  expect current_tiles(tab).size == 1 and tab.count(css(".slot")) == 5
+}
+
+test "an address that names no trick gets a new one" {
+  tab = open_trick("opera-x")
+  expect tab.address().starts_with("/?trick=matinee-") and tab.is_visible("Try 1")
+}
+
+test "the help can be read again in the middle of a lesson" {
+  tab = open_game()
+  play(tab, "ST")
+  tab.click("Help")
+  expect tab.count(css(".how li")) == 5
+  tab.press("escape")
+  play(tab, "R")
+  expect tab.count(css(".how li")) == 0 and current_tiles(tab) == ["Step right"]
+}
