@@ -1,10 +1,12 @@
 // The lesson in hand, and the timing that plays it out. The rules are all in lesson.stet.
 import router
+import storage
 import ./art/flag { Flag }
 import ./art/scene { Scene }
 import ./cues { Cues }
+import ./diary { Diary }
 import ./lesson { Lesson }
-import ./motion { Act }
+import ./motion { Act, Motion }
 import ./moves { Move }
 import ./trick { Level, Trick, from_code }
 
@@ -12,8 +14,13 @@ import ./trick { Level, Trick, from_code }
 const easy_pace = 600ms
 const quick_pace = 400ms
 
-pub var trick = from_code(router.query("trick") else "") else random_trick(:matinee)
-pub var lesson = Lesson(@trick.routine(), @trick.level.move_limit)
+live saved = storage.slot("lessons", Diary())
+
+pub var trick = from_code(router.query("trick") else "")
+  else @saved.value.unfinished()
+  else random_trick(:matinee)
+
+pub var lesson = @saved.value.lesson_for(@trick)
 pub var cues = Cues()
 pub var scene = opening_scene(@lesson)
 
@@ -27,7 +34,23 @@ pub live can_repeat = @is_open and @open_size == 0
 
 fn random_trick(level: Level) -> Trick { Trick { level, number: u32(Random.below(1_000_000)) } }
 
-fn opening_scene(lesson: Lesson) -> Scene { Scene { flag: Flag { notches: lesson.routine.size } } }
+fn opening_scene(lesson: Lesson) -> Scene {
+  (standard, moves) = (lesson.coach.standard, lesson.current.moves)
+  Scene {
+    flag: Flag { notches: lesson.routine.size, standard, previous: standard },
+    player: Motion {
+      from: moves.count(move => move == :right) - moves.count(move => move == :left),
+    },
+  }
+}
+
+fn save() {
+  (played, latest) = (@trick, @lesson)
+  @saved.change(diary => diary.record(played, latest))
+}
+
+// The page may have been closed just as a try was ending.
+task resume { play_cues() }
 
 // The address names the trick, so that it can be shared.
 task show_address {
@@ -42,6 +65,7 @@ pub fn start_new(level: Level) {
   @trick = random_trick(level)
   @lesson = Lesson(@trick.routine(), level.move_limit)
   @scene = opening_scene(@lesson)
+  save()
 }
 
 // The time in seconds, as the scene counts it.
@@ -70,6 +94,7 @@ pub fn give_up() {
   play_cues.stop()
   @cues = Cues()
   @lesson.give_up()
+  save()
   begin(:walk_back, easy_pace)
 }
 
@@ -94,6 +119,7 @@ fn play_move(move: Move) {
   await sleep(duration / 2)
   @cues.drop_next()
   if @lesson.perform(move) { @scene.barked_at = now() }
+  save()
   await sleep(duration / 2)
 }
 
@@ -103,6 +129,7 @@ fn play_finish() {
   @cues.drop_attempt()
   if not @lesson.current.is_rewarded() { @scene.sighed_at = now() }
   @lesson.finish_attempt()
+  save()
   @scene.flag.hoist(@lesson.coach.standard, now())
   if @scene.player.to() != 0 {
     begin(:walk_back, easy_pace)

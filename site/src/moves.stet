@@ -1,3 +1,5 @@
+import json { Json }
+
 // The five things that a player can do with the ball.
 pub table Move | label: Str   | noun: Str {
   left         | "Step left"  | "left step"
@@ -6,3 +8,5 @@ pub table Move | label: Str   | noun: Str {
   bow          | "Bow"        | "bow"
   header       | "Header"     | "header"
 }
+
+pub Move is Json

@@ -1,0 +1,49 @@
+// The lessons that the browser keeps. Only the player's moves are saved, and a lesson comes back by
+// making them again, so saved data can't hold a bark or a standard that the rules wouldn't give.
+import json { Json }
+import ./lesson { Lesson }
+import ./moves { Move }
+import ./trick { Trick, from_code }
+
+const lessons_kept = 12
+
+data Entry { trick_code: Text, finished: List<List<Move>>, current: List<Move>, is_given_up: Bool }
+Entry is Json
+
+// The lesson that was played last is at the end.
+pub type Diary { entries: List<Entry> = [] }
+pub Diary is Json
+
+pub fn Diary.new() -> Diary { Diary {} }
+
+pub fn Diary.record(edit self, trick: Trick, lesson: Lesson) {
+  @entries.retain(entry => entry.trick_code != trick.code())
+  @entries.push(Entry {
+    trick_code: trick.code(),
+    finished: lesson.finished.map(attempt => attempt.moves),
+    current: lesson.current.moves,
+    is_given_up: lesson.status == :given_up,
+  })
+
+  @entries = @entries.last_items(lessons_kept).list()
+}
+
+// The lesson as it was left, or a new one if this trick hasn't been played.
+pub fn Diary.lesson_for(self, trick: Trick) -> Lesson {
+  var lesson = Lesson(trick.routine(), trick.level.move_limit)
+  entry = @entries.last_where(it => it.trick_code == trick.code()) else return lesson
+  for moves in entry.finished {
+    for move in moves { _ = lesson.perform(move) }
+    lesson.finish_attempt()
+  }
+
+  for move in entry.current { _ = lesson.perform(move) }
+  if entry.is_given_up { lesson.give_up() }
+  lesson
+}
+
+// The trick that was played last, if its lesson isn't over.
+pub fn Diary.unfinished(self) -> Trick? {
+  trick = try from_code((try @entries.last()).trick_code)
+  if @lesson_for(trick).status == :learning { trick } else { none }
+}

@@ -1,0 +1,55 @@
+import test_tabs { css, wait }
+import ./playing { current_tiles, open_game, open_trick, play, type_moves }
+
+with test_tabs
+
+test "a reload keeps the notebook, the standard and the try in hand" {
+  tab = open_game()
+  play(tab, "SLTRSB")
+  tab.reload()
+  expect tab.texts(css(".entry p")) == ["Try 1 · wanted 1 · 2 barks"]
+  expect current_tiles(tab) == ["Step right", "Spin", "Bow, bark"]
+  expect (tab.attribute(css("canvas"), "aria-label") else "").ends_with("wants 2 of 4 moves.")
+}
+
+test "a try that was ending at the reload still ends" {
+  tab = open_game()
+  play(tab, "SLB")
+  type_moves(tab, "H")
+  wait(400ms)
+  tab.reload()
+  expect current_tiles(tab).size == 4
+  wait(2s)
+  expect tab.texts(css(".entry p")) == ["Try 1 · wanted 1 · the whole trick!"]
+}
+
+test "coming back resumes an unfinished lesson, and deals a new trick after a finished one" {
+  tab = open_game()
+  play(tab, "ST")
+  tab.visit("/")
+  expect tab.address() == "/?trick=matinee-12" and tab.is_visible("Try 2")
+  playing.give_up(tab)
+  tab.reload()
+  expect tab.is_visible("Untamed after 1 try")
+  tab.visit("/")
+  expect tab.address() != "/?trick=matinee-12" and tab.is_visible("Try 1")
+}
+
+test "two tabs can each work on a trick at once" {
+  (first, second) = (open_game(), open_trick("gala-1"))
+  type_moves(first, "RS")
+  type_moves(second, "HH")
+  wait(2s)
+  first.reload()
+  second.reload()
+  expect current_tiles(first) == ["Step right", "Spin, bark"]
+  expect current_tiles(second) == ["Header, bark", "Header, bark"]
+}
+
+test "saved text that can't be read doesn't stop the game" {
+  tab = open_game()
+  tab.store(:local, "lessons", `{"entries": 7}`)
+  tab.reload()
+  play(tab, "S")
+  expect current_tiles(tab) == ["Spin, bark"]
+}
