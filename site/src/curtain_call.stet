@@ -4,6 +4,7 @@ import ./flourishes { mark_counted }
 import ./game
 import ./motion { Act }
 import ./moves { Move }
+import ./sound
 
 const act_seconds = 0.8
 const beat = 1100ms
@@ -51,10 +52,12 @@ fn take_turn(star: Performer, title: Str, moves: [Move], is_counted: [Bool]) {
     @finale.position = position
     @finale.is_flourish = not is_counted[position]
     @finale.caption = if is_counted[position] { move.label } else { "A needless {move.noun}" }
+    sound.play_move(move)
     await act_out(star, :move(move))
   }
 
   @finale = Finale { ..@finale, position: none, is_flourish: false, caption: "Ta-da!" }
+  sound.play_ta_da()
   await act_out(star, :ta_da)
   await act_out(star, :walk_back)
 }

@@ -8,6 +8,7 @@ import ./diary { Diary }
 import ./lesson { Lesson }
 import ./motion { Act, Motion }
 import ./moves { Move }
+import ./sound
 import ./trick { Level, Trick, from_code }
 
 // The player hurries when more cues are waiting.
@@ -73,6 +74,7 @@ pub fn now() -> F64 { F64(Clock.monotonic_micros()) / 1_000_000.0 }
 
 pub fn cue_move(move: Move) {
   if not @can_move { return }
+  sound.wake()
   @cues.add(:move(move))
   play_cues()
 }
@@ -116,20 +118,27 @@ action play_cues() {
 fn play_move(move: Move) {
   duration = if @cues.size() > 1 { quick_pace } else { easy_pace }
   begin(:move(move), duration)
+  sound.play_move(move)
   await sleep(duration / 2)
   @cues.drop_next()
-  if @lesson.perform(move) { @scene.barked_at = now() }
+  if @lesson.perform(move) {
+    @scene.barked_at = now()
+    sound.play_bark()
+  }
+
   save()
   await sleep(duration / 2)
 }
 
 fn play_finish() {
   begin(:ta_da, easy_pace)
+  sound.play_ta_da()
   await sleep(easy_pace)
   @cues.drop_attempt()
   if not @lesson.current.is_rewarded() { @scene.sighed_at = now() }
   @lesson.finish_attempt()
   save()
+  if @is_over { sound.play_fanfare() }
   @scene.flag.hoist(@lesson.coach.standard, now())
   if @scene.player.to() != 0 {
     begin(:walk_back, easy_pace)

@@ -5,6 +5,7 @@ import widgets/dialog
 import widgets/toasts
 import ./game
 import ./notebook { HowToPlay }
+import ./sound
 import ./trick { Level }
 
 type Opened = nothing | levels | help
@@ -44,6 +45,15 @@ pub view Masthead() {
       <button on.click={await offer_to_give_up()}><Icon name={icons.eye}/>"Give up"</button>
     }
     <button on.click={choose_level()}><Icon name={icons.dices}/>"New trick"</button>
+    <button
+      class="icon"
+      aria-label="Mute"
+      data-tip="Mute"
+      aria-pressed={sound.is_muted}
+      on.click={sound.toggle()}
+    >
+      if sound.is_muted { <Icon name={icons.volume_x}/> } else { <Icon name={icons.volume_2}/> }
+    </button>
     <button class="icon" aria-label="Help" data-tip="How to play" on.click={@opened = :help}>
       <Icon name={icons.circle_question_mark}/>
     </button>

@@ -53,3 +53,13 @@ test "the help can be read again in the middle of a lesson" {
   play(tab, "R")
   expect tab.count(css(".how li")) == 0 and current_tiles(tab) == ["Step right"]
 }
+
+test "muting lasts through a reload, and a bark can still be seen" {
+  tab = open_game()
+  expect tab.attribute("Mute", "aria-pressed") == "false"
+  tab.click("Mute")
+  tab.reload()
+  expect tab.attribute("Mute", "aria-pressed") == "true"
+  play(tab, "S")
+  expect current_tiles(tab) == ["Spin, bark"]
+}
