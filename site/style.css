@@ -72,6 +72,7 @@ html {
 }
 
 .arena {
+  container-type: inline-size;
   overflow: hidden;
   border-radius: 18px;
   background: var(--paper);
@@ -182,13 +183,15 @@ html {
 
 .controls {
   display: grid;
+  grid-template-columns: minmax(0, 1fr);
   gap: 14px;
   padding: 14px 18px 20px;
 }
 
 .narration {
   margin: 0;
-  font: italic 1.2rem / 1.3 var(--font-heading);
+  /* The longest line just fits, so the buttons below stay put. */
+  font: italic min(1.2rem, 2.5cqw) / 1.3 var(--font-heading);
   text-align: center;
 }
 
@@ -221,11 +224,11 @@ html {
 }
 
 .pad button {
+  position: relative;
   display: grid;
-  grid-template-columns: auto auto;
   place-content: center;
   place-items: center;
-  gap: 2px 8px;
+  gap: 2px;
   height: 70px;
   padding: 0;
   border: 1.5px solid var(--edge);
@@ -237,12 +240,16 @@ html {
 }
 
 .pad button > svg {
-  grid-column: 1 / -1;
   width: 28px;
   height: 28px;
 }
 
-.pad kbd {
+.pad .shortcut {
+  position: absolute;
+  inset: 4px 4px auto auto;
+}
+
+.pad kbd kbd {
   border: 0;
   color: var(--ink);
   background: rgb(255 255 255 / 0.45);
@@ -375,7 +382,7 @@ html {
   margin: 0 0 4px;
 }
 
-.panel h2:focus {
+.comparison h2:focus {
   outline: none;
 }
 
@@ -441,6 +448,11 @@ dialog .how {
   margin-block: 14px 20px;
 }
 
+.toasts {
+  --toasts-inset: 76px auto auto 50%;
+  translate: -50% 0;
+}
+
 .levels[open] {
   display: grid;
   gap: 10px;
@@ -469,4 +481,113 @@ dialog .how {
 
 .level b {
   font: 700 1.25rem var(--font-heading);
+}
+
+/* Narrow screens */
+
+@media (max-width: 960px) {
+  .page > main {
+    grid-template-columns: minmax(0, 1fr);
+  }
+
+  .panel {
+    contain: none;
+    overflow: clip;
+  }
+
+  .panel > footer {
+    position: static;
+  }
+}
+
+@media (max-width: 640px), (max-width: 960px) and (max-height: 500px) {
+  .page {
+    padding: 0 8px 8px;
+  }
+
+  .page > main {
+    gap: 8px;
+  }
+
+  .masthead {
+    position: relative;
+    gap: 4px;
+    min-height: 52px;
+  }
+
+  .masthead h1 {
+    font-size: min(5.2vw, 1.4rem);
+  }
+
+  .masthead button {
+    width: 36px;
+    min-width: 0;
+    padding: 0;
+  }
+
+  /* There's no room in the bar, so the count sits on the corner of the picture. */
+  .fish {
+    position: absolute;
+    inset: 60px auto auto 0;
+    padding: 2px 10px;
+    border-radius: 99px;
+    background: var(--ink);
+    font-size: 0.8rem;
+  }
+
+  .arena canvas {
+    aspect-ratio: 4 / 3;
+  }
+
+  .controls {
+    gap: 10px;
+    padding: 10px 10px 16px;
+  }
+
+  /* Two lines are kept for it, so that the buttons don't move under a finger. */
+  .narration {
+    align-content: center;
+    min-height: 2.6em;
+    font-size: 1rem;
+  }
+
+  .current {
+    --tile: 34px;
+    gap: 8px;
+  }
+
+  .current h2 {
+    font-size: 0.9rem;
+  }
+
+  .pad {
+    grid-template-columns: repeat(3, 1fr);
+  }
+
+  .pad .shortcut {
+    display: none;
+  }
+
+  .pad button {
+    height: 64px;
+  }
+
+  .comparison {
+    --tile: 38px;
+    grid-template-columns: minmax(0, 1fr);
+  }
+
+  .comparison h2 {
+    grid-row: auto;
+    text-align: left;
+  }
+}
+
+/* A phone on its side has the buttons beside the picture. */
+@media (min-width: 641px) and (max-width: 960px) and (max-height: 500px) {
+  .arena {
+    display: grid;
+    grid-template-columns: repeat(2, minmax(0, 1fr));
+    align-items: center;
+  }
 }

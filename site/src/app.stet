@@ -17,7 +17,8 @@ view Page() {
         <Stage/>
         if game.is_over { <Comparison/> } else { <Controls/> }
       </section>
-      <aside class="panel">
+      // The key scrolls the panel back to its top for the verdict.
+      <aside class="panel" key={game.is_over}>
         if game.is_over { <Verdict/> } else { <Notebook/> }
       </aside>
     </main>

@@ -1,5 +1,5 @@
 import test_tabs { css, wait }
-import ./playing { current_tiles, open_game, play, type_moves }
+import ./playing { current_tiles, give_up, open_game, open_trick, play, type_moves }
 
 with test_tabs
 
@@ -64,4 +64,31 @@ test "the narration follows her barks and her standard" {
   }
 
   expect tab.texts(css(".fish")) == ["6 fish"]
+}
+
+test "the longest try and its ending fit a small phone" {
+  tab = open_trick("gala-1")
+  tab.resize(340, 640)
+  play(tab, "RRRRRRRRRRTHS")
+  expect not tab.overflows_horizontally(css("html"))
+    and not tab.overflows_horizontally(css(".arena"))
+  button = tab.bounding_box("Ta-da!")
+  expect button.y + button.height <= 640.0
+  give_up(tab)
+  expect not tab.overflows_horizontally(css("html"))
+    and not tab.overflows_horizontally(css(".panel"))
+}
+
+test "the buttons stay in view on a short laptop screen, and on a phone that's on its side" {
+  tab = open_game()
+  for (width, height) in [(1366, 650), (844, 390)] {
+    tab.resize(width, height)
+    button = tab.bounding_box("Ta-da!")
+    expect button.y + button.height <= F64(height)
+  }
+}
+
+test "random clicks and reloads break nothing" {
+  tab = open_game()
+  tab.run_random_steps(60)
 }

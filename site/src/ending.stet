@@ -24,7 +24,7 @@ table nickname(move: Move) -> Str {
 
 pub view Comparison() {
   <div class="comparison">
-    <h2>"Her trick"</h2>
+    <h2 tabindex="-1" autofocus>"Her trick"</h2>
     <ol class="tiles hers">
       for at, move in game.lesson.routine key at {
         <Tile move={move} is_playing={curtain_call.position_of(:seal) == at}/>
@@ -57,7 +57,7 @@ pub view Verdict() {
 
   tries = game.lesson.finished.size.with_noun("try", "tries")
 
-  <h2 tabindex="-1" autofocus>
+  <h2>
     if game.lesson.status == :mastered { "Trained in {tries}!" } else { "Untamed after {tries}" }
   </h2>
   if not game.lesson.finished.is_empty() { <LearningCurve lesson={game.lesson}/> }
@@ -88,7 +88,7 @@ view Beliefs() {
 
   <p class="summary">
     if found.is_empty() {
-      "No superstitions: you never repeated a useless move on the way to a bark. The pigeons are baffled."
+      "No superstitions! The pigeons can't imagine how you managed it."
     } else {
       "You came to believe in {found.size.with_noun("useless flourish", "useless flourishes")}. "
       "She'd have liked those tries just as much without."

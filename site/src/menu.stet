@@ -42,9 +42,15 @@ pub view Masthead() {
     <h1>"The Seal Trains " <em>"You"</em></h1>
     <p class="fish"><Icon name={icons.fish}/>"{game.lesson.fish()} fish"</p>
     if not game.is_over {
-      <button on.click={await offer_to_give_up()}><Icon name={icons.eye}/>"Give up"</button>
+      <button aria-label="Give up" on.click={await offer_to_give_up()}>
+        <Icon name={icons.eye}/>
+        <span class="wide-only">"Give up"</span>
+      </button>
     }
-    <button on.click={choose_level()}><Icon name={icons.dices}/>"New trick"</button>
+    <button aria-label="New trick" on.click={choose_level()}>
+      <Icon name={icons.dices}/>
+      <span class="wide-only">"New trick"</span>
+    </button>
     <button
       class="icon"
       aria-label="Mute"
@@ -87,7 +93,7 @@ view Levels() {
         }
       >
         <b>{level.title}</b>
-        <span>"A trick of {level.routine_size} moves, with up to {level.move_limit} in a try"</span>
+        <span>"{level.routine_size} secret moves, and up to {level.move_limit} in a try"</span>
       </button>
     }
     <button class="ghost" on.click={close()}>"Not now"</button>

@@ -19,12 +19,16 @@ fn description() -> Text {
 fn animate(canvas: HTMLCanvasElement) {
   pen = canvas.get_context("2d") else return
   loop {
-    time = (await Window.next_frame()) / 1000.0
+    frame_ms = await Window.next_frame()
+
+    // For someone who has asked for less motion, only the moves themselves are animated.
+    is_calm = Window.matches_media("(prefers-reduced-motion: reduce)")
+    drift = if is_calm { 0.0 } else { frame_ms / 1000.0 }
     fit(canvas, pen)
     if game.is_over {
-      scene.draw_finale(pen, curtain_call.finale, game.now(), time)
+      scene.draw_finale(pen, curtain_call.finale, game.now(), drift, has_confetti: not is_calm)
     } else {
-      scene.draw(pen, game.scene, game.now(), time)
+      scene.draw(pen, game.scene, game.now(), drift)
     }
   }
 }

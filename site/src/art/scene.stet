@@ -52,7 +52,7 @@ fn Scene.seal_at(self, now: F64) -> Seal {
 // The seal turns to keep the player in view.
 fn facing(feet: Point) -> F64 { ((feet.x - rock.x) / 30.0).clamp(-1.0, 1.0) }
 
-pub fn draw_finale(pen: Pen, show: Finale, now: F64, drift: F64) {
+pub fn draw_finale(pen: Pen, show: Finale, now: F64, drift: F64, has_confetti: Bool = true) {
   pose = show.player.pose(now)
   feet = on_deck(pose.place)
   is_her_turn = show.star is some(:seal)
@@ -66,7 +66,7 @@ pub fn draw_finale(pen: Pen, show: Finale, now: F64, drift: F64) {
   seal.draw(pen, seal_in(show, now), drift)
   if feet.y >= rock.y { player.draw(pen, pose, drift, has_ball: not is_her_turn) }
   finale.draw_caption(pen, show)
-  if show.is_won { finale.draw_confetti(pen, now - show.began_at) }
+  if show.is_won and has_confetti { finale.draw_confetti(pen, now - show.began_at) }
 }
 
 // She borrows the ball for her own turn, and can hardly watch the player's flourishes.
