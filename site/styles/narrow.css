@@ -1,0 +1,106 @@
+@media (max-width: 960px) {
+  .page > main {
+    grid-template-columns: minmax(0, 1fr);
+  }
+
+  .panel {
+    contain: none;
+    overflow: clip;
+  }
+
+  .panel > footer {
+    position: static;
+  }
+}
+
+@media (max-width: 640px), (max-width: 960px) and (max-height: 500px) {
+  .page {
+    padding: 0 8px 8px;
+  }
+
+  .page > main {
+    gap: 8px;
+  }
+
+  .masthead {
+    position: relative;
+    gap: 4px;
+    min-height: 52px;
+  }
+
+  .masthead h1 {
+    font-size: min(5.2vw, 1.4rem);
+  }
+
+  .masthead button {
+    width: 36px;
+    min-width: 0;
+    padding: 0;
+  }
+
+  /* There's no room in the bar, so the count sits on the corner of the picture. */
+  .fish {
+    position: absolute;
+    inset: 60px auto auto 0;
+    padding: 2px 10px;
+    border-radius: 99px;
+    background: var(--ink);
+    font-size: 0.8rem;
+  }
+
+  .arena canvas {
+    aspect-ratio: 4 / 3;
+  }
+
+  .controls {
+    gap: 10px;
+    padding: 10px 10px 16px;
+  }
+
+  /* Two lines are kept for it, so that the buttons don't move under a finger. */
+  .narration {
+    align-content: center;
+    min-height: 2.6em;
+    font-size: 1rem;
+  }
+
+  .current {
+    --tile: 34px;
+    gap: 8px;
+  }
+
+  .current h2 {
+    font-size: 0.9rem;
+  }
+
+  .pad {
+    grid-template-columns: repeat(3, 1fr);
+  }
+
+  .pad .shortcut {
+    display: none;
+  }
+
+  .pad button {
+    height: 64px;
+  }
+
+  .comparison {
+    --tile: 38px;
+    grid-template-columns: minmax(0, 1fr);
+  }
+
+  .comparison h2 {
+    grid-row: auto;
+    text-align: left;
+  }
+}
+
+/* A phone on its side has the buttons beside the picture. */
+@media (min-width: 641px) and (max-width: 960px) and (max-height: 500px) {
+  .arena {
+    display: grid;
+    grid-template-columns: repeat(2, minmax(0, 1fr));
+    align-items: center;
+  }
+}
