@@ -85,6 +85,7 @@ test "the buttons stay in view on a short laptop screen, and on a phone that's o
     tab.resize(width, height)
     button = tab.bounding_box("Ta-da!")
     expect button.y + button.height <= F64(height)
+    expect not tab.overflows_horizontally("New trick")
   }
 }
 

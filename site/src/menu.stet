@@ -44,12 +44,12 @@ pub view Masthead() {
     if not game.is_over {
       <button aria-label="Give up" on.click={await offer_to_give_up()}>
         <Icon name={icons.eye}/>
-        <span class="wide-only">"Give up"</span>
+        <span>"Give up"</span>
       </button>
     }
     <button aria-label="New trick" on.click={choose_level()}>
       <Icon name={icons.dices}/>
-      <span class="wide-only">"New trick"</span>
+      <span>"New trick"</span>
     </button>
     <button
       class="icon"

@@ -38,6 +38,10 @@
     padding: 0;
   }
 
+  .masthead button span {
+    display: none;
+  }
+
   /* There's no room in the bar, so the count sits on the corner of the picture. */
   .fish {
     position: absolute;
