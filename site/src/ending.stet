@@ -14,12 +14,19 @@ table Section | title: Str {
   tries       | "Every try"
 }
 
-table nickname(move: Move) -> Str {
-  :left   => "The Sinister Shuffle"
-  :right  => "The Righteous Sidestep"
-  :spin   => "The Lucky Twirl"
-  :bow    => "The Needless Grovel"
-  :header => "The Hopeful Bonk"
+// A superstition takes a word from each of its two moves, so no two have the same name.
+table nickname_words(move: Move) -> (Str, Str) {
+  :left   => ("Sinister", "Shuffle")
+  :right  => ("Righteous", "Sidestep")
+  :spin   => ("Lucky", "Twirl")
+  :bow    => ("Solemn", "Grovel")
+  :header => ("Hopeful", "Bonk")
+}
+
+fn nickname(superstition: Superstition) -> Text {
+  (adjective, _) = nickname_words(superstition.leads_to)
+  (_, noun) = nickname_words(superstition.move)
+  "The {adjective} {noun}"
 }
 
 pub view Comparison() {
@@ -108,7 +115,7 @@ view Belief(superstition: Superstition) {
       <Tile move={superstition.move} is_flourish={true}/>
       <Tile move={superstition.leads_to}/>
     </ol>
-    <h3>{nickname(superstition.move)}</h3>
+    <h3>{nickname(superstition)}</h3>
     <p>
       "An extra {superstition.move.noun} before the {superstition.leads_to.noun}, "
       "in tries {attempts.map(at => "{at + 1}").join(", ")}. "

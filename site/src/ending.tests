@@ -23,7 +23,7 @@ test "the ending shows her trick, the player's version and every superstition" {
   expect tab.texts(css(".comparison p"))
     == ["Spin, Step left, Bow, Header", "4 of her 4 moves, and 2 flourishes"]
   expect tab.has_text(css(".summary"), "You came to believe in 2 useless flourishes.")
-  expect tab.texts(css(".belief h3")) == ["The Righteous Sidestep", "The Needless Grovel"]
+  expect tab.texts(css(".belief h3")) == ["The Lucky Sidestep", "The Lucky Grovel"]
   expect tab.texts(css(".belief p")) == [
     "An extra right step before the spin, in tries 1, 2, 4. Outgrown.",
     "An extra bow before the spin, in tries 4, 5, 6. Believed to the end.",
