@@ -53,3 +53,10 @@ test "saved text that can't be read doesn't stop the game" {
   play(tab, "S")
   expect current_tiles(tab) == ["Spin, bark"]
 }
+
+test "the game goes on when nothing can be saved" {
+  tab = open_game()
+  tab.set_storage_full(true)
+  play(tab, "SLTSL")
+  expect current_tiles(tab) == ["Spin", "Step left, bark"]
+}

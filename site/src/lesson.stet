@@ -22,6 +22,9 @@ pub type Lesson {
   claim @current.routine == @routine and @coach.routine_size == @routine.size
   claim every attempt in @finished { attempt.routine == @routine }
   claim @current.moves.size <= @move_limit
+  // Nobody is told that they've mastered the trick until they've done all of it twice.
+  claim (@status == :mastered)
+    == (@finished.count(it => most_in_order(it.routine, it.moves) == it.routine.size) >= 2)
 
 pub fn Lesson.new(routine: [Move], move_limit: Int) -> Lesson {
   require 1 <= routine.size <= move_limit
@@ -34,8 +37,6 @@ pub fn Lesson.new(routine: [Move], move_limit: Int) -> Lesson {
 pub fn Lesson.must_finish(self) -> Bool {
   @current.moves.size == @move_limit or @current.is_whole()
 }
-
-pub fn Lesson.wholes(self) -> Int { @finished.count(attempt => attempt.is_whole()) }
 
 // She throws a fish with every bark.
 pub fn Lesson.fish(self) -> Int { @finished.sum(attempt => attempt.barks()) + @current.barks() }
@@ -66,11 +67,16 @@ pub fn Lesson.perform(edit self, move: Move) -> Bool {
 pub fn Lesson.finish_attempt(edit self) {
   spec has_begun = old @status == :learning and not old @current.moves.is_empty()
   claim if has_begun {
-    @finished == old @finished + [old @current]
-      and @current.moves.is_empty()
-      and (@status == :mastered) == (@wholes() >= 2)
+    @finished == old @finished + [old @current] and @current.moves.is_empty()
   } else {
     identical(self, old self)
+  }
+
+  // She never asks for more after a silent try, or for less after one that she barked at.
+  claim if old @current.is_rewarded() {
+    old @coach.standard <= @coach.standard <= old @coach.standard + 1
+  } else {
+    old @coach.standard - 1 <= @coach.standard <= old @coach.standard
   }
 
   if @status != :learning or @current.moves.is_empty() { return }
@@ -79,7 +85,7 @@ pub fn Lesson.finish_attempt(edit self) {
   @finished.push(@current)
   @current = Attempt(@routine, coach.standard)
   @coach = coach
-  if @wholes() >= wholes_to_master { @status = :mastered }
+  if @finished.count(attempt => attempt.is_whole()) >= wholes_to_master { @status = :mastered }
 }
 
 // Ends the lesson early. A try that was under way still goes in the record, and may even win.

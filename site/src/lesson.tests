@@ -39,7 +39,7 @@ fn tries_to_master(trick: Trick) -> Int {
   var ritual = List<Move>(), best = 0
   while lesson.status == :learning and lesson.finished.size < 500 {
     var plan = copy ritual
-    if lesson.wholes() == 0 {
+    if best < lesson.routine.size {
       if plan.size > lesson.move_limit - 2 { _ = plan.remove(rng.below(plan.size)) }
       for _ in 0..min(3, lesson.move_limit - plan.size) {
         plan.insert(rng.below(plan.size + 1), Move.all[rng.below(Move.all.size)])
