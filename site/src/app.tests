@@ -1,5 +1,5 @@
 import test_tabs { css, wait }
-import ./playing { current_tiles, give_up, open_game, open_trick, play, type_moves }
+import ./playing { current_tiles, current_title, give_up, open_game, open_trick, play, type_moves }
 
 with test_tabs
 
@@ -10,7 +10,7 @@ test "the buttons and the keys make the same five moves" {
   expect current_tiles(tab) == ["Header, bark", "Bow", "Step right", "Step left", "Spin"]
   tab.click("Ta-da!")
   play(tab, "HBRLS")
-  expect tab.is_visible("Try 2")
+  expect current_title(tab) == "Try 2"
   expect current_tiles(tab) == ["Header, bark", "Bow", "Step right", "Step left", "Spin"]
 }
 
@@ -29,21 +29,21 @@ test "a full try ends by itself, and moves past the limit don't spill into the n
   type_moves(tab, "RRRRRRRRSS")
   expect current_tiles(tab).size == 8 and tab.attribute("Spin", "aria-disabled") == "true"
   wait(6s)
-  expect tab.is_visible("Try 2") and current_tiles(tab) == []
+  expect current_title(tab) == "Try 2" and current_tiles(tab) == []
 }
 
 test "the whole trick ends a try, and the next can be typed ahead" {
   tab = open_game()
   play(tab, "SLBHRRTR")
-  expect tab.is_visible("Try 2") and current_tiles(tab) == ["Step right"]
+  expect current_title(tab) == "Try 2" and current_tiles(tab) == ["Step right"]
 }
 
 test "Ta-da does nothing before a move, and ends one try when it's pressed twice" {
   tab = open_game()
   play(tab, "T")
-  expect tab.is_visible("Try 1")
+  expect current_title(tab) == "Try 1"
   play(tab, "RTT")
-  expect tab.is_visible("Try 2")
+  expect current_title(tab) == "Try 2"
 }
 
 test "the narration follows her barks and her standard" {
@@ -92,4 +92,13 @@ test "the buttons stay in view on a short laptop screen, and on a phone that's o
 test "random clicks and reloads break nothing" {
   tab = open_game()
   tab.run_random_steps(60)
+}
+
+test "a key that's held down makes one move" {
+  tab = open_game()
+  tab.key_down("right")
+  for _ in 0..3 { tab.key_repeat("right") }
+  tab.key_up("right")
+  wait(3s)
+  expect current_tiles(tab) == ["Step right"]
 }

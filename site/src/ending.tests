@@ -72,3 +72,10 @@ test "keys make no moves while she asks about giving up, and the try goes on aft
   play(tab, "R")
   expect current_tiles(tab) == ["Spin, bark", "Step right"]
 }
+
+test "a silent last try doesn't mean that a belief was outgrown" {
+  tab = open_game()
+  play(tab, "RSTRSTHT")
+  give_up(tab)
+  expect tab.texts(css(".belief b")) == ["Believed to the end."]
+}

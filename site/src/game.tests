@@ -1,5 +1,5 @@
 import test_tabs { css, wait }
-import ./playing { current_tiles, open_game, open_trick, play, type_moves }
+import ./playing { current_tiles, current_title, open_game, open_trick, play, type_moves }
 
 with test_tabs
 
@@ -27,12 +27,12 @@ test "coming back resumes an unfinished lesson, and deals a new trick after a fi
   tab = open_game()
   play(tab, "ST")
   tab.visit("/")
-  expect tab.address() == "/?trick=matinee-12" and tab.is_visible("Try 2")
+  expect tab.address() == "/?trick=matinee-12" and current_title(tab) == "Try 2"
   playing.give_up(tab)
   tab.reload()
   expect tab.is_visible("Untamed after 1 try")
   tab.visit("/")
-  expect tab.address() != "/?trick=matinee-12" and tab.is_visible("Try 1")
+  expect tab.address() != "/?trick=matinee-12" and current_title(tab) == "Try 1"
 }
 
 test "two tabs can each work on a trick at once" {

@@ -1,5 +1,5 @@
 import test_tabs { css, wait }
-import ./playing { current_tiles, give_up, open_game, open_trick, play, type_moves }
+import ./playing { current_tiles, current_title, give_up, open_game, open_trick, play, type_moves }
 
 with test_tabs
 
@@ -10,12 +10,14 @@ test "a new trick starts afresh, even in the middle of a move" {
   tab.click("New trick")
   tab.click("Gala")
   wait(5s)
-  expect tab.is_visible("Try 1") and current_tiles(tab) == [] and tab.count(css(".slot")) == 10
+  expect current_title(tab) == "Try 1"
+    and current_tiles(tab) == []
+    and tab.count(css(".slot")) == 10
   expect tab.texts(css(".fish")) == ["0 fish"]
   expect (tab.attribute(css("canvas"), "aria-label") else "").ends_with("wants 1 of 6 moves.")
   expect tab.address().starts_with("/?trick=gala-")
   play(tab, "RT")
-  expect tab.is_visible("Try 2")
+  expect current_title(tab) == "Try 2"
 }
 
 test "backing out of a new trick keeps the lesson" {
@@ -24,7 +26,7 @@ test "backing out of a new trick keeps the lesson" {
   tab.click("New trick")
   expect tab.is_visible("You'll leave this lesson without seeing her trick.")
   tab.click("Not now")
-  expect tab.is_visible("Try 2") and tab.address() == "/?trick=matinee-12"
+  expect current_title(tab) == "Try 2" and tab.address() == "/?trick=matinee-12"
 }
 
 test "the ending offers a link to the same trick, and another lesson" {
@@ -41,7 +43,7 @@ test "the ending offers a link to the same trick, and another lesson" {
 
 test "an address that names no trick gets a new one" {
   tab = open_trick("opera-x")
-  expect tab.address().starts_with("/?trick=matinee-") and tab.is_visible("Try 1")
+  expect tab.address().starts_with("/?trick=matinee-") and current_title(tab) == "Try 1"
 }
 
 test "the help can be read again in the middle of a lesson" {

@@ -36,3 +36,6 @@ pub fn give_up(tab: BrowserTab) {
 pub fn win_superstitiously(tab: BrowserTab) {
   for moves in ["RST", "RSBT", "HHT", "RBSLBT", "BSLBH", "BSLHBH"] { play(tab, moves) }
 }
+
+// The notebook names tries too, so this reads just the heading of the one in hand.
+pub fn current_title(tab: BrowserTab) -> Text { tab.texts(css(".current h2")).join("") }

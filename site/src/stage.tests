@@ -1,6 +1,6 @@
 // These read the canvas's own pixels.
 import test_tabs { BrowserTab, TestColor, css, wait }
-import ./playing { open_game, play, type_moves }
+import ./playing { give_up, open_game, play, type_moves }
 
 with test_tabs
 
@@ -18,6 +18,7 @@ fn color(tab: BrowserTab, x: F64, y: F64) -> TestColor {
 fn is_coral(pixel: TestColor) -> Bool { (pixel.r, pixel.g, pixel.b) == (232, 85, 62) }
 fn is_gold(pixel: TestColor) -> Bool { (pixel.r, pixel.g, pixel.b) == (255, 200, 61) }
 fn is_navy(pixel: TestColor) -> Bool { (pixel.r, pixel.g, pixel.b) == (39, 73, 109) }
+fn is_seal(pixel: TestColor) -> Bool { (pixel.r, pixel.g, pixel.b) == (102, 120, 140) }
 
 // The notch that the flag is at, counting from the bottom.
 fn flag_notch(tab: BrowserTab) -> Int? {
@@ -62,4 +63,30 @@ test "steps take the player around the pool, and Ta-da brings them back" {
   expect is_navy(color(tab, 670.0, 449.0)) and not is_navy(color(tab, 290.0, 449.0))
   play(tab, "T")
   expect is_navy(color(tab, 290.0, 449.0)) and not is_navy(color(tab, 670.0, 449.0))
+}
+
+// A strip of pixels through the number on the flag, while that's at the second notch.
+fn flag_number(tab: BrowserTab) -> List<Bool> {
+  List.filled_by(16, at => color(tab, 614.0 + 2.0 * F64(at), 240.0).b > 150)
+}
+
+test "a reload draws the player and the flag's number as they were" {
+  tab = open_game()
+  play(tab, "SLTLRRRRRR")
+  number = flag_number(tab)
+  tab.reload()
+  wait(1s)
+  expect number.has(true) and flag_number(tab) == number
+  expect is_navy(color(tab, 670.0, 449.0))
+}
+
+test "in the curtain call, the seal herself takes the trick's left step" {
+  tab = open_game()
+  give_up(tab)
+  tab.set_frame_rate(10)
+  wait(2100ms)
+  before = color(tab, 400.0, 308.0)
+  wait(2200ms)
+  after = color(tab, 400.0, 308.0)
+  expect not is_seal(before) and is_seal(after)
 }
