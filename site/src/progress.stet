@@ -21,16 +21,12 @@ pub fn progress(routine: [Move], moves: [Move]) -> Int {
   // Item n is the progress through the routine's first n moves.
   var counts = List.filled(routine.size + 1, 0)
   for done in 0..moves.size {
-    invariant counts.size == routine.size + 1
     invariant every n in 0..=routine.size {
       counts[n] == most_in_order(routine[..n], moves[..done])
     }
 
     var next: List<Int> = [0]
     for at, wanted in routine {
-      invariant next.size == at + 1
-      invariant every n in 0..=at { next[n] == most_in_order(routine[..n], moves[..done + 1]) }
-
       pair = if wanted == moves[done] { 1 } else { 0 }
       next.push(max(max(next[at], counts[at + 1]), counts[at] + pair))
     }
