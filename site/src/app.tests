@@ -90,6 +90,7 @@ test "the buttons stay in view on a short laptop screen, and on a phone that's o
 }
 
 test "random clicks and reloads break nothing" {
+  set_time_limit(120s)
   tab = open_game()
   tab.run_random_steps(60)
 }
