@@ -22,8 +22,13 @@ pub fn Attempt.new(routine: [Move], standard: Int) -> Attempt {
 
 pub fn Attempt.progress(self) -> Int { progress(@routine, @moves) }
 pub fn Attempt.is_whole(self) -> Bool { @progress() == @routine.size }
-pub fn Attempt.is_rewarded(self) -> Bool { @is_barked.has(true) }
 pub fn Attempt.barks(self) -> Int { @is_barked.count(it => it) }
+
+pub fn Attempt.is_rewarded(self) -> Bool {
+  claim result == (most_in_order(@routine, @moves) >= @standard)
+
+  @is_barked.has(true)
+}
 
 // Adds a move, and returns whether she barks at it.
 pub fn Attempt.perform(edit self, move: Move) -> Bool {
