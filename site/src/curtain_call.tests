@@ -1,5 +1,5 @@
 import test_tabs { BrowserTab, css, wait }
-import ./playing { give_up, open_game, play }
+import ./playing { give_up, open_game, open_trick, play }
 
 with test_tabs
 
@@ -39,6 +39,19 @@ test "she performs her trick, and then the player performs theirs" {
     "Ta-da!",
     "Ta-da!",
     "Same time tomorrow?",
+  ]
+}
+
+test "where either of two moves would have done, the later is the needless one" {
+  tab = open_trick("gala-3")
+  play(tab, "BRST")
+  give_up(tab)
+  wait(100ms)
+  expect watch(tab, 13).last_items(4) == [
+    "What you did",
+    "Bow [Bow, bark]",
+    "A needless right step [Step right, flourish]",
+    "Spin [Spin, bark]",
   ]
 }
 

@@ -1,5 +1,7 @@
-import test_tabs { css, wait }
-import ./playing { current_tiles, give_up, open_game, play, type_moves, win_superstitiously }
+import test_tabs { BrowserTab, css, wait }
+import ./playing {
+  current_tiles, give_up, open_game, open_trick, play, type_moves, win_superstitiously,
+}
 
 with test_tabs
 
@@ -78,4 +80,76 @@ test "a silent last try doesn't mean that a belief was outgrown" {
   play(tab, "RSTRSTHT")
   give_up(tab)
   expect tab.texts(css(".belief b")) == ["Believed to the end."]
+}
+
+// Makes these tries in a fresh lesson, and gives up.
+fn ending_after(code: Str, tries: List<Text>) -> BrowserTab {
+  tab = open_trick(code)
+  for moves in tries { play(tab, "{moves}T") }
+  give_up(tab)
+  tab
+}
+
+// The tiles of each try under "Every try".
+fn review(tab: BrowserTab) -> List<List<Text>> {
+  tab.click("Every try")
+  List.filled_by(tab.count(css(".entry")), at => tab.texts(css(".entry:nth-child({at + 1}) .tile")))
+}
+
+// In gala-3, a bow and a spin are two of her moves in order, and so are a right step and a spin.
+fn expect_lucky_sidestep(tab: BrowserTab) {
+  expect tab.texts(css(".hers .tile")) == ["Step right", "Spin", "Bow", "Spin", "Header", "Bow"]
+  expect tab.texts(css(".yours .tile")) == ["Bow", "Step right, flourish", "Spin, bark"]
+  expect tab.texts(css(".belief h3")) == ["The Lucky Sidestep"]
+  expect tab.texts(css(".belief p"))
+    == ["An extra right step before the spin, in tries 1, 2. Believed to the end."]
+  expect tab.texts(css(".fish")) == ["3 fish"]
+  expect review(tab) == [
+    ["Bow, bark", "Step right, flourish", "Spin, bark"],
+    ["Bow", "Step right, flourish", "Spin, bark"],
+  ]
+}
+
+test "where either of two moves would have done, the later is the superstition" {
+  expect_lucky_sidestep(ending_after("gala-3", ["BRS", "BRS"]))
+}
+
+test "a lesson that was saved earlier is marked by the same rule" {
+  tab = open_trick("gala-3")
+  tries = `[["bow","right","spin"],["bow","right","spin"]]`
+  entry = `{"trick_code":"gala-3","finished":` + tries + `,"current":[],"is_given_up":true}`
+  tab.store(:local, "lessons", `{"entries":[` + entry + "]}")
+  tab.reload()
+  expect_lucky_sidestep(tab)
+}
+
+test "two tries that begin alike can have different flourishes, and so no superstition" {
+  tab = ending_after("gala-3", ["BRS", "BRSBS"])
+  expect tab.has_text(css(".summary"), "No superstitions") and tab.count(css(".belief")) == 0
+  expect review(tab) == [
+    ["Bow, bark", "Step right, flourish", "Spin, bark"],
+    ["Bow, flourish", "Step right", "Spin, bark", "Bow, bark", "Spin, bark"],
+  ]
+  expect tab.texts(css(".entry p")) == ["Try 1 · wanted 1 · got 2", "Try 2 · wanted 2 · got 4"]
+}
+
+test "an early move counts even where it stands for a late one of hers" {
+  tab = ending_after("matinee-7", ["SLH"])
+  expect tab.texts(css(".hers .tile")) == ["Step left", "Header", "Spin", "Header"]
+  expect review(tab) == [["Spin, bark", "Step left, flourish", "Header, bark"]]
+  expect tab.texts(css(".entry p")) == ["Try 1 · wanted 1 · got 2"]
+}
+
+test "a move that she barked at is a flourish if an earlier one does as well" {
+  tab = ending_after("gala-2", ["SHBS"])
+  expect tab.texts(css(".hers .tile")) == ["Header", "Bow", "Spin", "Bow", "Spin", "Header"]
+  expect review(tab) == [["Spin, bark", "Header, bark, flourish", "Bow", "Spin, bark"]]
+  expect tab.texts(css(".entry p")) == ["Try 1 · wanted 1 · got 3"]
+}
+
+test "a move that she barked at is a flourish if the full progress can't be reached with it" {
+  expect review(ending_after("matinee-12", ["HSL", "SSL"])) == [
+    ["Header, bark, flourish", "Spin", "Step left, bark"],
+    ["Spin", "Spin, flourish", "Step left, bark"],
+  ]
 }

@@ -17,9 +17,16 @@ test "of two moves that could each be spared, only one is a flourish" {
   expect marks("SBH", "BSH") == "x.x"
 }
 
+test "the earliest moves count, whichever of the routine's they stand for" {
+  expect marks("RSBSHB", "BRS") == "x.x"
+  expect marks("LHSH", "SLH") == "x.x"
+  expect marks("HBSBSH", "SHBS") == "x.xx"
+}
+
 test "a move that once seemed to help can turn out to be a flourish" {
   expect marks("SBH", "H") == "x"
   expect marks("SBH", "HSB") == ".xx"
+  expect marks("RSBSHB", "BRSBS") == ".xxxx"
 }
 
 test "dropping any or all flourishes keeps the progress" (wanted: List<Move>, made: List<Move>) {
