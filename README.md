@@ -31,8 +31,10 @@ The brief gives the three in bold. The rest is how this page reads them.
 - A try ends at Ta-da, when it's full, or as soon as it has the whole trick in it. Ta-da with no moves isn't a try.
 
 **A move is called a superstition only if removing it loses no progress.**
-- A *flourish* is a move that a try didn't need. If either of two moves would have done, only the later is a flourish.
+- A *flourish* is a move that a try didn't need. Where more than one choice of a try's moves would give its full progress, the earliest count: the first counted move is as early as it can be, then the second, and so on. Every other move is a flourish. So if either of two moves would have done, only the later is one.
+- A move that she barked at can be a flourish too, if an earlier one does as well, or if the try's full progress can't be reached with it.
 - A *superstition* is the same flourish, ahead of the same needed move, in two or more rewarded tries. So what you do after a try's last bark is never one. The ending lists them all, and marks every other flourish too.
+- The question marks under "Your version" and "Every try", the curtain call and the superstitions all follow that one choice of moves, in saved lessons too.
 
 The browser keeps your last twelve lessons. If two tabs have the same trick open, it keeps the one that moved last.
 
@@ -45,12 +47,13 @@ These hold for every routine and every sequence of moves.
 - Making a move never changes her standard. Finishing a try changes it by one at most, never upward after silence or downward after a bark. It stays between one move and the whole routine. (lesson.stet, coach.stet)
 - A lesson counts as mastered exactly when two finished tries have had the whole trick in them. (lesson.stet)
 - Any flourish can be removed from its try without losing progress. So can all of them at once, which leaves only moves that count. (flourishes.stet)
+- The moves that count are the earliest that give the try's full progress, and no flourish could have counted in place of a later move. (flourishes.stet)
 - Each superstition is a move that you really made in a rewarded try, and each time that it's cited, it could have been removed without losing progress. (superstitions.stet)
 
 ## What's only tested
 
 - Counting the two hits that raise her standard, and the three misses that lower it.
-- That the list of superstitions is complete, and groups and orders them as described.
+- That the list of superstitions follows that earliest choice, is complete, and groups and orders them as described.
 - Dealing a routine, and saving and restoring a lesson.
 - All that the page shows and does. Tests play it in Chromium, and read back the tiles, the notebook, the narration, the ending, the chart and some of the canvas's pixels. They try interrupted moves, typing ahead, reloads, two tabs and small screens.
 - That it can be won. A simulated player who only tinkers blindly masters a typical trick of each size.
@@ -68,5 +71,6 @@ It's in site/src, with each file's tests beside it.
 | State and timing | game, curtain_call, sound |
 | Views | app, menu, stage, controls, tiles, notebook, ending, chart |
 | The canvas's drawings | art/ |
+| Lemmas for the claims in flourishes | proofs/ |
 
 The page uses Stet's look, icons, dialog, toasts, tabs, tooltips and shortcuts. It leaves extra/data_table, because the notebook is a running list of tile strips, with no columns to sort or filter. It leaves extra/sortable, because moves are performed as they're chosen and can't be rearranged.

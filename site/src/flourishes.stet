@@ -1,6 +1,8 @@
 // Sorts the moves of a try into those that counted and the flourishes that didn't.
 import ./moves { Move }
-import ./progress { is_within, most_in_order, progress }
+import ./progress { is_within, misses_nothing, most_in_order, progress }
+
+part proofs/flourishes
 
 pub spec fn can_be_removed(routine: [Move], moves: [Move], at: Int) -> Bool {
   0 <= at < moves.size
@@ -30,6 +32,15 @@ spec fn is_as_early(choice: [Bool], other: [Bool]) -> Bool {
   }
 }
 
+// Whether it's as early as every full choice, even one for just the start of the routine.
+spec fn is_earliest(routine: [Move], moves: [Move], choice: [Bool]) -> Bool {
+  every size in 0..=routine.size {
+    every other: List<Bool> {
+      if is_full_choice(routine[..size], moves, other) { is_as_early(choice, other) }
+    }
+  }
+}
+
 // The same choice, with the move at `at` counted in place of the one at `later`.
 spec fn swapped(choice: [Bool], at: Int, later: Int) -> [Bool] {
   require 0 <= at < later < choice.size
@@ -37,8 +48,8 @@ spec fn swapped(choice: [Bool], at: Int, later: Int) -> [Bool] {
   choice[..at] + [true] + choice[at + 1..later] + [false] + choice[later + 1..]
 }
 
-// Says of each move whether it counted. Where either of two moves would have done, the earlier one
-// counts, since the later one added nothing when it was made.
+// Says of each move whether it counted. Where more than one choice of moves would give the full
+// progress, the earliest count.
 pub fn mark_counted(routine: [Move], moves: [Move]) -> List<Bool> {
   claim result.size == moves.size
 
@@ -51,9 +62,7 @@ pub fn mark_counted(routine: [Move], moves: [Move]) -> List<Bool> {
   claim is_within(kept(moves, result), routine) and is_within(kept(moves, result), moves)
 
   // Of all the choices of moves that would give the full progress, this is the earliest.
-  claim every other: List<Bool> {
-    if is_full_choice(routine, moves, other) { is_as_early(result, other) }
-  }
+  claim is_earliest(routine, moves, result)
 
   // So no flourish could have counted in place of a later move.
   claim every at in 0..moves.size {
@@ -67,13 +76,23 @@ pub fn mark_counted(routine: [Move], moves: [Move]) -> List<Bool> {
   if moves.is_empty() { return [] }
   earlier = moves[..moves.size - 1]
   if progress(routine, earlier) == progress(routine, moves) {
-    return mark_counted(routine, earlier) + [false]
+    marks = mark_counted(routine, earlier)
+    proof passing_move(routine, moves, marks)
+    return marks + [false]
   }
 
+  // The last move counts. It stands for the latest of her moves that it can, which leaves the most
+  // of the routine for the moves before it to choose from.
   routine_rest = routine[..routine.size - 1]
-  if progress(routine_rest, moves) == progress(routine, moves) {
-    return mark_counted(routine_rest, moves)
+  if routine[routine.size - 1] != moves[moves.size - 1] {
+    marks = mark_counted(routine_rest, moves)
+    proof passing_wanted(routine, moves, marks)
+    return marks
   }
 
-  mark_counted(routine_rest, earlier) + [true]
+  marks = mark_counted(routine_rest, earlier)
+  proof grows_by_one(routine_rest, moves)
+  proof grows_by_one(routine, earlier)
+  proof pairing(routine, moves, marks)
+  marks + [true]
 }
