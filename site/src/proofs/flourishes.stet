@@ -16,6 +16,7 @@ proof fn grows_by_one(routine: [Move], moves: [Move]) {
   grows_by_one(routine, moves[..moves.size - 1])
 }
 
+// The start of a routine never gives more progress than the whole of it.
 proof fn start_gives_no_more(routine: [Move], moves: [Move], size: Int) {
   require 0 <= size <= routine.size
 
@@ -60,24 +61,16 @@ proof fn leads_before_last(
   kept_is_within(moves[..last], other[..last])
   if not other[last] {
     misses_nothing(earlier, routine[..size], moves[..last])
-    prove is_full_choice(routine[..room][..size], moves[..last], other[..last])
   } else if routine[size - 1] == moves[last] and is_within(earlier, routine[..size - 1]) {
-    misses_nothing(earlier, routine[..size - 1], moves[..last])
+    // The last move stood for the last of hers, so the others are a full choice for the rest.
     prove is_full_choice(routine[..room][..size - 1], moves[..last], other[..last])
   } else {
     kept_is_within(moves, other)
-    misses_nothing(kept(moves, other), routine[..size - 1], moves)
     leads_before_last(routine, moves, marks, room, other, size - 1)
   }
 }
 
-proof fn stays_as_early(choice: [Bool], is_counted: Bool, other: [Bool]) {
-  require not other.is_empty() and is_as_early(choice, other[..other.size - 1])
-  require (choice + [is_counted]).count(it => it) >= other.count(it => it)
-
-  claim is_as_early(choice + [is_counted], other)
-}
-
+// The marks stay the earliest when a last move that adds no progress is a flourish.
 proof fn passing_move(routine: [Move], moves: [Move], marks: [Bool]) {
   require not moves.is_empty() and marks.size == moves.size - 1
   require is_earliest(routine, moves[..moves.size - 1], marks)
@@ -94,10 +87,10 @@ proof fn passing_move(routine: [Move], moves: [Move], marks: [Bool]) {
     leads_before_last(routine, moves, marks, routine.size, other, size)
     kept_is_within(moves, other)
     start_gives_no_more(routine, moves, size)
-    stays_as_early(marks, false, other)
   }
 }
 
+// They do when the last move has to count, and her last move is passed over for being different.
 proof fn passing_wanted(routine: [Move], moves: [Move], marks: [Bool]) {
   require not moves.is_empty() and not routine.is_empty()
   require routine[routine.size - 1] != moves[moves.size - 1]
@@ -106,7 +99,6 @@ proof fn passing_wanted(routine: [Move], moves: [Move], marks: [Bool]) {
 
   claim is_earliest(routine, moves, marks)
 
-  rest = routine[..routine.size - 1]
   prove every size in 0..=routine.size {
     every other: List<Bool> {
       if is_full_choice(routine[..size], moves, other) { is_as_early(marks, other) }
@@ -115,13 +107,11 @@ proof fn passing_wanted(routine: [Move], moves: [Move], marks: [Bool]) {
     if size == routine.size {
       kept_is_within(moves[..moves.size - 1], other[..moves.size - 1])
       misses_nothing(kept(moves, other), routine, moves[..moves.size - 1])
-      prove is_full_choice(rest[..rest.size], moves, other)
-    } else {
-      prove is_full_choice(rest[..size], moves, other)
     }
   }
 }
 
+// And they do when the last move has to count, and stands for her last.
 proof fn pairing(routine: [Move], moves: [Move], marks: [Bool]) {
   require not moves.is_empty() and not routine.is_empty() and marks.size == moves.size - 1
   require most_in_order(routine, moves[..moves.size - 1]) < most_in_order(routine, moves)
@@ -142,6 +132,5 @@ proof fn pairing(routine: [Move], moves: [Move], marks: [Bool]) {
     leads_before_last(routine, moves, marks, rest.size, other, size)
     kept_is_within(moves, other)
     start_gives_no_more(routine, moves, size)
-    stays_as_early(marks, true, other)
   }
 }
