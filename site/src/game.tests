@@ -3,6 +3,21 @@ import ./playing { current_tiles, current_title, open_game, open_trick, play, ty
 
 with test_tabs
 
+// trick.tests pins the deal as native code, and the page deals in JavaScript.
+test "an address names the same routine in the browser, up to the largest number" {
+  for (code, routine) in [
+    ("rehearsal-0", "Step right, Header, Spin"),
+    ("matinee-999999", "Bow, Step right, Spin, Bow"),
+    ("gala-2147483648", "Header, Step left, Bow, Spin, Header, Bow"),
+    ("gala-4294967295", "Step left, Bow, Spin, Step right, Spin, Header"),
+  ] {
+    tab = open_trick(code)
+    playing.give_up(tab)
+    expect tab.address() == "/?trick={code}" and tab.texts(css(".comparison p")) == [routine]
+    tab.close()
+  }
+}
+
 test "a reload keeps the notebook, the standard and the try in hand" {
   tab = open_game()
   play(tab, "SLTRSB")
