@@ -17,9 +17,18 @@ const deck: List<Move> = [:left, :right, :spin, :spin, :bow, :bow, :header, :hea
 
 // Deals the routine from the deck, with no move twice running.
 pub fn Trick.routine(self) -> List<Move> {
+  claim never panics
+  claim result.size == @level.routine_size
+  claim every at in 1..result.size { result[at] != result[at - 1] }
+
   var rng = random.stream(@number, Int(@level)), cards = deck, routine = List<Move>()
   rng.shuffle(edit cards)
   for _ in 0..@level.routine_size {
+    // At least three cards are left, and no move has more than two.
+    invariant every move: Move { cards.count(card => card == move) <= 2 }
+
+    prove if routine.last() is some(last) { cards.count(card => card == last) < cards.size }
+
     next = cards.find_where(card => routine.last() != card) else panic("the deck is too small")
     routine.push(cards.remove(next))
   }
@@ -34,3 +43,6 @@ pub fn from_code(code: Str) -> Trick? {
   (name, some(digits)) = code.cut('-') else return none
   Trick { level: try Level.from_name(name), number: try u32.of(try digits.to_int()) }
 }
+
+// A code leads back to its own trick, so no two tricks share a link or a saved lesson.
+pub proof fn code_reads_back(trick: Trick) { claim from_code(trick.code()) == trick }
