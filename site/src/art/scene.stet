@@ -25,6 +25,9 @@ pub data Scene {
 
 // `now` is the time that the scene's acts go by. `drift` moves what only decorates the picture.
 pub fn draw(pen: Pen, scene: Scene, now: F64, drift: F64) {
+  // The player sways by `drift` on both sides of the pool, and the tests look at just the near one.
+  claim before player.draw(time: time) { identical(time, drift) }
+
   pose = scene.player.pose(now)
   is_behind = on_deck(pose.place).y < rock.y
   bark_age = now - scene.barked_at
@@ -53,6 +56,8 @@ fn Scene.seal_at(self, now: F64) -> Seal {
 fn facing(feet: Point) -> F64 { ((feet.x - rock.x) / 30.0).clamp(-1.0, 1.0) }
 
 pub fn draw_finale(pen: Pen, show: Finale, now: F64, drift: F64, has_confetti: Bool = true) {
+  claim before player.draw(time: time) { identical(time, drift) }
+
   pose = show.player.pose(now)
   feet = on_deck(pose.place)
   is_her_turn = show.star is some(:seal)
