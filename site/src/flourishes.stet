@@ -1,6 +1,6 @@
 // Sorts the moves of a try into those that counted and the flourishes that didn't.
 import ./moves { Move }
-import ./progress { is_within, misses_nothing, most_in_order, progress }
+import ./progress { grows_by_one, is_within, misses_nothing, most_in_order, progress }
 
 part proofs/flourishes
 

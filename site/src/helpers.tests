@@ -6,7 +6,9 @@ pub fn spell(initials: Str) -> List<Move> {
   initials.bytes.map(initial => Move.all["LRSBH".find(initial) else panic("no such move")])
 }
 
-pub fn initials_of(moves: [Move]) -> Text { moves.map(move => move.name[..1].upper_ascii()).join("") }
+pub fn initials_of(moves: [Move]) -> Text {
+  moves.map(move => move.name[..1].upper_ascii()).join("")
+}
 
 // A lesson of up to eight moves a try, in which each of these tries has been made and finished.
 pub fn lesson_after(routine: Str, tries: List<Text>) -> Lesson {

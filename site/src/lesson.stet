@@ -1,5 +1,5 @@
 // A lesson is all the tries at one trick, from the first move to the ending.
-import ./attempt { Attempt }
+import ./attempt { Attempt, earns_bark }
 import ./coach { Coach }
 import ./moves { Move }
 import ./progress { most_in_order }
@@ -35,11 +35,19 @@ pub fn Lesson.new(routine: [Move], move_limit: Int) -> Lesson {
 
 // Whether the try in hand can take no more moves.
 pub fn Lesson.must_finish(self) -> Bool {
+  claim result
+    == (@current.moves.size == @move_limit
+      or most_in_order(@routine, @current.moves) == @routine.size)
+
   @current.moves.size == @move_limit or @current.is_whole()
 }
 
 // She throws a fish with every bark.
-pub fn Lesson.fish(self) -> Int { @finished.sum(attempt => attempt.barks()) + @current.barks() }
+pub fn Lesson.fish(self) -> Int {
+  claim result == (@finished + [@current]).sum(attempt => attempt.is_barked.count(it => it))
+
+  @finished.sum(attempt => attempt.barks()) + @current.barks()
+}
 
 // The latest of the tries that got furthest.
 pub fn Lesson.best_attempt(self) -> Attempt? {
@@ -58,6 +66,10 @@ pub fn Lesson.perform(edit self, move: Move) -> Bool {
 
   claim identical(self, Lesson { ..old self, current: @current })
   claim if result { most_in_order(@routine, @current.moves) >= @coach.standard }
+
+  // It reports every bark, and the same one that the notebook will show.
+  claim result == (is_open and earns_bark(@routine, @coach.standard, @current.moves))
+  claim if is_open { @current.is_barked == old @current.is_barked + [result] }
 
   if @status != :learning or @must_finish() { return false }
   @current.perform(move)

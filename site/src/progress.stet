@@ -57,3 +57,18 @@ pub proof fn misses_nothing(shared: [Move], routine: [Move], moves: [Move]) {
   misses_nothing(shared, routine, moves[..moves.size - 1])
   misses_nothing(shared[..shared.size - 1], routine[..routine.size - 1], moves[..moves.size - 1])
 }
+
+// One more move, or one more of the routine, adds at most one to the progress.
+pub proof fn grows_by_one(routine: [Move], moves: [Move]) {
+  claim if not moves.is_empty() {
+    most_in_order(routine, moves) <= most_in_order(routine, moves[..moves.size - 1]) + 1
+  }
+
+  claim if not routine.is_empty() {
+    most_in_order(routine, moves) <= most_in_order(routine[..routine.size - 1], moves) + 1
+  }
+
+  if routine.is_empty() or moves.is_empty() { return }
+  grows_by_one(routine[..routine.size - 1], moves)
+  grows_by_one(routine, moves[..moves.size - 1])
+}

@@ -1,21 +1,6 @@
 // Why mark_counted finds the earliest choice. There's a lemma for each way that it recurses.
 part of flourishes
 
-// One more move, or one more of the routine, adds at most one to the progress.
-proof fn grows_by_one(routine: [Move], moves: [Move]) {
-  claim if not moves.is_empty() {
-    most_in_order(routine, moves) <= most_in_order(routine, moves[..moves.size - 1]) + 1
-  }
-
-  claim if not routine.is_empty() {
-    most_in_order(routine, moves) <= most_in_order(routine[..routine.size - 1], moves) + 1
-  }
-
-  if routine.is_empty() or moves.is_empty() { return }
-  grows_by_one(routine[..routine.size - 1], moves)
-  grows_by_one(routine, moves[..moves.size - 1])
-}
-
 // The start of a routine never gives more progress than the whole of it.
 proof fn start_gives_no_more(routine: [Move], moves: [Move], size: Int) {
   require 0 <= size <= routine.size
