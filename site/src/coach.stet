@@ -39,7 +39,12 @@ pub fn Coach.review(edit self, progress: Int) {
 
   if progress < @standard {
     @misses_in_a_row += 1
-    if @misses_in_a_row == misses_to_ease { self = reset_to(@standard - 1, @routine_size) }
+    if @misses_in_a_row == misses_to_ease {
+      @misses_in_a_row = 0
+
+      // If she can't ask for less, the standard stays, and so does a hit that was made at it.
+      if @standard > 1 { self = reset_to(@standard - 1, @routine_size) }
+    }
   } else {
     @misses_in_a_row = 0
     @hits += 1
