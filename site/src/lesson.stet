@@ -3,6 +3,7 @@ import ./attempt { Attempt, earns_bark }
 import ./coach { Coach }
 import ./moves { Move }
 import ./progress { most_in_order }
+import ./standard { standard_after, times_met, times_missed }
 
 // Once could be a fluke.
 const wholes_to_master = 2
@@ -19,6 +20,12 @@ pub type Lesson {
 }
   // The try in hand is always judged by her current standard, so she can't change it midway.
   claim @current.standard == @coach.standard
+  // Her standard is the one that the finished tries call for, and so it was for each of them.
+  claim @coach.standard == standard_after(@finished)
+  claim every at, attempt in @finished { attempt.standard == standard_after(@finished[..at]) }
+  // Her counts are right wherever they could move it.
+  claim @coach.standard == @routine.size or @coach.hits == times_met(@finished, @coach.standard)
+  claim @coach.standard == 1 or @coach.misses_in_a_row == times_missed(@finished, @coach.standard)
   claim @current.routine == @routine and @coach.routine_size == @routine.size
   claim every attempt in @finished { attempt.routine == @routine }
   claim @current.moves.size <= @move_limit
@@ -83,6 +90,9 @@ pub fn Lesson.finish_attempt(edit self) {
   } else {
     identical(self, old self)
   }
+
+  claim @coach.standard == standard_after(@finished)
+  claim @routine == old @routine and @move_limit == old @move_limit
 
   // She never asks for more after a silent try, or for less after one that she barked at.
   claim if old @current.is_rewarded() {

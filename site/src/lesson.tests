@@ -8,6 +8,11 @@ test "each try keeps the standard that it began with" {
   expect lesson.fish() == 4
 }
 
+test "a hit at her lowest standard counts toward raising it, however long ago it was" {
+  expect lesson_after("SBHL", ["S", "R", "R", "R", "R"]).coach.standard == 1
+  expect lesson_after("SBHL", ["S", "R", "R", "R", "R", "S"]).coach.standard == 2
+}
+
 test "the whole trick has to be done twice, though not twice running" {
   expect lesson_after("SBH", ["SBH"]).status == :learning
   expect lesson_after("SBH", ["SBH", "SB", "SB"]).status == :learning
