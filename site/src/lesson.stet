@@ -10,6 +10,13 @@ const wholes_to_master = 2
 
 pub type Status = learning | mastered | given_up
 
+// Whether the try took no move after it was full, or after it had the whole trick in it.
+spec fn has_no_overrun(attempt: Attempt, move_limit: Int) -> Bool {
+  attempt.moves.size <= move_limit and every done in 0..attempt.moves.size {
+    most_in_order(attempt.routine, attempt.moves[..done]) < attempt.routine.size
+  }
+}
+
 pub type Lesson {
   pub readonly routine: List<Move>,
   pub readonly move_limit: Int,
@@ -28,13 +35,22 @@ pub type Lesson {
   claim @coach.standard == 1 or @coach.misses_in_a_row == times_missed(@finished, @coach.standard)
   claim @current.routine == @routine and @coach.routine_size == @routine.size
   claim every attempt in @finished { attempt.routine == @routine }
-  claim @current.moves.size <= @move_limit
+  claim has_no_overrun(@current, @move_limit)
+  claim every attempt in @finished {
+    not attempt.moves.is_empty() and has_no_overrun(attempt, @move_limit)
+  }
   // Nobody is told that they've mastered the trick until they've done all of it twice.
   claim (@status == :mastered)
     == (@finished.count(it => most_in_order(it.routine, it.moves) == it.routine.size) >= 2)
+  // The ending shows only finished tries, so no move is left out of it.
+  claim @status == :learning or @current.moves.is_empty()
 
 pub fn Lesson.new(routine: [Move], move_limit: Int) -> Lesson {
   require 1 <= routine.size <= move_limit
+  claim result.routine == routine and result.move_limit == move_limit
+  claim result.status == :learning
+    and result.finished.is_empty()
+    and result.current.moves.is_empty()
 
   coach = Coach(routine.size)
   Lesson { routine, move_limit, coach, current: Attempt(routine, coach.standard) }
@@ -58,6 +74,15 @@ pub fn Lesson.fish(self) -> Int {
 
 // The latest of the tries that got furthest.
 pub fn Lesson.best_attempt(self) -> Attempt? {
+  claim (result is none) == @finished.is_empty()
+  claim if result is some(best) {
+    any at in 0..@finished.size {
+      @finished[at] == best and every index, other in @finished {
+        other.progress() < best.progress() or (other.progress() == best.progress() and index <= at)
+      }
+    }
+  }
+
   most = try @finished.map(attempt => attempt.progress()).max()
   @finished.last_where(attempt => attempt.progress() == most)
 }
@@ -93,6 +118,7 @@ pub fn Lesson.finish_attempt(edit self) {
 
   claim @coach.standard == standard_after(@finished)
   claim @routine == old @routine and @move_limit == old @move_limit
+  claim (@status == :given_up) == (old @status == :given_up)
 
   // She never asks for more after a silent try, or for less after one that she barked at.
   claim if old @current.is_rewarded() {
@@ -113,6 +139,10 @@ pub fn Lesson.finish_attempt(edit self) {
 // Ends the lesson early. A try that was under way still goes in the record, and may even win.
 pub fn Lesson.give_up(edit self) {
   claim @status != :learning and (old @status != :learning or @current.moves.is_empty())
+  claim if old @status != :learning { identical(self, old self) }
+  claim @finished
+    == if old @current.moves.is_empty() { old @finished } else { old @finished + [old @current] }
+  claim @routine == old @routine and @move_limit == old @move_limit
 
   @finish_attempt()
   if @status == :learning { @status = :given_up }
