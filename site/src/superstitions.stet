@@ -3,6 +3,8 @@ import ./attempt { Attempt }
 import ./flourishes { can_be_removed, mark_counted }
 import ./moves { Move }
 
+part proofs/superstitions
+
 // A flourish that seemed to work, because it was on the way to a bark. `leads_to` is the next move
 // that did count. `attempt` and `position` say where it was, and count from 0.
 pub data Sighting { move: Move, leads_to: Move, attempt: Int, position: Int }
@@ -24,6 +26,39 @@ spec fn was_useless(attempts: [Attempt], move: Move, sighting: Sighting) -> Bool
     and can_be_removed(attempt.routine, attempt.moves, sighting.position)
 }
 
+// To a proof this is none if memory runs out, and then `find` doesn't return either.
+fn marks_of(attempt: Attempt) -> List<Bool>? { mark_counted(attempt.routine, attempt.moves) }
+
+// Whether it's a flourish of a rewarded try, going by the earliest choice of moves, and `leads_to`
+// is the first move after it that counted.
+spec fn is_sighting(attempts: [Attempt], sighting: Sighting) -> Bool {
+  attempt = attempts.get(sighting.attempt) else return false
+  is_counted = marks_of(attempt) else return false
+  attempt.is_rewarded()
+    and attempt.moves.get(sighting.position) == sighting.move
+    and any next in sighting.position + 1..attempt.moves.size {
+      is_counted[next]
+        and attempt.moves[next] == sighting.leads_to
+        and every at in sighting.position..next { not is_counted[at] }
+    }
+}
+
+spec fn is_of(sighting: Sighting, superstition: Superstition) -> Bool {
+  sighting.move == superstition.move and sighting.leads_to == superstition.leads_to
+}
+
+spec fn comes_before(sighting: Sighting, attempt: Int, position: Int) -> Bool {
+  sighting.attempt < attempt or (sighting.attempt == attempt and sighting.position < position)
+}
+
+spec fn is_in_order(sightings: [Sighting]) -> Bool {
+  every at, later in sightings {
+    every earlier in 0..at {
+      comes_before(sightings[earlier], later.attempt, later.position)
+    }
+  }
+}
+
 // The most often believed come first.
 pub fn find(attempts: [Attempt]) -> List<Superstition> {
   claim every superstition in result {
@@ -32,10 +67,62 @@ pub fn find(attempts: [Attempt]) -> List<Superstition> {
     }
   }
 
-  all = sightings_in(attempts)
+  // Each cites all the sightings of its two moves and no others, once each and in order.
+  claim every superstition in result {
+    every sighting: Sighting {
+      superstition.sightings.has(sighting)
+        == (is_sighting(attempts, sighting) and is_of(sighting, superstition))
+    }
+  }
+
+  claim every superstition in result { is_in_order(superstition.sightings) }
+
+  // It takes two tries to make a superstition, and two are always enough.
+  claim every superstition in result {
+    any sighting in superstition.sightings { sighting.attempt != superstition.sightings[0].attempt }
+  }
+
+  claim every a: Sighting {
+    every b: Sighting {
+      if is_sighting(attempts, a)
+          and is_sighting(attempts, b)
+          and a.attempt != b.attempt
+          and a.move == b.move
+          and a.leads_to == b.leads_to {
+        any superstition in result { is_of(a, superstition) }
+      }
+    }
+  }
+
+  // None is listed twice.
+  claim every later in 0..result.size {
+    every earlier in 0..later {
+      result[earlier].move != result[later].move
+        or result[earlier].leads_to != result[later].leads_to
+    }
+  }
+
+  claim every at in 1..result.size { result[at - 1].attempts().size >= result[at].attempts().size }
+
+  var found = repeated(sightings_in(attempts))
+  found.sort_by(superstition => -superstition.attempts().size)
+  found
+}
+
+// Gathers the sightings of each pair of moves that was seen in more than one try.
+fn repeated(all: [Sighting]) -> List<Superstition> {
+  claim has_groups(all, result, Move.all.size * Move.all.size)
+  claim if is_in_order(all) {
+    every group in result { is_in_order(group.sightings) }
+  }
+
   var found = List<Superstition>()
-  for move in Move.all {
-    for leads_to in Move.all {
+  for row, move in Move.all {
+    invariant has_groups(all, found, row * Move.all.size)
+
+    for column, leads_to in Move.all {
+      invariant has_groups(all, found, row * Move.all.size + column)
+
       sightings = all.filter(it => it.move == move and it.leads_to == leads_to)
       if sightings.any(it => it.attempt != sightings[0].attempt) {
         found.push(Superstition { move, leads_to, sightings })
@@ -43,18 +130,36 @@ pub fn find(attempts: [Attempt]) -> List<Superstition> {
     }
   }
 
-  found.sort_by(superstition => -superstition.attempts().size)
   found
 }
 
 fn sightings_in(attempts: [Attempt]) -> List<Sighting> {
   claim every sighting in result { was_useless(attempts, sighting.move, sighting) }
+  claim every sighting in result { is_sighting(attempts, sighting) }
+  claim every sighting: Sighting {
+    if is_sighting(attempts, sighting) { result.has(sighting) }
+  }
+
+  claim is_in_order(result)
 
   var sightings = List<Sighting>()
   for index, attempt in attempts {
+    invariant is_in_order(sightings) and every seen in sightings { seen.attempt < index }
+    invariant every seen: Sighting {
+      if is_sighting(attempts, seen) and seen.attempt < index { sightings.has(seen) }
+    }
+
     if not attempt.is_rewarded() { continue }
     is_counted = mark_counted(attempt.routine, attempt.moves)
     for position, move in attempt.moves {
+      invariant is_in_order(sightings)
+        and every seen in sightings { comes_before(seen, index, position) }
+      invariant every seen: Sighting {
+        if is_sighting(attempts, seen) and comes_before(seen, index, position) {
+          sightings.has(seen)
+        }
+      }
+
       if is_counted[position] { continue }
 
       // What comes after the last bark is only exploring.

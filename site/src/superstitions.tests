@@ -28,6 +28,20 @@ test "a move of the routine is a superstition only where it's an extra" {
   expect beliefs(["SBBH", "SBBH"]) == ["bow before header in 1 2"]
 }
 
+test "a flourish leads to the next move that counted, past any other flourishes" {
+  expect beliefs(["LRS", "RLS"]) == ["left before spin in 1 2", "right before spin in 1 2"]
+}
+
+test "a move that the earliest choice counts is no superstition, though it could be removed" {
+  expect beliefs(["SSB", "SSB"]) == []
+  expect beliefs(["SSBH", "SSBH"]) == ["spin before bow in 1 2"]
+}
+
+test "beliefs are ranked by how many tries had them, and not by how often they were made" {
+  expect beliefs(["LLLSRB", "LLLSRB", "SRBH"])
+    == ["right before bow in 1 2 3", "left before spin in 1 2"]
+}
+
 test "beliefs that were outgrown are kept, and the strongest comes first" {
   expect beliefs(["LS", "LSRB", "SRRBH", "SRBHS", "SBHS"])
     == ["right before bow in 2 3 4", "left before spin in 1 2"]
