@@ -1,6 +1,8 @@
 // Sorts the moves of a try into those that counted and the flourishes that didn't.
 import ./moves { Move }
-import ./progress { grows_by_one, is_within, misses_nothing, most_in_order, progress }
+import ./progress {
+  grows_by_one, is_within, misses_nothing, most_in_order, progress, progress_is_never_lost,
+}
 
 part proofs/flourishes
 
@@ -73,12 +75,26 @@ pub fn mark_counted(routine: [Move], moves: [Move]) -> List<Bool> {
     }
   }
 
+  // And none counts once the try has all the progress that it will get.
+  claim every at in 0..moves.size {
+    if result[at] {
+      most_in_order(routine, moves[..at]) < most_in_order(routine, moves)
+    }
+  }
+
   if moves.is_empty() { return [] }
   earlier = moves[..moves.size - 1]
   if progress(routine, earlier) == progress(routine, moves) {
     marks = mark_counted(routine, earlier)
     proof passing_move(routine, moves, marks)
     return marks + [false]
+  }
+
+  prove every at in 0..moves.size {
+    most_in_order(routine, moves[..at]) < most_in_order(routine, moves)
+  } by {
+    progress_is_never_lost(routine, moves, moves.size - 1)
+    progress_is_never_lost(routine, earlier, at)
   }
 
   // The last move counts. It stands for the latest of her moves that it can, which leaves the most

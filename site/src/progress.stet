@@ -72,3 +72,14 @@ pub proof fn grows_by_one(routine: [Move], moves: [Move]) {
   grows_by_one(routine[..routine.size - 1], moves)
   grows_by_one(routine, moves[..moves.size - 1])
 }
+
+// Later moves never take progress away.
+pub proof fn progress_is_never_lost(routine: [Move], moves: [Move], done: Int) {
+  require 0 <= done <= moves.size
+
+  claim most_in_order(routine, moves[..done]) <= most_in_order(routine, moves)
+
+  if done < moves.size {
+    progress_is_never_lost(routine, moves[..moves.size - 1], done)
+  }
+}

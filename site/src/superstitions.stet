@@ -2,6 +2,7 @@
 import ./attempt { Attempt }
 import ./flourishes { can_be_removed, mark_counted }
 import ./moves { Move }
+import ./progress { most_in_order }
 
 part proofs/superstitions
 
@@ -14,6 +15,16 @@ pub data Superstition { move: Move, leads_to: Move, sightings: List<Sighting> }
 
 // The tries that it was seen in, each once.
 pub fn Superstition.attempts(self) -> List<Int> {
+  claim every attempt in result {
+    any sighting in @sightings { sighting.attempt == attempt }
+  }
+
+  claim every sighting in @sightings { result.has(sighting.attempt) }
+  claim if is_in_order(@sightings) {
+    every at in 1..result.size { result[at - 1] < result[at] }
+  }
+
+  proof runs_ascend(@sightings)
   @sightings.chunks_by(sighting => sighting.attempt).map(run => run[0].attempt)
 }
 
@@ -64,6 +75,13 @@ pub fn find(attempts: [Attempt]) -> List<Superstition> {
   claim every superstition in result {
     superstition.sightings.size >= 1 and every sighting in superstition.sightings {
       was_useless(attempts, superstition.move, sighting)
+    }
+  }
+
+  // Nobody is blamed for what they did after a try's last bark.
+  claim every superstition in result {
+    every sighting in superstition.sightings {
+      attempts[sighting.attempt].is_barked[sighting.position + 1..].has(true)
     }
   }
 
@@ -136,6 +154,10 @@ fn repeated(all: [Sighting]) -> List<Superstition> {
 fn sightings_in(attempts: [Attempt]) -> List<Sighting> {
   claim every sighting in result { was_useless(attempts, sighting.move, sighting) }
   claim every sighting in result { is_sighting(attempts, sighting) }
+  claim every sighting in result {
+    attempts[sighting.attempt].is_barked[sighting.position + 1..].has(true)
+  }
+
   claim every sighting: Sighting {
     if is_sighting(attempts, sighting) { result.has(sighting) }
   }
@@ -164,6 +186,7 @@ fn sightings_in(attempts: [Attempt]) -> List<Sighting> {
 
       // What comes after the last bark is only exploring.
       gap = is_counted[position..].find(true) else break
+      proof bark_is_to_come(attempt, position + gap)
       sightings.push(Sighting {
         move,
         leads_to: attempt.moves[position + gap],

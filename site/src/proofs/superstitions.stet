@@ -34,3 +34,33 @@ spec fn has_groups(all: [Sighting], found: [Superstition], done: Int) -> Bool {
       }
     }
 }
+
+// In a rewarded try, she barks again whenever there's progress still to come.
+proof fn bark_is_to_come(attempt: Attempt, done: Int) {
+  require attempt.is_rewarded() and 0 <= done <= attempt.moves.size
+  require most_in_order(attempt.routine, attempt.moves[..done])
+    < most_in_order(attempt.routine, attempt.moves)
+  decreases attempt.moves.size - done
+
+  claim any at in done..attempt.moves.size { attempt.is_barked[at] }
+
+  if most_in_order(attempt.routine, attempt.moves[..done + 1])
+      < most_in_order(attempt.routine, attempt.moves) {
+    bark_is_to_come(attempt, done + 1)
+  } else {
+    prove attempt.is_barked[done]
+  }
+}
+
+// When sightings are in order, each run of them from one try is from a later try than the last.
+proof fn runs_ascend(sightings: [Sighting]) {
+  spec runs = sightings.chunks_by(sighting => sighting.attempt)
+
+  decreases sightings.size
+
+  claim if is_in_order(sightings) {
+    every at in 1..runs.size { runs[at - 1][0].attempt < runs[at][0].attempt }
+  }
+
+  if not sightings.is_empty() { runs_ascend(sightings[runs[0].size..]) }
+}
