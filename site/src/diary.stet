@@ -17,6 +17,17 @@ pub Diary is Json
 pub fn Diary.new() -> Diary { Diary {} }
 
 pub fn Diary.record(edit self, trick: Trick, lesson: Lesson) {
+  spec others = (old @entries).filter(entry => entry.trick_code != trick.code())
+
+  // This lesson goes last, after the eleven others that were played most recently.
+  claim @entries.size == min(others.size, 11) + 1
+  claim @entries[..@entries.size - 1] == others.last_items(11)
+  claim @entries.last() is some(entry)
+    and entry.trick_code == trick.code()
+    and entry.finished == lesson.finished.map(attempt => attempt.moves)
+    and entry.current == lesson.current.moves
+    and entry.is_given_up == (lesson.status == :given_up)
+
   @entries.retain(entry => entry.trick_code != trick.code())
   @entries.push(Entry {
     trick_code: trick.code(),
@@ -30,6 +41,9 @@ pub fn Diary.record(edit self, trick: Trick, lesson: Lesson) {
 
 // The lesson as it was left, or a new one if this trick hasn't been played.
 pub fn Diary.lesson_for(self, trick: Trick) -> Lesson {
+  // Whatever was saved, it's a lesson in the trick that was asked for.
+  claim result.routine == trick.routine() and result.move_limit == trick.level.move_limit
+
   var lesson = Lesson(trick.routine(), trick.level.move_limit)
   entry = @entries.last_where(it => it.trick_code == trick.code()) else return lesson
   for moves in entry.finished {

@@ -1,4 +1,5 @@
 import ./cues { Cue }
+import ./helpers { initials_of }
 
 fn played(trick: Trick, cues: [Cue]) -> Lesson {
   var lesson = Diary().lesson_for(trick)
@@ -19,6 +20,35 @@ test "a saved lesson comes back just as it was" (trick: Trick, cues: List<Cue>, 
   reread = json.decode<Diary>(json.encode(diary))
   expect reread.lesson_for(trick) == lesson
   expect (reread.unfinished() is not none) == (lesson.status == :learning)
+}
+
+// Random moves seldom make the whole trick, so these tries each have it, with an extra move before.
+test "a lesson comes back at every point on the way to mastery" (
+  trick: Trick,
+  extras: (Move, Move),
+) {
+  whole = trick.routine().map(move => Cue.move(move)) + [:finish]
+  cues = [Cue.move(extras.0)] + whole + [:move(extras.1)] + whole
+  for done in 0..=cues.size {
+    var diary = Diary()
+    lesson = played(trick, cues[..done])
+    diary.record(trick, lesson)
+    reread = json.decode<Diary>(json.encode(diary))
+    expect reread.lesson_for(trick) == lesson
+    expect reread.unfinished() == if done < cues.size { some(trick) } else { none }
+  }
+}
+
+test "text that's already in browsers comes back with the same barks and standards" {
+  diary = json.decode<Diary>("""
+    \{"entries":[\{"trick_code":"matinee-12",
+    "finished":[["right","spin","bow"],["header"],["spin","left","header"]],
+    "current":["left","bow","header"],"is_given_up":false}]}
+    """)
+  lesson = diary.lesson_for(diary.unfinished() else panic("the lesson isn't over"))
+  tries = lesson.finished + [lesson.current]
+  expect tries.map(it => (initials_of(it.moves), it.standard, it.barks()))
+    == [("RSB", 1, 2), ("H", 2, 0), ("SLH", 2, 2), ("LBH", 3, 1)]
 }
 
 test "the diary keeps the twelve lessons that were played last" {

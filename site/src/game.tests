@@ -61,6 +61,16 @@ test "two tabs can each work on a trick at once" {
   expect current_tiles(second) == ["Header, bark", "Header, bark"]
 }
 
+test "of two tabs with the same trick, the one that moved last is kept" {
+  (first, second) = (open_game(), open_game())
+  type_moves(first, "RSR")
+  type_moves(second, "H")
+  wait(3s)
+  expect current_tiles(open_game()) == ["Step right", "Spin, bark", "Step right"]
+  play(second, "L")
+  expect current_tiles(open_game()) == ["Header, bark", "Step left"]
+}
+
 test "saved text that can't be read doesn't stop the game" {
   tab = open_game()
   tab.store(:local, "lessons", `{"entries": 7}`)
