@@ -5,9 +5,13 @@ import ./ending { Comparison, Verdict }
 import ./game
 import ./menu { Dialogs, Masthead }
 import ./notebook { Notebook }
+import ./sound
 import ./stage { Stage }
 
 const config = site.Config { base: "./" }
+
+// Nothing else on the page makes her bark.
+claim never uses sound.play_bark except [game.count_move]
 
 view Page() {
   <div class="page light" on.keydown={controls.press(event)}>

@@ -1,5 +1,12 @@
-import test_tabs { css, wait }
+import json
+import random
+import test_tabs { BrowserTab, css, wait }
+import ./diary { Diary }
+import ./helpers { initials_of }
+import ./lesson { Lesson }
+import ./moves { Move }
 import ./playing { current_tiles, current_title, give_up, open_game, open_trick, play, type_moves }
+import ./trick { Trick }
 
 with test_tabs
 
@@ -102,4 +109,44 @@ test "a key that's held down makes one move" {
   tab.key_up("right")
   wait(3s)
   expect current_tiles(tab) == ["Step right"]
+}
+
+// These land before, at and after the height of a move, and in a Ta-da or the walk back.
+const pauses: List<Duration> = [0ms, 0ms, 150ms, 300ms, 650ms, 1400ms]
+
+// Presses keys at random times, and returns the lesson that the rules give for them. `skill` in
+// every eight are the next move of her routine, so that the better players master it.
+fn play_at_random(tab: BrowserTab, trick: Trick, skill: Int) -> Lesson {
+  var lesson = Lesson(trick.routine(), trick.level.move_limit), rng = random.new(skill)
+  for _ in 0..16 {
+    is_ta_da = rng.below(5) == 0
+    if not is_ta_da {
+      hers = lesson.routine[lesson.current.progress()]
+      move = if rng.below(8) < skill { hers } else { Move.all[rng.below(Move.all.size)] }
+      _ = lesson.perform(move)
+      type_moves(tab, initials_of([move]))
+      wait(pauses[rng.below(pauses.size)])
+    }
+
+    // A try that ends by itself gets a Ta-da too, since keys before that would be dropped with it.
+    if is_ta_da or lesson.must_finish() {
+      lesson.finish_attempt()
+      type_moves(tab, "T")
+      wait(pauses[rng.below(pauses.size)])
+    }
+  }
+
+  wait(15s)
+  lesson
+}
+
+test "however the keys are timed, the page plays and saves the lesson that the rules give" {
+  set_time_limit(120s)
+  (trick, skill) = (Trick { level: :rehearsal, number: 0 }, each(0..8))
+  tab = open_trick(trick.code())
+  expected = play_at_random(tab, trick, skill)
+  saved = json.decode<Diary>(tab.stored(:local, "lessons") else "")
+  expect saved.lesson_for(trick) == expected
+  expect tab.texts(css(".fish")) == ["{expected.fish()} fish"]
+  expect tab.is_visible("Her trick") == (expected.status == :mastered)
 }

@@ -25,6 +25,10 @@ pub var lesson = @saved.value.lesson_for(@trick)
 pub var cues = Cues()
 pub var scene = opening_scene(@lesson)
 
+// The address and the diary name the trick that's being taught, and her flag shows her standard.
+tested claim @lesson.routine == @trick.routine() and @lesson.move_limit == @trick.level.move_limit
+tested claim @is_over or @scene.flag.standard == @lesson.coach.standard
+
 pub live is_over = @lesson.status != :learning
 
 live open_size = @cues.open_size(@lesson.current.moves.size)
@@ -121,13 +125,20 @@ fn play_move(move: Move) {
   sound.play_move(move)
   await sleep(duration / 2)
   @cues.drop_next()
+  count_move(move)
+  save()
+  await sleep(duration / 2)
+}
+
+fn count_move(move: Move) {
+  // No test can hear her, so these say that she's heard for a move that earns it, and for no other.
+  claim before sound.play_bark() { last Lesson.perform returned true }
+  claim after Lesson.perform returned true { sound.play_bark called }
+
   if @lesson.perform(move) {
     @scene.barked_at = now()
     sound.play_bark()
   }
-
-  save()
-  await sleep(duration / 2)
 }
 
 fn play_finish() {
