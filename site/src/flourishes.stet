@@ -93,7 +93,6 @@ pub fn mark_counted(routine: [Move], moves: [Move]) -> List<Bool> {
   prove every at in 0..moves.size {
     most_in_order(routine, moves[..at]) < most_in_order(routine, moves)
   } by {
-    progress_is_never_lost(routine, moves, moves.size - 1)
     progress_is_never_lost(routine, earlier, at)
   }
 
@@ -108,7 +107,6 @@ pub fn mark_counted(routine: [Move], moves: [Move]) -> List<Bool> {
 
   marks = mark_counted(routine_rest, earlier)
   proof grows_by_one(routine_rest, moves)
-  proof grows_by_one(routine, earlier)
   proof pairing(routine, moves, marks)
   marks + [true]
 }

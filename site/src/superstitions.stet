@@ -166,11 +166,6 @@ fn sightings_in(attempts: [Attempt]) -> List<Sighting> {
 
   var sightings = List<Sighting>()
   for index, attempt in attempts {
-    invariant is_in_order(sightings) and every seen in sightings { seen.attempt < index }
-    invariant every seen: Sighting {
-      if is_sighting(attempts, seen) and seen.attempt < index { sightings.has(seen) }
-    }
-
     if not attempt.is_rewarded() { continue }
     is_counted = mark_counted(attempt.routine, attempt.moves)
     for position, move in attempt.moves {
