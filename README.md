@@ -17,7 +17,7 @@ It's a web page that draws on a 2D canvas, written in Stet. Stet's pages are exp
 
 Each has a button too. Her flag shows how many of her moves she wants in order, and she barks at the move that gets you there. The notebook keeps your tries and can repeat one. Do the whole trick twice to finish, or give up and she'll show you.
 
-A trick has 3, 4 or 6 moves. The page's address names it, so a friend can try the same one.
+A trick has 3, 4 or 6 moves. The page's address names it, so a friend can try the same one. An address always names the same routine, since links and saved lessons hold only that name.
 
 ## The rules
 
@@ -27,38 +27,57 @@ The brief gives the three in bold. The rest is how this page reads them.
 
 **The seal never rewards a try below her standard, and changes it only between tries.**
 - She barks at the move that brings a try up to her standard, and at each later one that adds progress. Every bark comes with a fish.
-- Her standard starts at one move. It rises by one when you beat it or have met it twice, since that much is then usual. It falls by one after three silent tries in a row.
+- Her standard starts at one move. It rises by one when you beat it or have met it twice, since that much is then usual. It falls by one after three silent tries in a row. Both counts start again when it moves, so silences that can't take it below one don't cancel an earlier hit.
 - A try ends at Ta-da, when it's full, or as soon as it has the whole trick in it. Ta-da with no moves isn't a try.
 
 **A move is called a superstition only if removing it loses no progress.**
 - A *flourish* is a move that a try didn't need. Where more than one choice of a try's moves would give its full progress, the earliest count: the first counted move is as early as it can be, then the second, and so on. Every other move is a flourish. So if either of two moves would have done, only the later is one.
 - A move that she barked at can be a flourish too, if an earlier one does as well, or if the try's full progress can't be reached with it.
-- A *superstition* is the same flourish, ahead of the same needed move, in two or more rewarded tries. So what you do after a try's last bark is never one. The ending lists them all, and marks every other flourish too.
+- A *superstition* is the same flourish, ahead of the same needed move, in two or more rewarded tries. So what you do after a try's last bark is never one. The ending lists them all, with those from the most tries first, and marks every other flourish too.
 - The question marks under "Your version" and "Every try", the curtain call and the superstitions all follow that one choice of moves, in saved lessons too.
 
 The browser keeps your last twelve lessons. If two tabs have the same trick open, it keeps the one that moved last.
+
+For those who ask for less motion, the scenery holds still and there's no confetti. The moves, and what answers them, still play.
 
 ## What's proved
 
 These hold for every routine and every sequence of moves.
 
-- Progress is exact: the routine and the try do share that many moves in order, and no more. (progress.stet, flourishes.stet)
-- A try gets a bark if and only if its progress reaches its standard, and the barks come at just the moves described above. (attempt.stet)
-- Making a move never changes her standard. Finishing a try changes it by one at most, never upward after silence or downward after a bark. It stays between one move and the whole routine. (lesson.stet, coach.stet)
-- A lesson counts as mastered exactly when two finished tries have had the whole trick in them. (lesson.stet)
-- Any flourish can be removed from its try without losing progress. So can all of them at once, which leaves only moves that count. (flourishes.stet)
-- The moves that count are the earliest that give the try's full progress, and no flourish could have counted in place of a later move. (flourishes.stet)
-- Each superstition is a move that you really made in a rewarded try, and each time that it's cited, it could have been removed without losing progress. (superstitions.stet)
+**Progress and barks** (progress.stet, attempt.stet, lesson.stet)
+- Progress is exact: the routine and the try do share that many moves in order, and no more.
+- A try gets a bark if and only if its progress reaches its standard, and the barks come at just the moves described above. The lesson reports each one as it's earned, and counts a fish for each.
+- A try takes every move until it's full or has the whole trick in it, and none after that. No finished try is empty.
+
+**Her standard** (lesson.stet, standard.stet, coach.stet)
+- It starts at one, and rises and falls exactly as described above, going by the record of finished tries. Each try is held to the standard that the tries before it call for.
+- Making a move never changes it. Finishing a try changes it by one at most, never upward after silence or downward after a bark. It stays between one move and the whole routine.
+
+**The ending** (lesson.stet, flourishes.stet, superstitions.stet)
+- A lesson counts as mastered exactly when two finished tries have had the whole trick in them. Giving up keeps the try that was under way. The best try is the latest of those that got furthest.
+- Any flourish can be removed from its try without losing progress. So can all of them at once, which leaves only moves that count.
+- The moves that count are the earliest that give the try's full progress, and no flourish could have counted in place of a later move.
+- The superstitions are exactly the flourishes, by that choice, that came ahead of the same needed move in two or more rewarded tries. Each is listed once and names all its tries, and those from the most tries come first.
+- Each time that a superstition is cited, you really made that move, she barked later in that try, and it could have been removed without losing progress.
+
+**Tricks and saving** (trick.stet, diary.stet)
+- Every trick deals a routine of its level's size, with no move twice running. Its code reads back as the same trick.
+- Recording a lesson in the diary keeps all its moves, and the eleven other lessons that were played last. Whatever the diary holds, it gives back a lesson in the routine that was asked for.
+
+**Where the proofs stop.** They're about the rules' values, and not about what the page passes to them or draws from them. Two small things are proved of the page itself, assuming that Stet's experimental model of pages is right:
+- It calls for the bark's sound whenever the lesson reports a bark for a move that's being played, and at no other time. (game.stet, app.stet)
+- The player sways by the scenery's clock, on both sides of the pool. That this clock stops for less motion is only tested. (art/scene.stet)
 
 ## What's only tested
 
-- Counting the two hits that raise her standard, and the three misses that lower it.
-- That the list of superstitions follows that earliest choice, is complete, and groups and orders them as described.
-- Dealing a routine, and saving and restoring a lesson.
-- All that the page shows and does. Tests play it in Chromium, and read back the tiles, the notebook, the narration, the ending, the chart and some of the canvas's pixels. They try interrupted moves, typing ahead, reloads, two tabs and small screens.
+- That an address still names the routine that it always has. Tests pin eighteen routines, a digest of 10,000 for each level, and each level's move limit. They open four of those addresses in Chromium too.
+- That a saved lesson comes back just as it was, including from text that's already in browsers, and with two tabs open.
+- That the page plays the lesson that the rules give, however the keys are timed. After every event of every page test, the lesson has to be in the trick that the page names, and until it ends, the flag has to be set to her standard.
+- All that the page shows. Tests play it in Chromium, and read back the tiles, the notebook, the narration, the ending, the chart and some of the canvas's pixels. They try interrupted moves, typing ahead, reloads and small screens.
+- That the scenery holds still for less motion. Tests watch a line of pixels across each of nine ornaments, in the lesson and after the curtain call, and a patch that confetti falls on. A new ornament needs a row in stage.tests.
 - That it can be won. A simulated player who only tinkers blindly masters a typical trick of each size.
 
-Nothing checks how the sounds sound, or that the scenery holds still for those who ask for less motion.
+No rule depends on a check at run time. Nothing checks how the sounds sound, or that Mute silences them.
 
 ## The code
 
@@ -67,10 +86,11 @@ It's in site/src, with each file's tests beside it.
 | Part | Files |
 |-|-|
 | The rules, with no vars or views | moves, trick, progress, attempt, coach, lesson, flourishes, superstitions |
+| Her standard as the claims define it | standard |
 | Other plain functions | cues, diary, narration, motion, layout |
 | State and timing | game, curtain_call, sound |
 | Views | app, menu, stage, controls, tiles, notebook, ending, chart |
 | The canvas's drawings | art/ |
-| Lemmas for the claims in flourishes | proofs/ |
+| Lemmas for the claims in flourishes and superstitions | proofs/ |
 
 The page uses Stet's look, icons, dialog, toasts, tabs, tooltips and shortcuts. It leaves extra/data_table, because the notebook is a running list of tile strips, with no columns to sort or filter. It leaves extra/sortable, because moves are performed as they're chosen and can't be rearranged.
