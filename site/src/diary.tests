@@ -60,3 +60,12 @@ test "the diary keeps the twelve lessons that were played last" {
 
   expect tricks.filter(trick => diary.lesson_for(trick).finished.is_empty()) == [tricks[1]]
 }
+
+test "tricks that were chosen and never tried don't count among the twelve" {
+  var diary = Diary()
+  tricks = List.filled_by(24, number => Trick { level: :gala, number: u32(number) })
+  for trick in tricks[..12] { diary.record(trick, played(trick, [:move(:bow)])) }
+  for trick in tricks[12..] { diary.record(trick, played(trick, [])) }
+  expect tricks.filter(trick => diary.lesson_for(trick).current.moves == [:bow]) == tricks[..12]
+  expect diary.unfinished() == tricks[23]
+}

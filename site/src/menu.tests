@@ -29,6 +29,22 @@ test "backing out of a new trick keeps the lesson" {
   expect current_title(tab) == "Try 2" and tab.address() == "/?trick=matinee-12"
 }
 
+test "choosing one new trick after another loses no lesson, and the last is there on return" {
+  set_time_limit(120s)
+  tab = open_game()
+  play(tab, "ST")
+  for _ in 0..12 {
+    tab.click("New trick")
+    tab.click("Gala")
+  }
+
+  chosen = tab.address()
+  tab.visit("/")
+  expect tab.address() == chosen
+  tab.visit("/?trick=matinee-12")
+  expect current_title(tab) == "Try 2"
+}
+
 test "the ending offers a link to the same trick, and another lesson" {
   tab = open_game()
   give_up(tab)
