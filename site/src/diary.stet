@@ -10,6 +10,11 @@ const lessons_kept = 12
 data Entry { trick_code: Text, finished: List<List<Move>>, current: List<Move>, is_given_up: Bool }
 Entry is Json
 
+// Whether there's anything in it to lose.
+spec fn was_played(entry: Entry) -> Bool {
+  entry.finished.size + entry.current.size > 0 or entry.is_given_up
+}
+
 // The lesson that was played last is at the end.
 pub type Diary { entries: List<Entry> = [] }
 pub Diary is Json
@@ -27,6 +32,10 @@ pub fn Diary.record(edit self, trick: Trick, lesson: Lesson) {
     and entry.finished == lesson.finished.map(attempt => attempt.moves)
     and entry.current == lesson.current.moves
     and entry.is_given_up == (lesson.status == :given_up)
+
+  // Another lesson that was played is forgotten only when twelve that were played are kept.
+  claim others.all(entry => not was_played(entry) or @entries.has(entry))
+    or @entries.count(was_played) >= 12
 
   @entries.retain(entry => entry.trick_code != trick.code())
   @entries.push(Entry {
