@@ -36,7 +36,7 @@ The brief gives the three in bold. The rest is how this page reads them.
 - A *superstition* is the same flourish, ahead of the same needed move, in two or more rewarded tries. So what you do after a try's last bark is never one. The ending lists them all, with those from the most tries first, and marks every other flourish too.
 - The question marks under "Your version" and "Every try", the curtain call and the superstitions all follow that one choice of moves, in saved lessons too.
 
-The browser keeps your last twelve lessons. If two tabs have the same trick open, it keeps the one that moved last.
+The browser keeps the twelve lessons that you played last. A trick that you've only chosen isn't one of them, and is kept until you play or choose another. If two tabs have the same trick open, it keeps the one that moved last.
 
 For those who ask for less motion, the scenery holds still and there's no confetti. The moves, and what answers them, still play.
 
@@ -62,7 +62,7 @@ These hold for every routine and every sequence of moves.
 
 **Tricks and saving** (trick.stet, diary.stet)
 - Every trick deals a routine of its level's size, with no move twice running. Its code reads back as the same trick.
-- Recording a lesson in the diary keeps all its moves, and the eleven other lessons that were played last. Whatever the diary holds, it gives back a lesson in the routine that was asked for.
+- Recording a lesson in the diary keeps all its moves, and the eleven other lessons that were played last, or all twelve if this one hasn't been played. Whatever the diary holds, it gives back a lesson in the routine that was asked for.
 
 **Where the proofs stop.** They're about the rules' values, and not about what the page passes to them or draws from them. Two small things are proved of the page itself, assuming that Stet's experimental model of pages is right:
 - It calls for the bark's sound whenever the lesson reports a bark for a move that's being played, and at no other time. (game.stet, app.stet)

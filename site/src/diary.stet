@@ -10,23 +10,29 @@ const lessons_kept = 12
 data Entry { trick_code: Text, finished: List<List<Move>>, current: List<Move>, is_given_up: Bool }
 Entry is Json
 
+// A trick that has only been chosen is saved, so that it's there on coming back.
+fn Entry.is_blank(self) -> Bool {
+  @finished.is_empty() and @current.is_empty() and not @is_given_up
+}
+
 // Whether there's anything in it to lose.
 spec fn was_played(entry: Entry) -> Bool {
   entry.finished.size + entry.current.size > 0 or entry.is_given_up
 }
 
-// The lesson that was played last is at the end.
+// The lesson that was played or chosen last is at the end.
 pub type Diary { entries: List<Entry> = [] }
 pub Diary is Json
 
 pub fn Diary.new() -> Diary { Diary {} }
 
 pub fn Diary.record(edit self, trick: Trick, lesson: Lesson) {
-  spec others = (old @entries).filter(entry => entry.trick_code != trick.code())
+  spec others = (old @entries).filter(it => it.trick_code != trick.code() and was_played(it))
 
-  // This lesson goes last, after the eleven others that were played most recently.
-  claim @entries.size == min(others.size, 11) + 1
-  claim @entries[..@entries.size - 1] == others.last_items(11)
+  // This lesson goes last, after those that were played most recently. It's one of the twelve only
+  // once it has been played too.
+  claim @entries.last() is some(entry)
+    and @entries[..@entries.size - 1] == others.last_items(if was_played(entry) { 11 } else { 12 })
   claim @entries.last() is some(entry)
     and entry.trick_code == trick.code()
     and entry.finished == lesson.finished.map(attempt => attempt.moves)
@@ -37,15 +43,16 @@ pub fn Diary.record(edit self, trick: Trick, lesson: Lesson) {
   claim others.all(entry => not was_played(entry) or @entries.has(entry))
     or @entries.count(was_played) >= 12
 
-  @entries.retain(entry => entry.trick_code != trick.code())
-  @entries.push(Entry {
+  latest = Entry {
     trick_code: trick.code(),
     finished: lesson.finished.map(attempt => attempt.moves),
     current: lesson.current.moves,
     is_given_up: lesson.status == :given_up,
-  })
+  }
 
-  @entries = @entries.last_items(lessons_kept).list()
+  room = if latest.is_blank() { lessons_kept } else { lessons_kept - 1 }
+  @entries.retain(entry => entry.trick_code != trick.code() and not entry.is_blank())
+  @entries = @entries.last_items(room) + [latest]
 }
 
 // The lesson as it was left, or a new one if this trick hasn't been played.

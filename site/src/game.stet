@@ -68,7 +68,9 @@ pub fn start_new(level: Level) {
   play_cues.stop()
   @cues = Cues()
   @trick = random_trick(level)
-  @lesson = Lesson(@trick.routine(), level.move_limit)
+
+  // By chance it may be a trick that has been played, and that lesson mustn't be saved over.
+  @lesson = @saved.value.lesson_for(@trick)
   @scene = opening_scene(@lesson)
   save()
 }

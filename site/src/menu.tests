@@ -45,6 +45,15 @@ test "choosing one new trick after another loses no lesson, and the last is ther
   expect current_title(tab) == "Try 2"
 }
 
+// Random numbers are the same on every run, and this trick has the first that a test draws.
+test "a new trick that happens to have been played keeps its lesson" {
+  tab = open_trick("gala-359800")
+  play(tab, "RT")
+  tab.click("New trick")
+  tab.click("Gala")
+  expect tab.address() == "/?trick=gala-359800" and current_title(tab) == "Try 2"
+}
+
 test "the ending offers a link to the same trick, and another lesson" {
   tab = open_game()
   give_up(tab)
