@@ -82,6 +82,15 @@ test "a silent last try doesn't mean that a belief was outgrown" {
   expect tab.texts(css(".belief b")) == ["Believed to the end."]
 }
 
+test "a belief that's back in the last try wasn't outgrown, though she was silent at it" {
+  tab = open_game()
+  play(tab, "RSTRSTSLTRST")
+  give_up(tab)
+  expect tab.texts(css(".belief p"))
+    == ["An extra right step before the spin, in tries 1, 2. Believed to the end."]
+  expect review(tab).last() == ["Step right, flourish", "Spin"]
+}
+
 // Makes these tries in a fresh lesson, and gives up.
 fn ending_after(code: Str, tries: List<Text>) -> BrowserTab {
   tab = open_trick(code)
