@@ -108,7 +108,7 @@ view Beliefs() {
 
 view Belief(superstition: Superstition) {
   attempts = superstition.attempts()
-  is_kept = attempts.last() == game.lesson.finished.find_last_where(it => it.is_rewarded())
+  is_kept = not superstition.is_outgrown(game.lesson.finished)
 
   <li class="belief">
     <ol class="tiles" aria-hidden="true">

@@ -28,6 +28,16 @@ pub fn Superstition.attempts(self) -> List<Int> {
   @sightings.chunks_by(sighting => sighting.attempt).map(run => run[0].attempt)
 }
 
+pub fn Superstition.is_outgrown(self, attempts: [Attempt]) -> Bool {
+  // The player earned a bark without it, and never went back to it, even in a try that got none.
+  claim result == any freed, attempt in attempts {
+    attempt.is_rewarded()
+      and every later in freed..attempts.size { not has_habit(attempts[later], self) }
+  }
+
+  @attempts().last() != attempts.find_last_where(it => it.is_rewarded())
+}
+
 // Whether the player really made this move in a rewarded try, and would have lost no progress
 // without it.
 spec fn was_useless(attempts: [Attempt], move: Move, sighting: Sighting) -> Bool {
@@ -40,18 +50,27 @@ spec fn was_useless(attempts: [Attempt], move: Move, sighting: Sighting) -> Bool
 // To a proof this is none if memory runs out, and then `find` doesn't return either.
 fn marks_of(attempt: Attempt) -> List<Bool>? { mark_counted(attempt.routine, attempt.moves) }
 
-// Whether it's a flourish of a rewarded try, going by the earliest choice of moves, and `leads_to`
-// is the first move after it that counted.
+// Whether that move is at `position` and is a flourish, going by the earliest choice of moves, and
+// `leads_to` is the first move after it that counted.
+spec fn is_flourish_at(attempt: Attempt, position: Int, move: Move, leads_to: Move) -> Bool {
+  is_counted = marks_of(attempt) else return false
+  attempt.moves.get(position) == move and any next in position + 1..attempt.moves.size {
+    is_counted[next]
+      and attempt.moves[next] == leads_to
+      and every at in position..next { not is_counted[at] }
+  }
+}
+
 spec fn is_sighting(attempts: [Attempt], sighting: Sighting) -> Bool {
   attempt = attempts.get(sighting.attempt) else return false
-  is_counted = marks_of(attempt) else return false
   attempt.is_rewarded()
-    and attempt.moves.get(sighting.position) == sighting.move
-    and any next in sighting.position + 1..attempt.moves.size {
-      is_counted[next]
-        and attempt.moves[next] == sighting.leads_to
-        and every at in sighting.position..next { not is_counted[at] }
-    }
+    and is_flourish_at(attempt, sighting.position, sighting.move, sighting.leads_to)
+}
+
+spec fn has_habit(attempt: Attempt, superstition: Superstition) -> Bool {
+  any position in 0..attempt.moves.size {
+    is_flourish_at(attempt, position, superstition.move, superstition.leads_to)
+  }
 }
 
 spec fn is_of(sighting: Sighting, superstition: Superstition) -> Bool {

@@ -1,4 +1,4 @@
-import ./helpers { lesson_after }
+import ./helpers { initials_of, lesson_after }
 
 // The routine is a spin, a bow, a header and a spin.
 fn beliefs(tries: List<Text>) -> List<Text> {
@@ -45,4 +45,14 @@ test "beliefs are ranked by how many tries had them, and not by how often they w
 test "beliefs that were outgrown are kept, and the strongest comes first" {
   expect beliefs(["LS", "LSRB", "SRRBH", "SRBHS", "SBHS"])
     == ["right before bow in 2 3 4", "left before spin in 1 2"]
+}
+
+test "no belief is outgrown if the last try repeats one that it cites" (between: List<List<Move>>) {
+  cited = each("LS", "LSB", "SRBH")
+  tries = [cited, cited] + between.map(moves => initials_of(moves)) + [cited]
+  attempts = lesson_after("SBHS", tries).finished
+  for superstition in find(attempts) {
+    is_repeated = superstition.attempts().any(at => attempts[at].moves == attempts.last()?.moves)
+    expect not (is_repeated and superstition.is_outgrown(attempts))
+  }
 }
