@@ -34,6 +34,7 @@ The brief gives the three in bold. The rest is how this page reads them.
 - A *flourish* is a move that a try didn't need. Where more than one choice of a try's moves would give its full progress, the earliest count: the first counted move is as early as it can be, then the second, and so on. Every other move is a flourish. So if either of two moves would have done, only the later is one.
 - A move that she barked at can be a flourish too, if an earlier one does as well, or if the try's full progress can't be reached with it.
 - A *superstition* is the same flourish, ahead of the same needed move, in two or more rewarded tries. So what you do after a try's last bark is never one. The ending lists them all, with those from the most tries first, and marks every other flourish too.
+- A superstition is *outgrown* if you earned a bark in a try without it, and never went back to it, even in a silent try. Otherwise you believed it to the end.
 - The question marks under "Your version" and "Every try", the curtain call and the superstitions all follow that one choice of moves, in saved lessons too.
 
 The browser keeps the twelve lessons that you played last. A trick that you've only chosen isn't one of them, and is kept until you play or choose another. If two tabs have the same trick open, it keeps the one that moved last.
@@ -59,6 +60,7 @@ These hold for every routine and every sequence of moves.
 - The moves that count are the earliest that give the try's full progress, and no flourish could have counted in place of a later move.
 - The superstitions are exactly the flourishes, by that choice, that came ahead of the same needed move in two or more rewarded tries. Each is listed once and names all its tries, and those from the most tries come first.
 - Each time that a superstition is cited, you really made that move, she barked later in that try, and it could have been removed without losing progress.
+- One counts as outgrown exactly as described above.
 
 **Tricks and saving** (trick.stet, diary.stet)
 - Every trick deals a routine of its level's size, with no move twice running. Its code reads back as the same trick.

@@ -108,7 +108,7 @@ view Beliefs() {
 
 view Belief(superstition: Superstition) {
   attempts = superstition.attempts()
-  is_kept = not superstition.is_outgrown(game.lesson.finished)
+  is_outgrown = superstition.is_outgrown(game.lesson.finished)
 
   <li class="belief">
     <ol class="tiles" aria-hidden="true">
@@ -119,8 +119,8 @@ view Belief(superstition: Superstition) {
     <p>
       "An extra {superstition.move.noun} before the {superstition.leads_to.noun}, "
       "in tries {attempts.map(at => "{at + 1}").join(", ")}. "
-      <b class.kept={is_kept}>
-        if is_kept { "Believed to the end." } else { "Outgrown." }
+      <b class.kept={not is_outgrown}>
+        if is_outgrown { "Outgrown." } else { "Believed to the end." }
       </b>
     </p>
   </li>

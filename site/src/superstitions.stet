@@ -35,7 +35,21 @@ pub fn Superstition.is_outgrown(self, attempts: [Attempt]) -> Bool {
       and every later in freed..attempts.size { not has_habit(attempts[later], self) }
   }
 
-  @attempts().last() != attempts.find_last_where(it => it.is_rewarded())
+  last_rewarded = attempts.find_last_where(it => it.is_rewarded()) else return false
+  not attempts[last_rewarded..].any(it => @shows_in(it))
+}
+
+fn Superstition.shows_in(self, attempt: Attempt) -> Bool {
+  claim result == has_habit(attempt, self)
+
+  is_counted = mark_counted(attempt.routine, attempt.moves)
+  for position, move in attempt.moves {
+    if is_counted[position] { continue }
+    gap = is_counted[position..].find(true) else break
+    if move == @move and attempt.moves[position + gap] == @leads_to { return true }
+  }
+
+  false
 }
 
 // Whether the player really made this move in a rewarded try, and would have lost no progress
