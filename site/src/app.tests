@@ -73,6 +73,15 @@ test "the narration follows her barks and her standard" {
   expect tab.texts(css(".fish")) == ["6 fish"]
 }
 
+test "a try that's full isn't invited to add more" {
+  tab = open_game()
+  play(tab, "RRRRRRR")
+  type_moves(tab, "R")
+  wait(400ms)
+  expect tab.attribute("Spin", "aria-disabled") == "true"
+  expect tab.texts(css(".narration")) == ["That's all the moves that a try can hold."]
+}
+
 test "the longest try and its ending fit a small phone" {
   tab = open_trick("gala-1")
   tab.resize(340, 640)
