@@ -3,16 +3,18 @@ import ./attempt { Attempt }
 import ./lesson { Lesson }
 
 pub fn narrate(lesson: Lesson) -> Text {
-  if not lesson.current.moves.is_empty() { return during(lesson.current) }
+  if not lesson.current.moves.is_empty() { return during(lesson) }
   last = lesson.finished.last()
     else return "She has a secret trick of {lesson.routine.size} moves. Try anything, and listen for a bark."
 
   after(last, lesson.coach.standard)
 }
 
-fn during(attempt: Attempt) -> Text {
+fn during(lesson: Lesson) -> Text {
+  attempt = lesson.current
   if attempt.is_whole() { return "Arf arf! That's the whole trick!" }
   if attempt.is_barked.last() == true { return "Arf! That move got you closer." }
+  if lesson.must_finish() { return "That's all the moves that a try can hold." }
   if attempt.is_rewarded() {
     return "She's still watching. Add more, or finish with Ta-da."
   }
