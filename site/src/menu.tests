@@ -1,4 +1,4 @@
-import test_tabs { css, wait }
+import test_tabs { css, role, wait }
 import ./playing { current_tiles, current_title, give_up, open_game, open_trick, play, type_moves }
 
 with test_tabs
@@ -79,6 +79,14 @@ test "the help can be read again in the middle of a lesson" {
   tab.press("escape")
   play(tab, "R")
   expect tab.count(css(".how li")) == 0 and current_tiles(tab) == ["Step right"]
+}
+
+test "the help opens at its first rule on a phone that's on its side" {
+  tab = open_game()
+  tab.resize(844, 390)
+  tab.click("Help")
+  wait(1s)
+  expect tab.bounding_box(css("dialog .how li:first-child")).y >= tab.bounding_box(role(:dialog)).y
 }
 
 test "muting lasts through a reload, and a bark can still be seen" {
