@@ -89,6 +89,19 @@ test "the help opens at its first rule on a phone that's on its side" {
   expect tab.bounding_box(css("dialog .how li:first-child")).y >= tab.bounding_box(role(:dialog)).y
 }
 
+test "every dialog opens with its title in view, on short screens too" {
+  button = each("Help", "New trick", "Give up")
+  tab = open_trick("gala-1")
+  play(tab, "RT")
+  for (width, height) in [(1366, 650), (340, 480), (844, 390), (568, 320)] {
+    tab.resize(width, height)
+    tab.click(button)
+    wait(1s)
+    expect tab.bounding_box(css("dialog h2")).y >= tab.bounding_box(css("dialog")).y
+    tab.press("escape")
+  }
+}
+
 test "muting lasts through a reload, and a bark can still be seen" {
   tab = open_game()
   expect tab.attribute("Mute", "aria-pressed") == "false"
