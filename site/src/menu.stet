@@ -102,7 +102,8 @@ view Levels() {
 
 view Help() {
   <dialog.Dialog aria-label="How to play" on.close={close()}>
-    <h2>"How to play"</h2>
+    // The focus would otherwise start at the button, and scroll a short screen past the first rule.
+    <h2 tabindex="-1" autofocus>"How to play"</h2>
     <HowToPlay/>
     <button class="primary" on.click={close()}>"Back to the pool"</button>
   </dialog.Dialog>

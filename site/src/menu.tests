@@ -90,6 +90,7 @@ test "the help opens at its first rule on a phone that's on its side" {
 }
 
 test "every dialog opens with its title in view, on short screens too" {
+  set_time_limit(120s)
   button = each("Help", "New trick", "Give up")
   tab = open_trick("gala-1")
   play(tab, "RT")

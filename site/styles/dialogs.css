@@ -2,6 +2,10 @@ dialog h2 {
   font: 700 1.5rem / 1.2 var(--font-heading);
 }
 
+dialog h2:focus {
+  outline: none;
+}
+
 dialog .how {
   margin-block: 14px 20px;
 }

@@ -108,3 +108,15 @@
     align-items: center;
   }
 }
+
+/* The focus starts at one of the levels, so all three have to fit without scrolling. */
+@media (max-height: 400px) {
+  .levels[open] {
+    gap: 6px;
+    padding-block: 12px;
+  }
+
+  .level {
+    padding-block: 4px;
+  }
+}
