@@ -5,13 +5,19 @@ import ./ending { Comparison, Verdict }
 import ./game
 import ./menu { Dialogs, Masthead }
 import ./notebook { Notebook }
-import ./sound
+import ./sound { Speakers }
 import ./stage { Stage }
+import ./synth { Synth }
 
 const config = site.Config { base: "./" }
 
+with Speakers = Synth {}
+
 // Nothing else on the page makes her bark.
 claim never uses sound.play_bark except [game.count_move]
+
+// Every sound goes through the check for Mute.
+claim never uses Speakers.play except [sound.play]
 
 view Page() {
   <div class="page light" on.keydown={controls.press(event)}>

@@ -133,7 +133,7 @@ fn play_move(move: Move) {
 }
 
 fn count_move(move: Move) {
-  // No test can hear her, so these say that she's heard for a move that earns it, and for no other.
+  // She's heard for a move that earns it, and for no other.
   claim before sound.play_bark() { last Lesson.perform returned true }
   claim after Lesson.perform returned true { sound.play_bark called }
 

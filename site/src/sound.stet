@@ -1,79 +1,34 @@
-// Every sound is made on the spot from oscillators.
-import browser
+// When the page may be heard. The sounds themselves are made in synth.stet.
 import storage
 import ./moves { Move }
+
+pub type Sound = note(Move) | ta_da | fanfare | bark
+
+// It's a port so that a test can listen.
+pub port Speakers {
+  switch_on()
+  play(sound: Sound)
+}
 
 live muted = storage.slot("muted", false)
 pub live is_muted = @muted.value
 
-var audio: AudioContext? = none
-
-// The moves make a pentatonic scale, so every routine is a tune, which helps to remember it.
-table pitch(move: Move) -> F64 {
-  :bow    => 262.0
-  :left   => 294.0
-  :right  => 330.0
-  :spin   => 392.0
-  :header => 440.0
-}
+var is_awake = false
 
 pub fn toggle() { @muted.set(not @is_muted) }
 
 // A browser only lets sound begin in answer to a click or a key, so their handlers call this.
 pub fn wake() {
-  if @audio is none and window.supports("AudioContext") { @audio = AudioContext() }
+  if @is_awake { return }
+  @is_awake = true
+  Speakers.switch_on()
 }
 
-pub fn play_move(move: Move) { chime(pitch(move), 0.0) }
+pub fn play_move(move: Move) { play(:note(move)) }
+pub fn play_bark() { play(:bark) }
+pub fn play_ta_da() { play(:ta_da) }
+pub fn play_fanfare() { play(:fanfare) }
 
-pub fn play_ta_da() {
-  chime(392.0, 0.0)
-  chime(523.0, 0.12)
-}
-
-pub fn play_fanfare() {
-  for beat, frequency in [392.0, 523.0, 659.0, 784.0, 1047.0] { chime(frequency, 0.11 * F64(beat)) }
-}
-
-// A bark is a buzz that leaps up and falls away, shaped by the two resonances of an "ar".
-pub fn play_bark() {
-  context = speaker() else return
-  start = context.current_time
-  voice = OscillatorNode(context, frequency: 220.0, type: :sawtooth)
-  voice.frequency.set_value_at_time(220.0, start)
-  voice.frequency.exponential_ramp_to_value_at_time(430.0, start + 0.05)
-  voice.frequency.exponential_ramp_to_value_at_time(170.0, start + 0.26)
-  volume = envelope(context, start, loudest: 1.0, seconds: 0.45)
-  for resonance in [720.0, 1250.0] {
-    throat = BiquadFilterNode(context, type: :bandpass, frequency: resonance, q: 3.5)
-    voice.connect(throat)
-    throat.connect(volume)
-  }
-
-  voice.start(start)
-  voice.stop(start + 0.45)
-}
-
-fn chime(frequency: F64, delay: F64) {
-  context = speaker() else return
-  start = context.current_time + delay
-  tone = OscillatorNode(context, frequency: frequency, type: :triangle)
-  tone.connect(envelope(context, start, loudest: 0.12, seconds: 0.4))
-  tone.start(start)
-  tone.stop(start + 0.4)
-}
-
-fn speaker() -> AudioContext? {
-  if @is_muted { none } else { @audio }
-}
-
-// Swells quickly, holds for a moment and dies away, on its way to the speakers.
-fn envelope(context: AudioContext, start: F64, loudest: F64 = 1.0, seconds: F64 = 1.0) -> GainNode {
-  volume = GainNode(context, gain: 0.0)
-  volume.gain.set_value_at_time(0.0, start)
-  volume.gain.linear_ramp_to_value_at_time(loudest, start + 0.015)
-  volume.gain.linear_ramp_to_value_at_time(0.6 * loudest, start + 0.35 * seconds)
-  volume.gain.exponential_ramp_to_value_at_time(0.001, start + seconds)
-  volume.connect(context.destination)
-  volume
+fn play(sound: Sound) {
+  if @is_awake and not @is_muted { Speakers.play(sound) }
 }
