@@ -37,3 +37,12 @@ test "mastering the trick is heard" {
   playing.play(tab, "SLBH")
   expect heard().count(sound => sound == :fanfare) == 1
 }
+
+test "Watch again is heard after a reload" {
+  tab = open_game()
+  playing.give_up(tab)
+  tab.reload()
+  tab.click("Watch again")
+  wait(6s)
+  expect heard() == [:note(:spin), :note(:left), :note(:bow), :note(:header)]
+}
