@@ -1,5 +1,5 @@
-import test_tabs { wait }
-import ./playing { open_game }
+import test_tabs { BrowserTab, wait }
+import ./playing { open_game, type_moves }
 
 type Listener {}
 
@@ -45,4 +45,41 @@ test "Watch again is heard after a reload" {
   tab.click("Watch again")
   wait(6s)
   expect heard() == [:note(:spin), :note(:left), :note(:bow), :note(:header)]
+}
+
+// Whatever can start a sound, with the lesson that it needs and the sound that should come first.
+table Opener   | earlier: Str | first: Sound {
+  move_key     | ""           | :note(:right)
+  move_button  | ""           | :note(:right)
+  ta_da_key    | "R"          | :ta_da
+  ta_da_button | "R"          | :ta_da
+  repeat       | "RT"         | :note(:right)
+  give_up      | ""           | :note(:spin)
+  watch_again  | "SLBHTSLBH"  | :note(:spin)
+}
+
+fn Opener.use(self, tab: BrowserTab) {
+  match self {
+    :move_key => type_moves(tab, "R")
+    :move_button => tab.click("Step right")
+    :ta_da_key => type_moves(tab, "T")
+    :ta_da_button => tab.click("Ta-da!")
+    :repeat => tab.click("Repeat try 1")
+    :give_up => playing.give_up(tab)
+    :watch_again => tab.click("Watch again")
+  }
+}
+
+// A browser would save up any sound from before the first touch, and play it all at once.
+test "a page that has just loaded is quiet, and is heard from whatever is touched first" {
+  set_time_limit(120s)
+  (tab, opener) = (open_game(), each(Opener.all))
+  playing.play(tab, opener.earlier)
+  tab.reload()
+  before = heard().size
+  wait(3s)
+  expect heard().size == before
+  opener.use(tab)
+  wait(3s)
+  expect heard().get(before) == opener.first
 }
