@@ -20,7 +20,7 @@ claim never uses sound.play_bark except [game.count_move]
 claim never uses Speakers.play except [sound.play]
 
 view Page() {
-  <div class="page light" on.keydown={controls.press(event)}>
+  <div class="page light" on.keydown={controls.press(event)} on.mount={sound.wake_on_clicks()}>
     <Masthead/>
     <main>
       <section class="arena" aria-label="Poolside">

@@ -5,6 +5,7 @@ import ./cues { Cue }
 import ./game
 import ./moves { Move }
 import ./narration { narrate }
+import ./sound
 import ./tiles { MoveIcon, Tile }
 
 const finish_key = "t"
@@ -29,6 +30,7 @@ pub fn press(event: KeyEvent) {
 
   // A key that's held down makes one move.
   if event.repeat { return }
+  sound.wake()
   match cue {
     :move(move) => game.cue_move(move)
     :finish => game.cue_finish()

@@ -80,7 +80,6 @@ pub fn now() -> F64 { F64(Clock.monotonic_micros()) / 1_000_000.0 }
 
 pub fn cue_move(move: Move) {
   if not @can_move { return }
-  sound.wake()
   @cues.add(:move(move))
   play_cues()
 }

@@ -1,4 +1,5 @@
 // When the page may be heard. The sounds themselves are made in synth.stet.
+import browser
 import storage
 import ./moves { Move }
 
@@ -17,12 +18,15 @@ var is_awake = false
 
 pub fn toggle() { @muted.set(not @is_muted) }
 
-// A browser only lets sound begin in answer to a click or a key, so their handlers call this.
+// A browser only lets sound begin in answer to a click or a key.
 pub fn wake() {
   if @is_awake { return }
   @is_awake = true
   Speakers.switch_on()
 }
+
+// This hears every click before its button does, so the button's own sound isn't missed.
+pub fn wake_on_clicks() { document.on_click(_ => wake(), capture: true) }
 
 pub fn play_move(move: Move) { play(:note(move)) }
 pub fn play_bark() { play(:bark) }
