@@ -1,8 +1,10 @@
 import site
 import widgets/tooltips
 import ./controls { Controls }
+import ./diary { Diary }
 import ./ending { Comparison, Verdict }
 import ./game
+import ./lesson { Lesson }
 import ./menu { Dialogs, Masthead }
 import ./notebook { Notebook }
 import ./sound { Speakers }
@@ -15,6 +17,9 @@ with Speakers = Synth {}
 
 // Nothing else on the page makes her bark.
 claim never uses sound.play_bark except [game.count_move]
+
+// A move is made only where she's heard to answer it, or to bring back a saved lesson.
+claim never uses Lesson.perform except [game.count_move, Diary.lesson_for]
 
 // Every sound goes through the check for Mute.
 claim never uses Speakers.play except [sound.play]
