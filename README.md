@@ -55,7 +55,7 @@ These hold for every routine and every sequence of moves.
 - Making a move never changes it. Finishing a try changes it by one at most, never upward after silence or downward after a bark. It stays between one move and the whole routine.
 
 **The ending** (lesson.stet, flourishes.stet, superstitions.stet)
-- A lesson counts as mastered exactly when two finished tries have had the whole trick in them. Giving up keeps the try that was under way. The best try is the latest of those that got furthest.
+- A lesson counts as mastered exactly when two finished tries have had the whole trick in them, and no try comes after that. Giving up keeps the try that was under way. The best try is the latest of those that got furthest.
 - Any flourish can be removed from its try without losing progress. So can all of them at once, which leaves only moves that count.
 - The moves that count are the earliest that give the try's full progress, and no flourish could have counted in place of a later move.
 - The superstitions are exactly the flourishes, by that choice, that came ahead of the same needed move in two or more rewarded tries. Each is listed once and names all its tries, and those from the most tries come first.
@@ -65,6 +65,7 @@ These hold for every routine and every sequence of moves.
 **Tricks and saving** (trick.stet, diary.stet)
 - Every trick deals a routine of its level's size, with no move twice running. Its code reads back as the same trick.
 - Recording a lesson in the diary keeps all its moves, and the eleven other lessons that were played last, or all twelve if this one hasn't been played. Whatever the diary holds, it gives back a lesson in the routine that was asked for.
+- A lesson that the diary holds comes back with the same tries, barks and standards, and is as mastered or given up as it was. A trick that it doesn't hold starts afresh.
 
 **Where the proofs stop.** They're about the rules' values, and not about what the page passes to them or draws from them. Two small things are proved of the page itself, assuming that Stet's experimental model of pages is right:
 - It calls for the bark's sound whenever the lesson reports a bark for a move that's being played, and at no other time. (game.stet, app.stet)
@@ -73,7 +74,7 @@ These hold for every routine and every sequence of moves.
 ## What's only tested
 
 - That an address still names the routine that it always has. Tests pin eighteen routines, a digest of 10,000 for each level, and each level's move limit. They open four of those addresses in Chromium too.
-- That a saved lesson comes back just as it was, including from text that's already in browsers, and with two tabs open.
+- That the page saves each move, and that the diary survives the browser's storage, including text that's already there, and with two tabs open. So is which lesson the page resumes when its address names none.
 - That the page plays the lesson that the rules give, however the keys are timed. After every event of every page test, the lesson has to be in the trick that the page names, and until it ends, the flag has to be set to her standard.
 - All that the page shows. Tests play it in Chromium, and read back the tiles, the notebook, the narration, the ending, the chart and some of the canvas's pixels. They try interrupted moves, typing ahead, reloads and small screens.
 - That the scenery holds still for less motion. Tests watch a line of pixels across each of nine ornaments, in the lesson and after the curtain call, and a patch that confetti falls on. A new ornament needs a row in stage.tests.

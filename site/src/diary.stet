@@ -20,6 +20,17 @@ spec fn was_played(entry: Entry) -> Bool {
   entry.finished.size + entry.current.size > 0 or entry.is_given_up
 }
 
+spec fn is_record_of(entry: Entry, trick: Trick, lesson: Lesson) -> Bool {
+  entry.trick_code == trick.code()
+    and entry.finished == lesson.finished.map(attempt => attempt.moves)
+    and entry.current == lesson.current.moves
+    and entry.is_given_up == (lesson.status == :given_up)
+}
+
+spec fn is_lesson_in(lesson: Lesson, trick: Trick) -> Bool {
+  lesson.routine == trick.routine() and lesson.move_limit == trick.level.move_limit
+}
+
 // The lesson that was played or chosen last is at the end.
 pub type Diary { entries: List<Entry> = [] }
 pub Diary is Json
@@ -33,11 +44,7 @@ pub fn Diary.record(edit self, trick: Trick, lesson: Lesson) {
   // once it has been played too.
   claim @entries.last() is some(entry)
     and @entries[..@entries.size - 1] == others.last_items(if was_played(entry) { 11 } else { 12 })
-  claim @entries.last() is some(entry)
-    and entry.trick_code == trick.code()
-    and entry.finished == lesson.finished.map(attempt => attempt.moves)
-    and entry.current == lesson.current.moves
-    and entry.is_given_up == (lesson.status == :given_up)
+  claim @entries.last() is some(entry) and is_record_of(entry, trick, lesson)
 
   // Another lesson that was played is forgotten only when twelve that were played are kept.
   claim others.all(entry => not was_played(entry) or @entries.has(entry))
@@ -58,16 +65,37 @@ pub fn Diary.record(edit self, trick: Trick, lesson: Lesson) {
 // The lesson as it was left, or a new one if this trick hasn't been played.
 pub fn Diary.lesson_for(self, trick: Trick) -> Lesson {
   // Whatever was saved, it's a lesson in the trick that was asked for.
-  claim result.routine == trick.routine() and result.move_limit == trick.level.move_limit
+  claim is_lesson_in(result, trick)
+
+  // It has the same tries as the lesson that was saved, with the same barks and standards.
+  claim if @entries.last_where(it => it.trick_code == trick.code()) is some(entry) {
+    every saved: Lesson {
+      if is_lesson_in(saved, trick) and is_record_of(entry, trick, saved) {
+        result.finished == saved.finished
+          and result.current == saved.current
+          and result.status == saved.status
+      }
+    }
+  } else {
+    result.finished.is_empty() and result.current.moves.is_empty() and result.status == :learning
+  }
 
   var lesson = Lesson(trick.routine(), trick.level.move_limit)
   entry = @entries.last_where(it => it.trick_code == trick.code()) else return lesson
-  for moves in entry.finished {
-    for move in moves { _ = lesson.perform(move) }
+  for done, moves in entry.finished {
+    invariant every saved: Lesson {
+      if is_lesson_in(saved, trick) and is_record_of(entry, trick, saved) {
+        lesson.finished == saved.finished[..done]
+      }
+    }
+
+    invariant lesson.current.moves.is_empty() and lesson.status != :given_up
+
+    lesson.replay(moves)
     lesson.finish_attempt()
   }
 
-  for move in entry.current { _ = lesson.perform(move) }
+  lesson.replay(entry.current)
   if entry.is_given_up { lesson.give_up() }
   lesson
 }

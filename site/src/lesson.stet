@@ -42,6 +42,10 @@ pub type Lesson {
   // Nobody is told that they've mastered the trick until they've done all of it twice.
   claim (@status == :mastered)
     == (@finished.count(it => most_in_order(it.routine, it.moves) == it.routine.size) >= 2)
+  // And no try comes after that.
+  claim every at in 0..@finished.size {
+    @finished[..at].count(it => most_in_order(it.routine, it.moves) == it.routine.size) < 2
+  }
   // The ending shows only finished tries, so no move is left out of it.
   claim @status == :learning or @current.moves.is_empty()
 
@@ -105,6 +109,35 @@ pub fn Lesson.perform(edit self, move: Move) -> Bool {
 
   if @status != :learning or @must_finish() { return false }
   @current.perform(move)
+}
+
+// Makes a saved try's moves again.
+pub fn Lesson.replay(edit self, moves: [Move]) {
+  spec is_fresh = old @status == :learning and old @current.moves.is_empty()
+  claim identical(self, Lesson { ..old self, current: @current })
+  claim if moves.is_empty() { identical(self, old self) }
+  claim every saved: Attempt {
+    if is_fresh
+        and saved.moves == moves
+        and saved.routine == @routine
+        and saved.standard == @coach.standard
+        and has_no_overrun(saved, @move_limit) {
+      @current == saved
+    }
+  }
+
+  for done, move in moves {
+    invariant every saved: Attempt {
+      if is_fresh
+          and saved.moves == moves
+          and saved.routine == @routine
+          and has_no_overrun(saved, @move_limit) {
+        @current.moves == moves[..done]
+      }
+    }
+
+    _ = @perform(move)
+  }
 }
 
 // Ends the try in hand, unless it hasn't begun. Only here does her standard change.
