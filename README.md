@@ -9,6 +9,13 @@ It's a web page that draws on a 2D canvas, written in Stet. Stet's pages are exp
     stet test --thorough --scripts    # needs Node 22.15 or later, and Chromium
     stet release                      # writes the site to site/dist
 
+## Open questions for the owner
+
+- **Should a tab that has fallen behind catch up?** Of two tabs with the same trick, the one that moved last is kept. Opening the page twice gives two such tabs, so one key or a Give up in the forgotten one replaces all that was done in the other, even a mastered lesson. An idle tab could follow the saved lesson instead.
+- **Should keys be kept while a try ends by itself?** They're dropped until its Ta-da is over, unless you've pressed Ta-da yourself. So someone who types on steadily loses the start of their next try. They could be queued, but then moves past the limit would spill into it.
+- **Should there be a way back to a lesson that you've left?** It's saved, but New trick replaces its address, so Back doesn't return to it. The page warns of leaving only once a try has been finished. It could list the saved lessons.
+- **Should a damaged link say so?** An address such as `?trick=gala-3.` quietly resumes your own lesson or deals a new one, so two friends may think that they have the same trick.
+
 ## How to play
 
 | Step left | Step right | Spin | Bow | Header | Ta-da, to finish a try |
@@ -37,7 +44,9 @@ The brief gives the three in bold. The rest is how this page reads them.
 - A superstition is *outgrown* if you earned a bark in a try without it, and never went back to it, even in a silent try. Otherwise you believed it to the end.
 - The question marks under "Your version" and "Every try", the curtain call and the superstitions all follow that one choice of moves, in saved lessons too.
 
-The browser keeps the twelve lessons that you played last. A trick that you've only chosen isn't one of them, and is kept until you play or choose another. If two tabs have the same trick open, it keeps the one that moved last.
+The browser keeps the twelve lessons that you played last. A trick that you've only chosen isn't one of them, and is kept until you play or choose another. If two tabs have the same trick open, it keeps the one that moved last. A move is saved as it's made, and a Ta-da once it's over, so a reload drops any that are still to come.
+
+Sound begins with your first click or game key, so an ending that you reopen is quiet until then.
 
 For those who ask for less motion, the scenery holds still and there's no confetti. The moves, and what answers them, still play.
 
@@ -67,20 +76,22 @@ These hold for every routine and every sequence of moves.
 - Recording a lesson in the diary keeps all its moves, and the eleven other lessons that were played last, or all twelve if this one hasn't been played. Whatever the diary holds, it gives back a lesson in the routine that was asked for.
 - A lesson that the diary holds comes back with the same tries, barks and standards, and is as mastered or given up as it was. A trick that it doesn't hold starts afresh.
 
-**Where the proofs stop.** They're about the rules' values, and not about what the page passes to them or draws from them. Two small things are proved of the page itself, assuming that Stet's experimental model of pages is right:
+**Where the proofs stop.** They're about the rules' values, and not about what the page passes to them or draws from them. Three small things are proved of the page itself, assuming that Stet's experimental model of pages is right:
 - It calls for the bark's sound whenever the lesson reports a bark for a move that's being played, and at no other time. (game.stet, app.stet)
+- Every sound goes through one function. That it heeds Mute is only tested. (app.stet)
 - The player sways by the scenery's clock, on both sides of the pool. That this clock stops for less motion is only tested. (art/scene.stet)
 
 ## What's only tested
 
 - That an address still names the routine that it always has. Tests pin eighteen routines, a digest of 10,000 for each level, and each level's move limit. They open four of those addresses in Chromium too.
-- That the page saves each move, and that the diary survives the browser's storage, including text that's already there, and with two tabs open. So is which lesson the page resumes when its address names none.
-- That the page plays the lesson that the rules give, however the keys are timed. After every event of every page test, the lesson has to be in the trick that the page names, and until it ends, the flag has to be set to her standard.
+- That the page saves each move and reads the diary back, including text that's already in browsers, and with two tabs open. Tests also check which lesson it resumes when the address names none.
+- That the page plays the lesson that the rules give, with keys at random times, so long as each try is ended with Ta-da. After every event of every page test, the lesson has to be in the trick that the page names, and until it ends, the flag has to be set to her standard.
 - All that the page shows. Tests play it in Chromium, and read back the tiles, the notebook, the narration, the ending, the chart and some of the canvas's pixels. They try interrupted moves, typing ahead, reloads and small screens.
+- Which sounds are played, that Mute silences them, and that they're heard from the first click or game key. Tests listen in the synthesizer's place.
 - That the scenery holds still for less motion. Tests watch a line of pixels across each of nine ornaments, in the lesson and after the curtain call, and a patch that confetti falls on. A new ornament needs a row in stage.tests.
 - That it can be won. A simulated player who only tinkers blindly masters a typical trick of each size.
 
-No rule depends on a check at run time. Nothing checks how the sounds sound, or that Mute silences them.
+No rule depends on a check at run time. Nothing checks what the synthesizer makes of a sound.
 
 ## The code
 
@@ -93,7 +104,7 @@ It's in site/src, with each file's tests beside it.
 | Other plain functions | cues, diary, narration, motion, layout |
 | State and timing | game, curtain_call, sound |
 | Views | app, menu, stage, controls, tiles, notebook, ending, chart |
-| The canvas's drawings | art/ |
+| The canvas's drawings, and the sounds | art/, synth |
 | Lemmas for the claims in flourishes and superstitions | proofs/ |
 
 The page uses Stet's look, icons, dialog, toasts, tabs, tooltips and shortcuts. It leaves extra/data_table, because the notebook is a running list of tile strips, with no columns to sort or filter. It leaves extra/sortable, because moves are performed as they're chosen and can't be rearranged.

@@ -25,7 +25,7 @@ pub var lesson = @saved.value.lesson_for(@trick)
 pub var cues = Cues()
 pub var scene = opening_scene(@lesson)
 
-// The address and the diary name the trick that's being taught, and her flag shows her standard.
+// The lesson is in the trick that's being taught, and her flag is set to her standard.
 tested claim @lesson.routine == @trick.routine() and @lesson.move_limit == @trick.level.move_limit
 tested claim @is_over or @scene.flag.standard == @lesson.coach.standard
 
