@@ -78,7 +78,7 @@ These hold for every routine and every sequence of moves.
 
 **Where the proofs stop.** They're about the rules' values, and not about what the page passes to them or draws from them. Three small things are proved of the page itself, assuming that Stet's experimental model of pages is right:
 - It calls for the bark's sound whenever the lesson reports a bark for a move that's being played, and at no other time. (game.stet, app.stet)
-- Every sound goes through one function. That it heeds Mute is only tested. (app.stet)
+- Only one function asks the synthesizer for a sound. That it heeds Mute is only tested. (app.stet)
 - The player sways by the scenery's clock, on both sides of the pool. That this clock stops for less motion is only tested. (art/scene.stet)
 
 ## What's only tested
