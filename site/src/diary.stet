@@ -50,6 +50,14 @@ pub fn Diary.record(edit self, trick: Trick, lesson: Lesson) {
   claim others.all(entry => not was_played(entry) or @entries.has(entry))
     or @entries.count(was_played) >= 12
 
+  // However far behind the tab that saves has fallen, no finished try is removed or changed, and
+  // nor is a lesson that has ended.
+  spec had = (old self).lesson_for(trick)
+  claim @lesson_for(trick).finished.starts_with(had.finished)
+  claim if had.status != :learning {
+    @lesson_for(trick).finished == had.finished and @lesson_for(trick).status == had.status
+  }
+
   latest = Entry {
     trick_code: trick.code(),
     finished: lesson.finished.map(attempt => attempt.moves),
