@@ -11,7 +11,6 @@ It's a web page that draws on a 2D canvas, written in Stet. Stet's pages are exp
 
 ## Open questions for the owner
 
-- **Should a tab that has fallen behind catch up?** Of two tabs with the same trick, the one that moved last is kept. Opening the page twice gives two such tabs, so one key or a Give up in the forgotten one replaces all that was done in the other, even a mastered lesson. An idle tab could follow the saved lesson instead.
 - **Should keys be kept while a try ends by itself?** They're dropped until its Ta-da is over, unless you've pressed Ta-da yourself. So someone who types on steadily loses the start of their next try. They could be queued, but then moves past the limit would spill into it.
 - **Should there be a way back to a lesson that you've left?** It's saved, but New trick replaces its address, so Back doesn't return to it. The page warns of leaving only once a try has been finished. It could list the saved lessons.
 - **Should a damaged link say so?** An address such as `?trick=gala-3.` quietly resumes your own lesson or deals a new one, so two friends may think that they have the same trick.
@@ -44,7 +43,13 @@ The brief gives the three in bold. The rest is how this page reads them.
 - A superstition is *outgrown* if you earned a bark in a try without it, and never went back to it, even in a silent try. Otherwise you believed it to the end.
 - The question marks under "Your version" and "Every try", the curtain call and the superstitions all follow that one choice of moves, in saved lessons too.
 
-The browser keeps the twelve lessons that you played last. A trick that you've only chosen isn't one of them, and is kept until you play or choose another. If two tabs have the same trick open, it keeps the one that moved last. A move is saved as it's made, and a Ta-da once it's over, so a reload drops any that are still to come.
+The browser keeps the twelve lessons that you played last. A trick that you've only chosen isn't one of them, and is kept until you play or choose another. A move is saved as it's made, and a Ta-da once it's over, so a reload drops any that are still to come.
+
+Tabs with the same trick share one lesson, and nothing that you do in one removes or changes a finished try that another has saved, or changes a lesson that has ended. The limit of twelve lessons still applies, as does the one on the same instant.
+- A tab shows what another has saved, without a reload, and its next move goes on from there. Moves that it still had waiting are dropped.
+- Of two moves made in different tabs at the same instant, one may be lost, but the tabs then agree.
+- If the saved lesson is unreadable or has dropped out of the twelve, an open tab keeps what it has, and saves it at its next move. If another tab starts that trick afresh first, it follows that one.
+- If saving fails, the tab says so and keeps what it has. It follows no other tab until it has saved again. If another has saved meanwhile, it can't save until it's reloaded, since that could erase the other's work.
 
 Sound begins with your first click or game key, so an ending that you reopen is quiet until then.
 

@@ -27,7 +27,7 @@ spec fn is_record_of(entry: Entry, trick: Trick, lesson: Lesson) -> Bool {
     and entry.is_given_up == (lesson.status == :given_up)
 }
 
-spec fn is_lesson_in(lesson: Lesson, trick: Trick) -> Bool {
+fn is_lesson_in(lesson: Lesson, trick: Trick) -> Bool {
   lesson.routine == trick.routine() and lesson.move_limit == trick.level.move_limit
 }
 
@@ -37,14 +37,26 @@ pub Diary is Json
 
 pub fn Diary.new() -> Diary { Diary {} }
 
+// Saves the lesson, unless the diary has something of that trick's which the lesson lacks.
 pub fn Diary.record(edit self, trick: Trick, lesson: Lesson) {
+  require is_lesson_in(lesson, trick)
+  spec had = (old self).lesson_for(trick)
+  spec is_taken = lesson.goes_on_from(had)
   spec others = (old @entries).filter(it => it.trick_code != trick.code() and was_played(it))
 
   // This lesson goes last, after those that were played most recently. It's one of the twelve only
   // once it has been played too.
-  claim @entries.last() is some(entry)
-    and @entries[..@entries.size - 1] == others.last_items(if was_played(entry) { 11 } else { 12 })
-  claim @entries.last() is some(entry) and is_record_of(entry, trick, lesson)
+  claim if is_taken {
+    @entries.last() is some(entry)
+      and @entries[..@entries.size - 1]
+        == others.last_items(if was_played(entry) { 11 } else { 12 })
+  }
+
+  claim if is_taken {
+    @entries.last() is some(entry) and is_record_of(entry, trick, lesson)
+  }
+
+  claim if not is_taken { identical(self, old self) }
 
   // Another lesson that was played is forgotten only when twelve that were played are kept.
   claim others.all(entry => not was_played(entry) or @entries.has(entry))
@@ -52,12 +64,12 @@ pub fn Diary.record(edit self, trick: Trick, lesson: Lesson) {
 
   // However far behind the tab that saves has fallen, no finished try is removed or changed, and
   // nor is a lesson that has ended.
-  spec had = (old self).lesson_for(trick)
   claim @lesson_for(trick).finished.starts_with(had.finished)
   claim if had.status != :learning {
     @lesson_for(trick).finished == had.finished and @lesson_for(trick).status == had.status
   }
 
+  if not lesson.goes_on_from(@lesson_for(trick)) { return }
   latest = Entry {
     trick_code: trick.code(),
     finished: lesson.finished.map(attempt => attempt.moves),
@@ -68,6 +80,10 @@ pub fn Diary.record(edit self, trick: Trick, lesson: Lesson) {
   room = if latest.is_blank() { lessons_kept } else { lessons_kept - 1 }
   @entries.retain(entry => entry.trick_code != trick.code() and not entry.is_blank())
   @entries = @entries.last_items(room) + [latest]
+}
+
+pub fn Diary.has_played(self, trick: Trick) -> Bool {
+  @entries.any(entry => entry.trick_code == trick.code() and not entry.is_blank())
 }
 
 // The lesson as it was left, or a new one if this trick hasn't been played.

@@ -69,3 +69,26 @@ test "tricks that were chosen and never tried don't count among the twelve" {
   expect tricks.filter(trick => diary.lesson_for(trick).current.moves == [:bow]) == tricks[..12]
   expect diary.unfinished() == tricks[23]
 }
+
+test "a lesson is saved over one that it goes on from, and never over a later one" (
+  trick: Trick,
+  cues: List<Cue>,
+  gives_up: Bool,
+) {
+  var later = played(trick, cues)
+  if gives_up { later.give_up() }
+  for done in 0..=cues.size {
+    var diary = Diary()
+    earlier = played(trick, cues[..done])
+    for lesson in [earlier, later, earlier] { diary.record(trick, lesson) }
+    expect diary.lesson_for(trick) == later
+  }
+}
+
+test "of two lessons that went different ways, the one that was saved first stays" {
+  trick = Trick { level: :matinee, number: 12 }
+  (first, second) = (played(trick, [:move(:bow)]), played(trick, [:move(:spin), :finish]))
+  var diary = Diary()
+  for lesson in [first, second] { diary.record(trick, lesson) }
+  expect diary.lesson_for(trick) == first
+}

@@ -15,7 +15,7 @@ import ./trick { Level, Trick, from_code }
 const easy_pace = 600ms
 const quick_pace = 400ms
 
-live saved = storage.slot("lessons", Diary())
+live saved = storage.slot("lessons", Diary(), on.outside_change: follow())
 
 pub var trick = from_code(router.query("trick") else "")
   else @saved.value.unfinished()
@@ -24,6 +24,9 @@ pub var trick = from_code(router.query("trick") else "")
 pub var lesson = @saved.value.lesson_for(@trick)
 pub var cues = Cues()
 pub var scene = opening_scene(@lesson)
+
+// Whether the lesson's latest step was taken in another tab, with nothing asked of this one since.
+var is_following = false
 
 // The lesson is in the trick that's being taught, and her flag is set to her standard.
 tested claim @lesson.routine == @trick.routine() and @lesson.move_limit == @trick.level.move_limit
@@ -54,6 +57,26 @@ fn save() {
   @saved.change(diary => diary.record(played, latest))
 }
 
+// Tabs with the same trick share one lesson. If the diary has lost it, this tab keeps what it has.
+fn follow() {
+  if not @saved.value.has_played(@trick) { return }
+  shared = @saved.value.lesson_for(@trick)
+  if shared == @lesson { return }
+  show(shared)
+  @is_following = true
+}
+
+// A tab that the browser had frozen may have missed a save, so it looks before it does anything.
+fn catch_up() { @saved.read_again() }
+
+// Moves that were still waiting are never made.
+fn show(take lesson: Lesson) {
+  play_cues.stop()
+  @cues = Cues()
+  @lesson = lesson
+  @scene = opening_scene(@lesson)
+}
+
 // The page may have been closed just as a try was ending.
 task resume { play_cues() }
 
@@ -65,13 +88,10 @@ task show_address {
 }
 
 pub fn start_new(level: Level) {
-  play_cues.stop()
-  @cues = Cues()
   @trick = random_trick(level)
 
   // By chance it may be a trick that has been played, and that lesson mustn't be saved over.
-  @lesson = @saved.value.lesson_for(@trick)
-  @scene = opening_scene(@lesson)
+  show(@saved.value.lesson_for(@trick))
   save()
 }
 
@@ -79,25 +99,33 @@ pub fn start_new(level: Level) {
 pub fn now() -> F64 { F64(Clock.monotonic_micros()) / 1_000_000.0 }
 
 pub fn cue_move(move: Move) {
+  catch_up()
   if not @can_move { return }
+  @is_following = false
   @cues.add(:move(move))
   play_cues()
 }
 
 // Starts a try with these moves, and leaves it open for more.
 pub fn cue_again(moves: [Move]) {
+  catch_up()
   if not @can_repeat { return }
   for move in moves { cue_move(move) }
 }
 
 pub fn cue_finish() {
+  catch_up()
   if not @can_finish { return }
+  @is_following = false
   @cues.add(:finish)
   play_cues()
 }
 
 // Moves that were still waiting are never made.
 pub fn give_up() {
+  catch_up()
+  if @is_over { return }
+  @is_following = false
   play_cues.stop()
   @cues = Cues()
   @lesson.give_up()
@@ -108,7 +136,7 @@ pub fn give_up() {
 action play_cues() {
   skip if running
 
-  while not @is_over {
+  while not @is_over and not @is_following {
     if @lesson.must_finish() or @cues.next() is some(:finish) {
       await play_finish()
     } else if @cues.next() is some(:move(move)) {
@@ -125,6 +153,8 @@ fn play_move(move: Move) {
   begin(:move(move), duration)
   sound.play_move(move)
   await sleep(duration / 2)
+  catch_up()
+  if @is_following { return }
   @cues.drop_next()
   count_move(move)
   save()
@@ -146,6 +176,8 @@ fn play_finish() {
   begin(:ta_da, easy_pace)
   sound.play_ta_da()
   await sleep(easy_pace)
+  catch_up()
+  if @is_following { return }
   @cues.drop_attempt()
   if not @lesson.current.is_rewarded() { @scene.sighed_at = now() }
   @lesson.finish_attempt()

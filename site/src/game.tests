@@ -61,16 +61,6 @@ test "two tabs can each work on a trick at once" {
   expect current_tiles(second) == ["Header, bark", "Header, bark"]
 }
 
-test "of two tabs with the same trick, the one that moved last is kept" {
-  (first, second) = (open_game(), open_game())
-  type_moves(first, "RSR")
-  type_moves(second, "H")
-  wait(3s)
-  expect current_tiles(open_game()) == ["Step right", "Spin, bark", "Step right"]
-  play(second, "L")
-  expect current_tiles(open_game()) == ["Header, bark", "Step left"]
-}
-
 test "saved text that can't be read doesn't stop the game" {
   tab = open_game()
   tab.store(:local, "lessons", `{"entries": 7}`)
@@ -83,5 +73,6 @@ test "the game goes on when nothing can be saved" {
   tab = open_game()
   tab.set_storage_full(true)
   play(tab, "SLTSL")
-  expect current_tiles(tab) == ["Spin", "Step left, bark"]
+  expect current_title(tab) == "Try 2" and current_tiles(tab) == ["Spin", "Step left, bark"]
+  expect playing.notebook(tab) == ["Try 1 · wanted 1 · 2 barks"] and playing.fish(tab) == "3 fish"
 }

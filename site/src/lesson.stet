@@ -91,6 +91,23 @@ pub fn Lesson.best_attempt(self) -> Attempt? {
   @finished.last_where(attempt => attempt.progress() == most)
 }
 
+// Whether this has all that `earlier` has, and anything more came afterward.
+pub fn Lesson.goes_on_from(self, earlier: Lesson) -> Bool {
+  claim if self == earlier { result }
+  claim if earlier.status == :learning
+      and earlier.finished.is_empty()
+      and earlier.current.moves.is_empty() {
+    result
+  }
+
+  if earlier.status != :learning {
+    return @finished == earlier.finished and @status == earlier.status
+  }
+
+  next = @finished.get(earlier.finished.size) else @current
+  @finished.starts_with(earlier.finished) and next.moves.starts_with(earlier.current.moves)
+}
+
 // Adds a move to the try in hand if it can take one, and returns whether she barks.
 pub fn Lesson.perform(edit self, move: Move) -> Bool {
   spec is_open = old @status == :learning and not old @must_finish()
@@ -101,6 +118,7 @@ pub fn Lesson.perform(edit self, move: Move) -> Bool {
   }
 
   claim identical(self, Lesson { ..old self, current: @current })
+  claim @goes_on_from(old self)
   claim if result { most_in_order(@routine, @current.moves) >= @coach.standard }
 
   // It reports every bark, and the same one that the notebook will show.
@@ -152,6 +170,7 @@ pub fn Lesson.finish_attempt(edit self) {
   claim @coach.standard == standard_after(@finished)
   claim @routine == old @routine and @move_limit == old @move_limit
   claim (@status == :given_up) == (old @status == :given_up)
+  claim @goes_on_from(old self)
 
   // She never asks for more after a silent try, or for less after one that she barked at.
   claim if old @current.is_rewarded() {
@@ -176,6 +195,7 @@ pub fn Lesson.give_up(edit self) {
   claim @finished
     == if old @current.moves.is_empty() { old @finished } else { old @finished + [old @current] }
   claim @routine == old @routine and @move_limit == old @move_limit
+  claim @goes_on_from(old self)
 
   @finish_attempt()
   if @status == :learning { @status = :given_up }

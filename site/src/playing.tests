@@ -37,5 +37,15 @@ pub fn win_superstitiously(tab: BrowserTab) {
   for moves in ["RST", "RSBT", "HHT", "RBSLBT", "BSLBH", "BSLHBH"] { play(tab, moves) }
 }
 
+pub fn fish(tab: BrowserTab) -> Text { tab.texts(css(".fish")).join("") }
+
+// What her flag says, such as "2 of 4".
+pub fn flag(tab: BrowserTab) -> Text {
+  label = tab.attribute(css("canvas"), "aria-label") else ""
+  label.replace("The seal's pool. Her flag says that she wants ", "").replace(" moves.", "")
+}
+
+pub fn notebook(tab: BrowserTab) -> List<Text> { tab.texts(css(".entry p")) }
+
 // The notebook names tries too, so this reads just the heading of the one in hand.
 pub fn current_title(tab: BrowserTab) -> Text { tab.texts(css(".current h2")).join("") }

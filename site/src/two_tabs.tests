@@ -1,10 +1,14 @@
 // Tabs with the same trick share one lesson.
+import json
 import random
-import test_tabs { BrowserTab, css, wait }
-import ./helpers { initials_of }
+import test_tabs { BrowserTab, wait }
+import ./diary { Diary }
+import ./helpers { initials_of, lesson_after }
 import ./lesson { Lesson }
 import ./moves { Move }
-import ./playing { current_tiles, current_title, open_game, open_trick, play }
+import ./playing {
+  current_tiles, current_title, fish, flag, notebook, open_game, open_trick, play, type_moves,
+}
 import ./trick { Trick }
 
 with test_tabs
@@ -12,10 +16,11 @@ with test_tabs
 test "a key in a forgotten tab doesn't erase a win" {
   (first, forgotten) = (open_game(), open_game())
   for moves in ["RST", "SLBH", "SLBH"] { play(first, moves) }
+  expect forgotten.is_visible("Trained in 3 tries!") and fish(forgotten) == "8 fish"
   play(forgotten, "R")
   for tab in [first, forgotten] {
     tab.reload()
-    expect tab.is_visible("Trained in 3 tries!") and tab.texts(css(".fish")) == ["8 fish"]
+    expect tab.is_visible("Trained in 3 tries!") and fish(tab) == "8 fish"
   }
 }
 
@@ -26,12 +31,122 @@ test "giving up in a forgotten tab keeps the tries that another has made" {
   wait(1s)
   for tab in [first, forgotten] {
     tab.reload()
-    expect tab.is_visible("Untamed after 2 tries") and tab.texts(css(".fish")) == ["2 fish"]
+    expect tab.is_visible("Untamed after 2 tries") and fish(tab) == "2 fish"
   }
 }
 
+test "a tab shows what another has saved, and its next move goes on from there" {
+  (first, second) = (open_game(), open_game())
+  play(first, "SLTS")
+  expect current_title(second) == "Try 2" and current_tiles(second) == ["Spin"]
+  expect flag(second) == "2 of 4" and fish(second) == "2 fish"
+  play(second, "LBT")
+  for tab in [first, second] {
+    expect notebook(tab) == ["Try 2 · wanted 2 · 2 barks", "Try 1 · wanted 1 · 2 barks"]
+    expect flag(tab) == "3 of 4" and fish(tab) == "4 fish"
+  }
+}
+
+test "a try that ends by itself is finished once, and a tab with another trick isn't touched" {
+  (first, second, other) = (open_game(), open_game(), open_trick("gala-1"))
+  play(first, "SLBH")
+  wait(3s)
+  for tab in [first, second] {
+    expect notebook(tab) == ["Try 1 · wanted 1 · the whole trick!"]
+    expect current_title(tab) == "Try 2" and flag(tab) == "2 of 4" and fish(tab) == "4 fish"
+  }
+
+  expect current_title(other) == "Try 1" and current_tiles(other) == []
+}
+
+test "a tab that follows drops the moves that it had waiting" {
+  (first, second) = (open_game(), open_game())
+  type_moves(first, "S")
+  wait(200ms)
+  type_moves(second, "HHH")
+  wait(3s)
+  for tab in [first, second] { expect current_tiles(tab) == ["Spin, bark"] }
+}
+
+test "of two moves at the same instant one is kept, and the tabs agree" {
+  (first, second) = (open_game(), open_game())
+  type_moves(first, "S")
+  type_moves(second, "H")
+  wait(2s)
+  expect current_tiles(first) == current_tiles(second)
+  expect current_tiles(first) == ["Spin, bark"] or current_tiles(first) == ["Header, bark"]
+}
+
+// What another tab would save after these tries at the trick that `open_game` opens.
+fn saved_after(tries: List<Text>) -> Text {
+  var diary = Diary()
+  diary.record(Trick { level: :matinee, number: 12 }, lesson_after("SLBH", tries))
+  json.encode(diary)
+}
+
+test "a tab whose move was saved over at the same instant goes by what's saved" {
+  tab = open_game()
+  play(tab, "STL")
+  tab.store(:local, "lessons", saved_after(["S"]))
+  expect current_title(tab) == "Try 2" and current_tiles(tab) == []
+}
+
+test "a tab that missed a save goes on from it at its next key" {
+  tab = open_game()
+  tab.store(:local, "lessons", saved_after(["SL"]), is_heard: false)
+  play(tab, "B")
+  expect notebook(tab) == ["Try 1 · wanted 1 · 2 barks"] and current_tiles(tab) == ["Bow"]
+}
+
+test "a tab that missed a win can't spoil it, even in the middle of a step" {
+  set_time_limit(120s)
+  (tab, step, win) = (open_game(), each("B", "T", "give up"), saved_after(["SLBH", "SLBH"]))
+  play(tab, "R")
+  if step == "give up" { tab.click("Give up") } else { type_moves(tab, step) }
+  tab.store(:local, "lessons", win, is_heard: false)
+  if step == "give up" { tab.click("Show me") }
+  wait(2s)
+  expect tab.is_visible("Trained in 2 tries!") and tab.stored(:local, "lessons") == win
+}
+
+fn twelve_others() -> Text {
+  var diary = Diary()
+  for number in 0..12 {
+    trick = Trick { level: :gala, number: u32(number) }
+    var lesson = diary.lesson_for(trick)
+    lesson.give_up()
+    diary.record(trick, lesson)
+  }
+
+  json.encode(diary)
+}
+
+test "a tab keeps a lesson that's no longer saved, and saves it at its next move" {
+  set_time_limit(120s)
+  saved: Text? = each(none, `{"entries": 7}`, twelve_others(), saved_after([]))
+  tab = open_game()
+  play(tab, "SLT")
+  type_moves(tab, "S")
+  tab.store(:local, "lessons", saved)
+  expect notebook(tab) == ["Try 1 · wanted 1 · 2 barks"]
+  wait(1s)
+  tab.reload()
+  expect notebook(tab) == ["Try 1 · wanted 1 · 2 barks"] and current_tiles(tab) == ["Spin"]
+}
+
+test "a tab that couldn't save keeps what it has, and doesn't save over another's tries" {
+  tab = open_game()
+  tab.set_storage_full(true)
+  play(tab, "SLT")
+  tab.set_storage_full(false)
+  tab.store(:local, "lessons", saved_after(["B"]))
+  play(tab, "S")
+  expect notebook(tab) == ["Try 1 · wanted 1 · 2 barks"] and current_tiles(tab) == ["Spin"]
+  expect tab.stored(:local, "lessons") == saved_after(["B"])
+}
+
 fn expect_shown(tab: BrowserTab, lesson: Lesson) {
-  expect tab.texts(css(".fish")) == ["{lesson.fish()} fish"]
+  expect fish(tab) == "{lesson.fish()} fish"
   tries = lesson.finished.size.with_noun("try", "tries")
   match lesson.status {
     :mastered => expect tab.is_visible("Trained in {tries}!")
