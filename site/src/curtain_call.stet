@@ -21,7 +21,10 @@ fn opening() -> Finale {
   }
 }
 
-pub fn replay() { @replays += 1 }
+pub fn replay() {
+  game.take_lead()
+  @replays += 1
+}
 
 // The move that this performer is making now, if it's their turn.
 pub fn position_of(performer: Performer) -> Int? {

@@ -26,7 +26,7 @@ pub var cues = Cues()
 pub var scene = opening_scene(@lesson)
 
 // Whether the lesson's latest step was taken in another tab, with nothing asked of this one since.
-var is_following = false
+pub var is_following = false
 
 // The lesson is in the trick that's being taught, and her flag is set to her standard.
 tested claim @lesson.routine == @trick.routine() and @lesson.move_limit == @trick.level.move_limit
@@ -69,6 +69,8 @@ fn follow() {
 // A tab that the browser had frozen may have missed a save, so it looks before it does anything.
 fn catch_up() { @saved.read_again() }
 
+pub fn take_lead() { @is_following = false }
+
 // Moves that were still waiting are never made.
 fn show(take lesson: Lesson) {
   play_cues.stop()
@@ -101,7 +103,7 @@ pub fn now() -> F64 { F64(Clock.monotonic_micros()) / 1_000_000.0 }
 pub fn cue_move(move: Move) {
   catch_up()
   if not @can_move { return }
-  @is_following = false
+  take_lead()
   @cues.add(:move(move))
   play_cues()
 }
@@ -116,7 +118,7 @@ pub fn cue_again(moves: [Move]) {
 pub fn cue_finish() {
   catch_up()
   if not @can_finish { return }
-  @is_following = false
+  take_lead()
   @cues.add(:finish)
   play_cues()
 }
@@ -125,7 +127,7 @@ pub fn cue_finish() {
 pub fn give_up() {
   catch_up()
   if @is_over { return }
-  @is_following = false
+  take_lead()
   play_cues.stop()
   @cues = Cues()
   @lesson.give_up()

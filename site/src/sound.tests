@@ -83,3 +83,34 @@ test "a page that has just loaded is quiet, and is heard from whatever is touche
   wait(3s)
   expect heard().get(before) == opener.first
 }
+
+// The listener hears every tab, so a sound from both would be counted twice.
+test "a tab that's only following makes no sound, even at the ending, until it's asked to" {
+  set_time_limit(120s)
+  (first, second) = (open_game(), open_game())
+  playing.play(second, "R")
+  playing.play(first, "STSLBHTSLBH")
+  expect heard().count(sound => sound == :bark) == 8
+  expect heard().count(sound => sound == :ta_da) == 3
+  expect heard().count(sound => sound == :fanfare) == 1
+  first.close()
+  before = heard().size
+  type_moves(second, "R")
+  second.click("Every try")
+  wait(20s)
+  expect second.is_visible("Trained in 3 tries!") and heard().size == before
+  second.click("Watch again")
+  wait(3s)
+  expect heard()[before..] == [:note(:spin)]
+}
+
+test "a tab that was following is heard again from its own next step" {
+  set_time_limit(120s)
+  (first, second, opener) = (open_game(), open_game(), each(Opener.all))
+  playing.play(first, if opener.earlier.is_empty() { "R" } else { opener.earlier })
+  first.close()
+  before = heard().size
+  opener.use(second)
+  wait(3s)
+  expect heard().get(before) == opener.first
+}
