@@ -48,6 +48,7 @@ The browser keeps the twelve lessons that you played last. A trick that you've o
 Tabs with the same trick share one lesson, and nothing that you do in one removes or changes a finished try that another has saved, or changes a lesson that has ended. The limit of twelve lessons still applies, as does the one on the same instant.
 - A tab shows what another has saved, without a reload, and its next move goes on from there. Moves that it still had waiting are dropped.
 - A tab that's only following makes no sound, even at the ending. It's heard again once you play in it, give up or press Watch again.
+- A try is finished once, however many tabs show it. If its own tab is closed while it's ending by itself, another finishes it a moment later.
 - Of two moves made in different tabs at the same instant, one may be lost, but the tabs then agree.
 - If the saved lesson is unreadable or has dropped out of the twelve, an open tab keeps what it has, and saves it at its next move. If another tab starts that trick afresh first, it follows that one.
 - If saving fails, the tab says so and keeps what it has. It follows no other tab until it has saved again. If another has saved meanwhile, it can't save until it's reloaded, since that could erase the other's work.

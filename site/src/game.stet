@@ -15,6 +15,9 @@ import ./trick { Level, Trick, from_code }
 const easy_pace = 600ms
 const quick_pace = 400ms
 
+// This is longer than a tab takes to finish its last move and a Ta-da.
+const other_tabs_turn = 1500ms
+
 live saved = storage.slot("lessons", Diary(), on.outside_change: follow())
 
 pub var trick = from_code(router.query("trick") else "")
@@ -81,6 +84,19 @@ fn show(take lesson: Lesson) {
 
 // The page may have been closed just as a try was ending.
 task resume { play_cues() }
+
+// The tab that made a try's last move finishes it, but that tab may have been closed.
+task finish_abandoned_try {
+  run while @is_following and @lesson.must_finish()
+  restart on @lesson
+
+  await sleep(other_tabs_turn)
+  catch_up()
+  if not @lesson.must_finish() { return }
+  @lesson.finish_attempt()
+  save()
+  @scene = opening_scene(@lesson)
+}
 
 // The address names the trick, so that it can be shared.
 task show_address {

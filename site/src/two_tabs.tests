@@ -59,6 +59,27 @@ test "a try that ends by itself is finished once, and a tab with another trick i
   expect current_title(other) == "Try 1" and current_tiles(other) == []
 }
 
+test "a try that was ending when its tab was closed is finished once by those that follow" {
+  (first, second, third) = (open_game(), open_game(), open_game())
+  play(first, "SLB")
+  type_moves(first, "H")
+  wait(400ms)
+  first.close()
+  expect current_tiles(second).size == 4
+  wait(2s)
+  for tab in [second, third] {
+    expect notebook(tab) == ["Try 1 · wanted 1 · the whole trick!"] and flag(tab) == "2 of 4"
+  }
+}
+
+test "a tab that follows doesn't cut in on one that has the next try typed ahead" {
+  (first, second) = (open_game(), open_game())
+  play(first, "RSLBHTRRRRRRRRTSL")
+  for tab in [first, second] {
+    expect current_title(tab) == "Try 3" and current_tiles(tab) == ["Spin", "Step left, bark"]
+  }
+}
+
 test "a tab that follows drops the moves that it had waiting" {
   (first, second) = (open_game(), open_game())
   type_moves(first, "S")
