@@ -32,6 +32,11 @@ pub fn give_up(tab: BrowserTab) {
   tab.click("Show me")
 }
 
+pub fn new_trick(tab: BrowserTab, level: Str) {
+  tab.click("New trick")
+  tab.click(level)
+}
+
 // Masters the trick in six tries, with a right step that's outgrown and a bow that never is.
 pub fn win_superstitiously(tab: BrowserTab) {
   for moves in ["RST", "RSBT", "HHT", "RBSLBT", "BSLBH", "BSLHBH"] { play(tab, moves) }
