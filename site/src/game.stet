@@ -31,7 +31,8 @@ pub var scene = opening_scene(@lesson)
 // Whether the lesson's latest step was taken in another tab, with nothing asked of this one since.
 pub var is_following = false
 
-// The lesson is in the trick that's being taught, and her flag is set to her standard.
+// The lesson is in the trick that the address names, and her flag is set to her standard.
+tested claim router.query("trick") == @trick.code()
 tested claim @lesson.routine == @trick.routine() and @lesson.move_limit == @trick.level.move_limit
 tested claim @is_over or @scene.flag.standard == @lesson.coach.standard
 
