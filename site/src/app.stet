@@ -32,8 +32,8 @@ view Page() {
         <Stage/>
         if game.is_over { <Comparison/> } else { <Controls/> }
       </section>
-      // The key scrolls the panel back to its top for the verdict.
-      <aside class="panel" key={game.is_over}>
+      // The key scrolls the panel back to its top for the verdict, or for another lesson.
+      <aside class="panel" key={(game.trick, game.is_over)}>
         if game.is_over { <Verdict/> } else { <Notebook/> }
       </aside>
     </main>

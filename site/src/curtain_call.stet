@@ -33,7 +33,7 @@ pub fn position_of(performer: Performer) -> Int? {
 
 task perform {
   run while game.is_over
-  restart on @replays
+  restart on @replays, game.trick, game.lesson
 
   @finale = opening()
   await sleep(beat)

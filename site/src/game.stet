@@ -20,13 +20,14 @@ const other_tabs_turn = 1500ms
 
 live saved = storage.slot("lessons", Diary(), on.outside_change: follow())
 
-pub var trick = from_code(router.query("trick") else "")
-  else @saved.value.unfinished()
-  else random_trick(:matinee)
+pub var trick = named_trick() else @saved.value.unfinished() else random_trick(:matinee)
 
 pub var lesson = @saved.value.lesson_for(@trick)
 pub var cues = Cues()
 pub var scene = opening_scene(@lesson)
+
+// Back returns to these if the diary has lost them meanwhile.
+var lessons_left = Map<Trick, Lesson>()
 
 // Whether the lesson's latest step was taken in another tab, with nothing asked of this one since.
 pub var is_following = false
@@ -43,6 +44,8 @@ live is_open = not @is_over and (@cues.has_finish() or not @lesson.must_finish()
 pub live can_move = @is_open and @open_size < @lesson.move_limit
 pub live can_finish = not @is_over and @open_size > 0
 pub live can_repeat = @is_open and @open_size == 0
+
+fn named_trick() -> Trick? { from_code(try router.query("trick")) }
 
 fn random_trick(level: Level) -> Trick { Trick { level, number: u32(Random.below(1_000_000)) } }
 
@@ -99,19 +102,30 @@ task finish_abandoned_try {
   @scene = opening_scene(@lesson)
 }
 
-// The address names the trick, so that it can be shared.
-task show_address {
-  restart on @trick
+// The address names the trick, so that it can be shared. Opening the page adds no step for Back.
+task show_address { router.replace("?trick={@trick.code()}") }
 
-  router.replace("?trick={@trick.code()}")
+task follow_address {
+  restart on named_trick()
+
+  if named_trick() is some(named) and named != @trick { turn_to(named) }
 }
 
 pub fn start_new(level: Level) {
-  @trick = random_trick(level)
-
-  // By chance it may be a trick that has been played, and that lesson mustn't be saved over.
-  show(@saved.value.lesson_for(@trick))
+  turn_to(random_trick(level))
+  router.step("?trick={@trick.code()}")
   save()
+}
+
+// Even a trick that's drawn by chance may have been played, and then its lesson goes on.
+fn turn_to(next: Trick) {
+  catch_up()
+  @lessons_left[@trick] = @lesson
+  @trick = next
+  kept = if @saved.value.has_played(next) { none } else { @lessons_left.get(next) }
+  show(kept else @saved.value.lesson_for(next))
+  take_lead()
+  play_cues()
 }
 
 // The time in seconds, as the scene counts it.

@@ -22,6 +22,61 @@ test "Back returns to the lesson that was left, and Forward to the new one" {
   expect current_tiles(tab) == tiles and tiles[0].starts_with("Bow")
 }
 
+test "opening the page adds no step for Back" {
+  set_time_limit(120s)
+  tab = open_trick("gala-1")
+  give_up(tab)
+  tab.visit(each("/", "/?trick=matinee-12", "/?trick=gala-3."))
+  wait(1s)
+  tab.back()
+  expect tab.address() == "/?trick=gala-1" and tab.is_visible("Untamed after 0 tries")
+}
+
+test "Back from one ending to another starts that one's curtain call" {
+  tab = open_trick("gala-1")
+  give_up(tab)
+  new_trick(tab, "Rehearsal")
+  give_up(tab)
+  wait(10s)
+  tab.back()
+  wait(2300ms)
+  expect tab.texts(css(".comparison p")) == ["Header, Spin, Step right, Step left, Bow, Header"]
+  expect tab.attribute(css("canvas"), "aria-label") == "The curtain call. Header"
+}
+
+test "a try that was ending when it was left still ends on Back" {
+  tab = open_trick("matinee-12")
+  play(tab, "SLB")
+  type_moves(tab, "H")
+  wait(400ms)
+  new_trick(tab, "Gala")
+  wait(2s)
+  expect current_title(tab) == "Try 1" and current_tiles(tab) == []
+  tab.back()
+  wait(1s)
+  expect playing.notebook(tab) == ["Try 1 · wanted 1 · the whole trick!"]
+}
+
+test "Back finds what another tab has done with the lesson meanwhile" {
+  (first, second) = (open_trick("gala-1"), open_trick("gala-1"))
+  play(first, "H")
+  new_trick(first, "Matinee")
+  play(second, "ST")
+  expect current_title(first) == "Try 1" and current_tiles(first) == []
+  first.back()
+  expect current_title(first) == "Try 2" and fish(first) == "2 fish"
+}
+
+test "Back returns to a lesson that couldn't be saved, or that the diary has lost" {
+  (tab, is_full) = (open_trick("gala-1"), each(true, false))
+  tab.set_storage_full(is_full)
+  play(tab, "HSTH")
+  new_trick(tab, "Matinee")
+  if not is_full { tab.store(:local, "lessons", `{"entries": []}`) }
+  tab.back()
+  expect current_title(tab) == "Try 2" and current_tiles(tab) == ["Header"]
+}
+
 data Visit { address: Text, shown: List<Text> }
 
 fn visit_in(tab: BrowserTab) -> Visit {

@@ -80,7 +80,7 @@ view Levels() {
   <dialog.Dialog class="levels" aria-label="Choose a trick" on.close={close()}>
     <h2>"Choose a trick"</h2>
     if not game.is_over and not game.lesson.finished.is_empty() {
-      <p>"You'll leave this lesson without seeing her trick."</p>
+      <p>"You'll leave this lesson without seeing her trick. The browser's Back returns to it."</p>
     }
     for level in Level.all {
       <button

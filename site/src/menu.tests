@@ -1,5 +1,7 @@
 import test_tabs { css, role, wait }
-import ./playing { current_tiles, current_title, give_up, open_game, open_trick, play, type_moves }
+import ./playing {
+  current_tiles, current_title, give_up, new_trick, open_game, open_trick, play, type_moves,
+}
 
 with test_tabs
 
@@ -7,8 +9,7 @@ test "a new trick starts afresh, even in the middle of a move" {
   tab = open_game()
   play(tab, "SLT")
   type_moves(tab, "SLBH")
-  tab.click("New trick")
-  tab.click("Gala")
+  new_trick(tab, "Gala")
   wait(5s)
   expect current_title(tab) == "Try 1"
     and current_tiles(tab) == []
@@ -24,7 +25,9 @@ test "backing out of a new trick keeps the lesson" {
   tab = open_game()
   play(tab, "ST")
   tab.click("New trick")
-  expect tab.is_visible("You'll leave this lesson without seeing her trick.")
+  expect tab.is_visible(
+    "You'll leave this lesson without seeing her trick. The browser's Back returns to it."
+  )
   tab.click("Not now")
   expect current_title(tab) == "Try 2" and tab.address() == "/?trick=matinee-12"
 }
@@ -33,10 +36,7 @@ test "choosing one new trick after another loses no lesson, and the last is ther
   set_time_limit(120s)
   tab = open_game()
   play(tab, "ST")
-  for _ in 0..12 {
-    tab.click("New trick")
-    tab.click("Gala")
-  }
+  for _ in 0..12 { new_trick(tab, "Gala") }
 
   chosen = tab.address()
   tab.visit("/")
@@ -49,8 +49,7 @@ test "choosing one new trick after another loses no lesson, and the last is ther
 test "a new trick that happens to have been played keeps its lesson" {
   tab = open_trick("gala-359800")
   play(tab, "RT")
-  tab.click("New trick")
-  tab.click("Gala")
+  new_trick(tab, "Gala")
   expect tab.address() == "/?trick=gala-359800" and current_title(tab) == "Try 2"
 }
 
