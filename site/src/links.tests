@@ -14,3 +14,23 @@ test "a damaged link opens a new Matinee and says so, until a reload" {
   tab.reload()
   expect not tab.is_visible(notice)
 }
+
+test "however a link is cut or added to, the page opens just the trick it gives, or says so" {
+  set_time_limit(120s)
+  (tab, code) = (open_trick("gala-1"), "gala-31")
+  cuts = List.filled_by(code.size + 1, size => "{code[..size]}")
+  additions = [".", ")", "%20", "%E0%A4%A", "-2", "000000000"].map(extra => "{code}{extra}")
+  for given in cuts + additions + ["opera-1", "Gala-31", "ala-31"] {
+    address = "/?trick={given}"
+    tab.visit(address)
+    expect (given, tab.is_visible(notice)) == (given, tab.address() != address)
+  }
+}
+
+test "an address that gives no trick gets no notice" {
+  tab = open_trick("gala-1")
+  for address in ["/", "/?from=friend"] {
+    tab.visit(address)
+    expect not tab.is_visible(notice)
+  }
+}
