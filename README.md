@@ -12,7 +12,6 @@ It's a web page that draws on a 2D canvas, written in Stet. Stet's pages are exp
 ## Open questions for the owner
 
 - **Should keys be kept while a try ends by itself?** They're dropped until its Ta-da is over, unless you've pressed Ta-da yourself. So someone who types on steadily loses the start of their next try. They could be queued, but then moves past the limit would spill into it.
-- **Should a damaged link say so?** An address such as `?trick=gala-3.` quietly resumes your own lesson or deals a new one, so two friends may think that they have the same trick.
 
 ## How to play
 
@@ -45,6 +44,8 @@ The brief gives the three in bold. The rest is how this page reads them.
 The browser keeps the twelve lessons that you played last. A trick that you've only chosen isn't one of them, and is kept until you play or choose another. A move is saved as it's made, and a Ta-da once it's over, so a reload drops any that are still to come.
 
 The lesson on the page is always in the trick that its address names, and is never saved under another. After New trick, Back returns to the lesson that you left, finished or not, and Forward to the new one. Moves still waiting are dropped, as at a reload. Opening the page adds no step for Back.
+
+An address that gives no trick resumes your latest lesson if it's unfinished, and otherwise deals a Matinee. So does one whose trick can't be read, even an empty `?trick=`, but then a notice says that the link is damaged, until you dismiss it or reload. A link that's cut down to another valid name, as `gala-31` to `gala-3`, can't be noticed.
 
 Tabs with the same trick share one lesson, and nothing that you do in one removes or changes a finished try that another has saved, or changes a lesson that has ended. The limit of twelve lessons still applies, as does the one on the same instant.
 - A tab shows what another has saved, without a reload, and its next move goes on from there. Moves that it still had waiting are dropped.

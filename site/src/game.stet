@@ -1,6 +1,7 @@
 // The lesson in hand, and the timing that plays it out. The rules are all in lesson.stet.
 import router
 import storage
+import widgets/toasts
 import ./art/flag { Flag }
 import ./art/scene { Scene }
 import ./cues { Cues }
@@ -103,7 +104,15 @@ task finish_abandoned_try {
 }
 
 // The address names the trick, so that it can be shared. Opening the page adds no step for Back.
-task show_address { router.replace("?trick={@trick.code()}") }
+task show_address {
+  if router.query("trick") is not none and named_trick() is none {
+    // It stays until it's dismissed, since a link may be opened in the background.
+    notice = "That link is damaged, so this isn't the trick that you were sent."
+    toasts.show(notice, kind: :warning, duration: 0s)
+  }
+
+  router.replace("?trick={@trick.code()}")
+}
 
 task follow_address {
   restart on named_trick()

@@ -15,6 +15,14 @@ test "a damaged link opens a new Matinee and says so, until a reload" {
   expect not tab.is_visible(notice)
 }
 
+test "a damaged link resumes an unfinished lesson, and says so too" {
+  tab = open_trick("gala-1")
+  playing.play(tab, "HT")
+  tab.visit("/?trick=gala-3.")
+  expect tab.is_visible(notice)
+  expect tab.address() == "/?trick=gala-1" and current_title(tab) == "Try 2"
+}
+
 test "however a link is cut or added to, the page opens just the trick it gives, or says so" {
   set_time_limit(120s)
   (tab, code) = (open_trick("gala-1"), "gala-31")
