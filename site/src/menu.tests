@@ -70,6 +70,18 @@ test "an address that names no trick gets a new one" {
   expect tab.address().starts_with("/?trick=matinee-") and current_title(tab) == "Try 1"
 }
 
+const question = "Give up on this trick?"
+
+test "the question about giving up closes when the moves that were waiting win" {
+  tab = open_game()
+  play(tab, "SLBH")
+  type_moves(tab, "SLBH")
+  tab.click("Give up")
+  expect tab.is_visible(question)
+  wait(4s)
+  expect not tab.is_visible(question) and tab.is_visible("Trained in 2 tries!")
+}
+
 test "the help can be read again in the middle of a lesson" {
   tab = open_game()
   play(tab, "ST")
