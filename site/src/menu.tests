@@ -1,4 +1,4 @@
-import test_tabs { css, role, wait }
+import test_tabs { BrowserTab, css, role, wait }
 import ./playing {
   current_tiles, current_title, give_up, new_trick, open_game, open_trick, play, type_moves,
 }
@@ -80,6 +80,46 @@ test "the question about giving up closes when the moves that were waiting win" 
   expect tab.is_visible(question)
   wait(4s)
   expect not tab.is_visible(question) and tab.is_visible("Trained in 2 tries!")
+}
+
+// Whatever another tab or the browser can do while the question is open, and what shows afterward.
+table Meanwhile   | shown: Str              | is_still_asked: Bool {
+  other_tab_moves | "2 fish"                | true
+  other_tab_wins  | "Trained in 2 tries!"   | false
+  other_tab_quits | "Untamed after 0 tries" | false
+  back            | "Try 1"                 | false
+  forward         | "Try 1"                 | false
+}
+
+fn Meanwhile.happen(self, tab: BrowserTab) {
+  match self {
+    :other_tab_moves => play(open_game(), "SLT")
+    :other_tab_wins => play(open_game(), "SLBHTSLBH")
+    :other_tab_quits => give_up(open_game())
+    :back => tab.back()
+    :forward => tab.forward()
+  }
+
+  wait(1s)
+}
+
+test "the question stays for just as long as its own lesson is on the page and goes on" {
+  set_time_limit(120s)
+  (tab, meanwhile) = (open_game(), each(Meanwhile.all))
+  new_trick(tab, "Gala")
+  if meanwhile != :back { tab.back() }
+  tab.click("Give up")
+  meanwhile.happen(tab)
+  expect tab.is_visible(question) == meanwhile.is_still_asked
+  if meanwhile.is_still_asked { tab.click("Keep trying") }
+  expect tab.is_visible(meanwhile.shown)
+
+  // The Gala is never given up, and it can still be asked about.
+  if meanwhile != :forward { tab.forward() }
+  tab.click("Give up")
+  expect tab.is_visible(question) and tab.address().starts_with("/?trick=gala-")
+  tab.back()
+  expect tab.is_visible(meanwhile.shown)
 }
 
 test "the help can be read again in the middle of a lesson" {
