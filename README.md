@@ -45,6 +45,8 @@ The browser keeps the twelve lessons that you played last. A trick that you've o
 
 The lesson on the page is always in the trick that its address names, and is never saved under another. After New trick, Back returns to the lesson that you left, finished or not, and Forward to the new one. Moves still waiting are dropped, as at a reload. Opening the page adds no step for Back.
 
+The question about giving up closes when its lesson ends, in whichever tab, or is left by Back or Forward. It never gives up another lesson.
+
 An address that gives no trick resumes your latest lesson if it's unfinished, and otherwise deals a Matinee. So does one whose trick can't be read, even an empty `?trick=`, but then a notice says that the link is damaged, until you dismiss it or reload. A link that's cut down to another valid name, as `gala-31` to `gala-3`, can't be noticed.
 
 Tabs with the same trick share one lesson, and nothing that you do in one removes or changes a finished try that another has saved, or changes a lesson that has ended. The limit of twelve lessons still applies, as does the one on the same instant.

@@ -20,6 +20,11 @@ test "Back returns to the lesson that was left, and Forward to the new one" {
   tab.forward()
   expect tab.address() == matinee and flag(tab) == "1 of 4"
   expect current_tiles(tab) == tiles and tiles[0].starts_with("Bow")
+  tab.click("Give up")
+  tab.back()
+  expect not tab.is_visible("Give up on this trick?") and current_title(tab) == "Try 2"
+  tab.forward()
+  expect current_tiles(tab) == tiles
 }
 
 test "opening the page adds no step for Back" {

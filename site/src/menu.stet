@@ -16,7 +16,9 @@ pub fn choose_level() { @opened = :levels }
 
 fn close() { @opened = :nothing }
 
-fn offer_to_give_up() {
+action offer_to_give_up() {
+  skip if running
+
   is_sure = await dialog.confirm(
     "Give up on this trick?",
     detail: "That ends the lesson, and she'll show you what she had in mind.",
@@ -24,6 +26,13 @@ fn offer_to_give_up() {
     decline: "Keep trying",
   )
   if is_sure { game.give_up() }
+}
+
+// The question is about one lesson, so it goes when that ends or is left.
+task withdraw_offer {
+  restart on game.trick, game.is_over
+
+  offer_to_give_up.stop()
 }
 
 pub action copy_link() {
@@ -42,7 +51,7 @@ pub view Masthead() {
     <h1>"The Seal Trains " <em>"You"</em></h1>
     <p class="fish"><Icon name={icons.fish}/>"{game.lesson.fish()} fish"</p>
     if not game.is_over {
-      <button aria-label="Give up" on.click={await offer_to_give_up()}>
+      <button aria-label="Give up" on.click={offer_to_give_up()}>
         <Icon name={icons.eye}/>
         <span>"Give up"</span>
       </button>

@@ -48,6 +48,7 @@ test "a tab shows what another has saved, and its next move goes on from there" 
 }
 
 test "a try that ends by itself is finished once, and a tab with another trick isn't touched" {
+  set_time_limit(120s)
   (first, second, other) = (open_game(), open_game(), open_trick("gala-1"))
   play(first, "SLBH")
   wait(3s)
@@ -57,6 +58,12 @@ test "a try that ends by itself is finished once, and a tab with another trick i
   }
 
   expect current_title(other) == "Try 1" and current_tiles(other) == []
+  second.click("Give up")
+  play(first, "SLBH")
+  expect not second.is_visible("Give up on this trick?")
+  for tab in [first, second] {
+    expect tab.is_visible("Trained in 2 tries!") and fish(tab) == "7 fish"
+  }
 }
 
 test "a try that was ending when its tab was closed is finished once by those that follow" {
