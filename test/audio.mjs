@@ -53,4 +53,9 @@ await withChromium({ "/meter.js": meter }, async openTab => {
   assert(note > 0.0001, `a move's note is heard, but its energy was ${note}`);
   const spin = await energyOf(() => tab.press("s"));
   assert(spin > 3 * note, `her bark is heard, but its move's energy was ${spin / note} notes`);
+
+  const suspend = () => tab.evaluate("audio.suspend()");
+  await suspend();
+  const left = await energyOf(() => tab.press("ArrowLeft"));
+  assert(left > 3 * note, `her bark is heard after a suspension, but got ${left / note} notes`);
 });
