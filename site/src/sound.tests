@@ -1,4 +1,4 @@
-import test_tabs { BrowserTab, wait }
+import test_tabs { BrowserTab, css, wait }
 import ./playing { open_game, type_moves }
 
 type Listener {}
@@ -113,4 +113,14 @@ test "a tab that was following is heard again from its own next step" {
   opener.use(second)
   wait(3s)
   expect heard().get(before) == opener.first
+}
+
+test "every click and game key switches the speakers on again, unless they're muted" {
+  set_time_limit(120s)
+  (tab, opener, mutes) = (open_game(), each(Opener.all), each(false, true))
+  playing.play(tab, opener.earlier)
+  if mutes { tab.click("Mute") } else { tab.click(css("h1")) }
+  before = Speakers.switch_on.calls.size
+  opener.use(tab)
+  expect (Speakers.switch_on.calls.size > before) == not mutes
 }
