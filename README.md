@@ -57,7 +57,7 @@ Tabs with the same trick share one lesson, and nothing that you do in one remove
 - If the saved lesson is unreadable or has dropped out of the twelve, an open tab keeps what it has, and saves it at its next move. If another tab starts that trick afresh first, it follows that one.
 - If saving fails, the tab says so and keeps what it has. It follows no other tab until it has saved again. If another has saved meanwhile, it can't save until it's reloaded, since that could erase the other's work.
 
-Sound begins with your first click or game key, so an ending that you reopen is quiet until then.
+Sound begins with your first click or game key, so an ending that you reopen is quiet until then. If the browser suspends the sound, the next click or game key brings it back, unless it's muted. Sounds that came meanwhile aren't played late.
 
 For those who ask for less motion, the scenery holds still and there's no confetti. The moves, and what answers them, still play.
 

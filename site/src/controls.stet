@@ -25,7 +25,12 @@ live commands = Move.all.map(move => {
 var listener = shortcuts.Listener()
 
 pub fn press(event: KeyEvent) {
-  if game.is_over { return }
+  // At the ending a game key only wakes the sound, and the browser may still scroll by it.
+  if game.is_over {
+    if @commands.any(command => command.keys == shortcuts.keys_of(event)) { sound.wake() }
+    return
+  }
+
   cue = @listener.press(event, @commands) else return
 
   // A key that's held down makes one move.

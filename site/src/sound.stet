@@ -17,11 +17,14 @@ pub live is_muted = @muted.value
 
 var is_awake = false
 
-pub fn toggle() { @muted.set(not @is_muted) }
+pub fn toggle() {
+  @muted.set(not @is_muted)
+  wake()
+}
 
-// A browser only lets sound begin in answer to a click or a key.
+// A browser only lets sound begin in answer to a click or a key, and may suspend it at any time.
 pub fn wake() {
-  if @is_awake { return }
+  if @is_awake and @is_muted { return }
   @is_awake = true
   Speakers.switch_on()
 }

@@ -18,11 +18,15 @@ pub data Synth {}
 
 pub Synth is Speakers {
   fn switch_on(self) {
-    if window.supports("AudioContext") { synth.audio = AudioContext() }
+    if synth.audio is none and window.supports("AudioContext") { synth.audio = AudioContext() }
+    if synth.audio is some(context) { resume(context) }
   }
 
   fn play(self, sound: Sound) {
     context = synth.audio else return
+
+    // A suspended context would save its sounds up, and play them all at once when it's resumed.
+    if context.state != :running and not resume.running { return }
     match sound {
       :note(move) => chime(context, pitch(move))
       :bark => bark(context)
@@ -35,6 +39,13 @@ pub Synth is Speakers {
       }
     }
   }
+}
+
+// If the browser refuses, the next click or key asks again.
+action resume(context: AudioContext) {
+  restart if running
+
+  await context.resume() catch _ {}
 }
 
 // A bark is a buzz that leaps up and falls away, shaped by the two resonances of an "ar".
