@@ -61,7 +61,7 @@ function connect(chromium) {
 }
 
 // `firstScript` runs in each page that the tab loads, before the page's own.
-async function openTab(sendToBrowser, url, firstScript) {
+async function openTab(sendToBrowser, url, firstScript = "") {
   const { targetId } = await sendToBrowser("Target.createTarget", { url: "about:blank" });
   const { sessionId } = await sendToBrowser("Target.attachToTarget", { targetId, flatten: true });
   const send = (method, params) => sendToBrowser(method, params, sessionId);
@@ -73,9 +73,10 @@ async function openTab(sendToBrowser, url, firstScript) {
       return result.value;
     },
 
+    // A condition that can't be read yet, as between two pages, counts as false.
     async waitFor(condition) {
       const deadline = Date.now() + 30_000;
-      while (!await tab.evaluate(`Boolean(${condition})`)) {
+      while (!await tab.evaluate(`Boolean(${condition})`).catch(() => false)) {
         if (Date.now() > deadline) throw new Error(`this never came true: ${condition}`);
         await sleep(20);
       }
