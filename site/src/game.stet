@@ -1,4 +1,5 @@
 // The lesson in hand, and the timing that plays it out. The rules are all in lesson.stet.
+import browser
 import router
 import storage
 import widgets/toasts
@@ -88,7 +89,13 @@ fn show(take lesson: Lesson) {
 }
 
 // The page may have been closed just as a try was ending.
-task resume { play_cues() }
+task resume {
+  play_cues()
+
+  // A browser may keep a page that's left for another, and it has to come back as from a reload.
+  window.on_pagehide(_ => show(@lesson))
+  window.on_pageshow(_ => play_cues())
+}
 
 // The tab that made a try's last move finishes it, but that tab may have been closed.
 task finish_abandoned_try {

@@ -33,6 +33,7 @@ task withdraw_offer {
   restart on game.trick, game.is_over
 
   offer_to_give_up.stop()
+  window.on_pagehide(_ => offer_to_give_up.stop())
 }
 
 pub action copy_link() {
