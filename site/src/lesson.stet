@@ -180,12 +180,17 @@ pub fn Lesson.finish_attempt(edit self) {
   }
 
   if @status != :learning or @current.moves.is_empty() { return }
+  was_whole = @current.is_whole()
   var coach = @coach
   coach.review(@current.progress())
   @finished.push(@current)
   @current = Attempt(@routine, coach.standard)
   @coach = coach
-  if @finished.count(attempt => attempt.is_whole()) >= wholes_to_master { @status = :mastered }
+
+  // Counting after every try would make a long lesson slow to bring back from the diary.
+  if was_whole and @finished.count(attempt => attempt.is_whole()) >= wholes_to_master {
+    @status = :mastered
+  }
 }
 
 // Ends the lesson early. A try that was under way still goes in the record, and may even win.
