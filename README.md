@@ -9,10 +9,6 @@ It's a web page that draws on a 2D canvas, written in Stet. Stet's pages are exp
     stet test --thorough --scripts    # needs Node 22.15 or later, and Chromium
     stet release                      # writes the site to site/dist
 
-## Open questions for the owner
-
-- **Should keys be kept while a try ends by itself?** They're dropped until its Ta-da is over, unless you've pressed Ta-da yourself. So someone who types on steadily loses the start of their next try. They could be queued, but then moves past the limit would spill into it.
-
 ## How to play
 
 | Step left | Step right | Spin | Bow | Header | Ta-da, to finish a try |
@@ -40,6 +36,8 @@ The brief gives the three in bold. The rest is how this page reads them.
 - A *superstition* is the same flourish, ahead of the same needed move, in two or more rewarded tries. So what you do after a try's last bark is never one. The ending lists them all, with those from the most tries first, and marks every other flourish too.
 - A superstition is *outgrown* if you earned a bark in a try without it, and never went back to it, even in a silent try. Otherwise you believed it to the end.
 - The question marks under "Your version" and "Every try", the curtain call and the superstitions all follow that one choice of moves, in saved lessons too.
+
+Keys pressed while a try ends by itself are dropped, since the page can't tell which try they were meant for. To type the next try ahead, press Ta-da first. S and T need a Latin keyboard layout, and have their buttons.
 
 The browser keeps the twelve lessons that you played last. A trick that you've only chosen isn't one of them, and is kept until you play or choose another. A move is saved as it's made, and a Ta-da once it's over, so a reload drops any that are still to come.
 
@@ -84,29 +82,33 @@ These hold for every routine and every sequence of moves.
 
 **Tricks and saving** (trick.stet, diary.stet)
 - Every trick deals a routine of its level's size, with no move twice running. Its code reads back as the same trick.
-- Recording a lesson in the diary keeps all its moves, and the eleven other lessons that were played last, or all twelve if this one hasn't been played. Whatever the diary holds, it gives back a lesson in the routine that was asked for.
+- Recording a lesson never removes or changes a finished try that the diary holds for its trick, or changes a lesson that has ended. One that lacks anything that's saved for its trick leaves the diary as it was. A move, a Ta-da or giving up never makes a lesson lack what it had just before.
+- Recording any other lesson keeps all its moves, and the eleven other lessons that were played last, or all twelve if this one hasn't been played. Whatever the diary holds, it gives back a lesson in the routine that was asked for.
 - A lesson that the diary holds comes back with the same tries, barks and standards, and is as mastered or given up as it was. A trick that it doesn't hold starts afresh.
 
 **Where the proofs stop.** They're about the rules' values, and not about what the page passes to them or draws from them. Three small things are proved of the page itself, assuming that Stet's experimental model of pages is right:
 - It calls for the bark's sound whenever the lesson reports a bark for a move that's being played, and at no other time. (game.stet, app.stet)
-- Only one function asks the synthesizer for a sound. That it heeds Mute is only tested. (app.stet)
+- Only one function asks the synthesizer for a sound. That it heeds Mute, and is quiet in a following tab, is only tested. (app.stet)
 - The player sways by the scenery's clock, on both sides of the pool. That this clock stops for less motion is only tested. (art/scene.stet)
 
 ## What's only tested
 
 - That an address still names the routine that it always has. Tests pin eighteen routines, a digest of 10,000 for each level, and each level's move limit. They open four of those addresses in Chromium too.
-- That the page saves each move and reads the diary back, including text that's already in browsers, and with two tabs open. Tests also check which lesson it resumes when the address names none.
-- That the page plays the lesson that the rules give, with keys at random times, so long as each try is ended with Ta-da. After every event of every page test, the lesson has to be in the trick that the page names, and until it ends, the flag has to be set to her standard.
+- That the page saves each move and reads the diary back, including text that's already in browsers. Tests also check which lesson it resumes when the address names none, and which links get the notice.
+- That tabs follow each other. Tests take random steps in two tabs, and try moves at the same instant, a missed save, a closed tab, and storage that's full, unreadable or has lost the lesson.
+- Back and Forward, by random walks through the history, and by a script for a page that the browser has kept frozen. Also when the question about giving up closes.
+- That the page plays the lesson that the rules give, with keys at random times, so long as each try is ended with Ta-da. After every event of every page test, the lesson has to be in the trick that the address names, and until it ends, the flag has to be set to her standard.
 - All that the page shows. Tests play it in Chromium, and read back the tiles, the notebook, the narration, the ending, the chart and some of the canvas's pixels. They try interrupted moves, typing ahead, reloads and small screens.
-- Which sounds are played, that Mute silences them, and that they're heard from the first click or game key. Tests listen in the synthesizer's place.
+- Which sounds are played, that Mute silences them, that a following tab makes none, and that they're heard from the first click or game key. Tests listen in the synthesizer's place.
+- That a move's note and her bark really reach the audio output, and come back after the browser has suspended the sound. A script meters Chromium's output. Nothing checks what they sound like.
 - That the scenery holds still for less motion. Tests watch a line of pixels across each of nine ornaments, in the lesson and after the curtain call, and a patch that confetti falls on. A new ornament needs a row in stage.tests.
 - That it can be won. A simulated player who only tinkers blindly masters a typical trick of each size.
 
-No rule depends on a check at run time. Nothing checks what the synthesizer makes of a sound.
+One rule is checked on every save: a lesson has to have the routine and the move limit of the trick that it's saved under.
 
 ## The code
 
-It's in site/src, with each file's tests beside it.
+It's in site/src, with each file's tests beside it. The scripts in test/ drive the built site in Chromium, in real time.
 
 | Part | Files |
 |-|-|

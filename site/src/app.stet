@@ -21,7 +21,7 @@ claim never uses sound.play_bark except [game.count_move]
 // A move is made only where she's heard to answer it, or to bring back a saved lesson.
 claim never uses Lesson.perform except [game.count_move, Diary.lesson_for]
 
-// Every sound goes through the check for Mute.
+// Every sound goes through the check for Mute, and for a tab that's only following.
 claim never uses Speakers.play except [sound.play]
 
 view Page() {
