@@ -82,8 +82,8 @@ These hold for every routine and every sequence of moves.
 
 **Tricks and saving** (trick.stet, diary.stet)
 - Every trick deals a routine of its level's size, with no move twice running. Its code reads back as the same trick.
-- Recording a lesson never removes or changes a finished try that the diary holds for its trick, or changes a lesson that has ended. One that lacks anything that's saved for its trick leaves the diary as it was. A move, a Ta-da or giving up never makes a lesson lack what it had just before.
-- Recording any other lesson keeps all its moves, and the eleven other lessons that were played last, or all twelve if this one hasn't been played. Whatever the diary holds, it gives back a lesson in the routine that was asked for.
+- Recording a lesson never removes or changes a finished try that the diary holds for its trick, or changes a lesson that has ended. It's either taken, or leaves the diary as it was. It's always taken if nothing is saved for its trick, or if it's the saved lesson or one move, Ta-da or giving up further on. That an unfinished try isn't saved over is only tested.
+- A lesson that's taken keeps all its moves, and the diary keeps the eleven other lessons that were played last, or all twelve if this one hasn't been played. Whatever the diary holds, it gives back a lesson in the routine that was asked for.
 - A lesson that the diary holds comes back with the same tries, barks and standards, and is as mastered or given up as it was. A trick that it doesn't hold starts afresh.
 
 **Where the proofs stop.** They're about the rules' values, and not about what the page passes to them or draws from them. Three small things are proved of the page itself, assuming that Stet's experimental model of pages is right:
