@@ -59,6 +59,35 @@ Sound begins with your first click or game key, so an ending that you reopen is 
 
 For those who ask for less motion, the scenery holds still and there's no confetti. The moves, and what answers them, still play.
 
+## The slate
+
+Each lesson has a slate for plans and hunches, which is empty at first. The Slate button opens and closes it until the ending, even while moves play.
+
+**Writing.** While it's open, the five move buttons and keys write on it at the cursor, and perform nothing. Writing never makes a move or a sound, or changes a try, a fish or her standard.
+
+| Move the cursor | To the start or end | Remove the move before it | Perform |
+|-|-|-|-|
+| Shift ← and Shift → | Home and End | Backspace | T |
+
+- A click or a touch puts the cursor at the nearest gap. Buttons step it, remove a move and clear the slate. The cursor is at the end each time that the slate opens.
+- It holds as many moves as a try, and then refuses more and says so.
+- Copy to slate replaces it with a try from the notebook, and opens it. Repeat still performs that try, and leaves the slate as it is.
+
+**Performing.** Perform takes Ta-da's place. It closes the slate and plays its moves as Repeat would, so they earn just what typing them would, and the try stays open for more. It works only when Repeat does and the slate has moves. Any that are left once the try has the whole trick are dropped. The slate keeps its moves, and editing it never alters those already waiting.
+
+**Hunches.** A slate with exactly as many moves as her trick is a *hunch*, even if she'd never deal it.
+- A finished try *rules it out* if, had the hunch been her trick, she'd have barked at different moves, at the standard that the try was held to. The try in hand doesn't count.
+- The open slate says that it isn't a hunch, that there are no tries, that it fits them all, or which is the latest to rule it out and how many more do. The notebook marks each of those at the first move that differs.
+- That depends only on the slate's moves, the level and what the notebook shows, so it gives nothing away. Her real trick always fits.
+
+**Keeping.** The slate is saved with its lesson at each edit. It survives reloads, Back and Forward, which close it. Lessons that were saved before there was a slate open with an empty one.
+- A lesson with moves on its slate counts as played, for the limit of twelve, and an edit makes it the latest. If you clear the slate before any move, the trick is again one that you've only chosen.
+- Tabs share it, and the latest edit wins. Each opens it separately and has its own cursor. After another tab's edit, a cursor that was at the end stays there, and any other keeps its position if the slate is still that long.
+- An edit never drops another tab's waiting moves or silences it, and a move never undoes an edit, apart from the limit on the same instant. Writing isn't playing, so a tab that's following stays quiet.
+- If the saved lesson is unreadable or has dropped out of the twelve, an open tab keeps the slate too, and saves both at its next move or edit. Writing on that trick's slate in a fresh tab doesn't count as starting it afresh.
+
+**The ending.** The slate closes for good. If it has moves, they're shown under "Your slate", with their flourishes and a tally, and no barks. It isn't a try, and adds no superstition.
+
 ## What's proved
 
 These hold for every routine and every sequence of moves.
