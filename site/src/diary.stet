@@ -7,17 +7,26 @@ import ./trick { Trick, from_code }
 
 const lessons_kept = 12
 
-data Entry { trick_code: Text, finished: List<List<Move>>, current: List<Move>, is_given_up: Bool }
+data Entry {
+  trick_code: Text,
+  finished: List<List<Move>>,
+  current: List<Move>,
+  is_given_up: Bool,
+  slate: List<Move> = [],
+}
+
 Entry is Json
 
-// A trick that has only been chosen is saved, so that it's there on coming back.
-fn Entry.is_blank(self) -> Bool {
-  @finished.is_empty() and @current.is_empty() and not @is_given_up
+fn Entry.has_begun(self) -> Bool {
+  not @finished.is_empty() or not @current.is_empty() or @is_given_up
 }
+
+// A trick that has only been chosen is saved, so that it's there on coming back.
+fn Entry.is_blank(self) -> Bool { not @has_begun() and @slate.is_empty() }
 
 // Whether there's anything in it to lose.
 spec fn was_played(entry: Entry) -> Bool {
-  entry.finished.size + entry.current.size > 0 or entry.is_given_up
+  entry.finished.size + entry.current.size + entry.slate.size > 0 or entry.is_given_up
 }
 
 spec fn is_record_of(entry: Entry, trick: Trick, lesson: Lesson) -> Bool {
@@ -31,36 +40,42 @@ fn is_lesson_in(lesson: Lesson, trick: Trick) -> Bool {
   lesson.routine == trick.routine() and lesson.move_limit == trick.level.move_limit
 }
 
-// The lesson that was played or chosen last is at the end.
-pub type Diary { entries: List<Entry> = [] }
+pub type Diary {
+  // The lesson that was played or chosen last is at the end.
+  entries: List<Entry> = [],
+  // The latest tricks whose slates were emptied. A blank entry is soon dropped, and a tab that had
+  // missed the edit would then take the slate for lost, and bring its moves back.
+  cleared: List<Text> = [],
+}
+
 pub Diary is Json
 
 pub fn Diary.new() -> Diary { Diary {} }
 
+// Whether this lesson went last, after those that were played most recently. It's one of the twelve
+// only once it has been played too.
+spec fn went_last(before: [Entry], after: [Entry], trick: Trick, lesson: Lesson) -> Bool {
+  others = before.filter(it => it.trick_code != trick.code() and was_played(it))
+  after.last() is some(entry)
+    and is_record_of(entry, trick, lesson)
+    and after[..after.size - 1] == others.last_items(if was_played(entry) { 11 } else { 12 })
+}
+
+// Another lesson that was played is forgotten only when twelve that were played are kept.
+spec fn forgets_only_when_full(before: [Entry], after: [Entry], trick: Trick) -> Bool {
+  others = before.filter(it => it.trick_code != trick.code() and was_played(it))
+  others.all(entry => not was_played(entry) or after.has(entry)) or after.count(was_played) >= 12
+}
+
 // Saves the lesson, unless the diary has something of that trick's which the lesson lacks.
-pub fn Diary.record(edit self, trick: Trick, lesson: Lesson) {
-  require is_lesson_in(lesson, trick)
+// `kept_slate` is saved with it only if the diary has lost its own.
+pub fn Diary.record(edit self, trick: Trick, lesson: Lesson, kept_slate: [Move] = []) {
+  require is_lesson_in(lesson, trick) and kept_slate.size <= trick.level.move_limit
   spec had = (old self).lesson_for(trick)
   spec is_taken = lesson.goes_on_from(had)
-  spec others = (old @entries).filter(it => it.trick_code != trick.code() and was_played(it))
-
-  // This lesson goes last, after those that were played most recently. It's one of the twelve only
-  // once it has been played too.
-  claim if is_taken {
-    @entries.last() is some(entry)
-      and @entries[..@entries.size - 1]
-        == others.last_items(if was_played(entry) { 11 } else { 12 })
-  }
-
-  claim if is_taken {
-    @entries.last() is some(entry) and is_record_of(entry, trick, lesson)
-  }
-
+  claim if is_taken { went_last(old @entries, @entries, trick, lesson) }
   claim if not is_taken { identical(self, old self) }
-
-  // Another lesson that was played is forgotten only when twelve that were played are kept.
-  claim others.all(entry => not was_played(entry) or @entries.has(entry))
-    or @entries.count(was_played) >= 12
+  claim forgets_only_when_full(old @entries, @entries, trick)
 
   // However far behind the tab that saves has fallen, no finished try is removed or changed, and
   // nor is a lesson that has ended.
@@ -69,12 +84,56 @@ pub fn Diary.record(edit self, trick: Trick, lesson: Lesson) {
     @lesson_for(trick).finished == had.finished and @lesson_for(trick).status == had.status
   }
 
+  // And a move never undoes an edit.
+  claim if (old self).slate_for(trick) is some(slate) {
+    @slate_for(trick) == slate
+  } else {
+    @slate_for(trick) is some(slate) and slate == kept_slate
+  }
+
   if not lesson.goes_on_from(@lesson_for(trick)) { return }
+  @put_last(trick, lesson, @slate_for(trick) else kept_slate)
+}
+
+// Saves an edit, unless the lesson has ended. `kept_lesson` is saved with it only if the diary has
+// no move of its own for that trick.
+pub fn Diary.record_slate(edit self, trick: Trick, slate: [Move], kept_lesson: Lesson) {
+  require is_lesson_in(kept_lesson, trick) and slate.size <= trick.level.move_limit
+  spec had = (old self).lesson_for(trick)
+  spec has_begun = (old self).has_begun(trick)
+  claim if had.status == :learning {
+    @slate_for(trick) is some(saved)
+      and saved == slate
+      and went_last(old @entries, @entries, trick, if has_begun { had } else { kept_lesson })
+  } else {
+    identical(self, old self)
+  }
+
+  claim forgets_only_when_full(old @entries, @entries, trick)
+
+  // An edit never changes a try, a bark or a standard that's saved.
+  claim if has_begun {
+    @lesson_for(trick).finished == had.finished
+      and @lesson_for(trick).current == had.current
+      and @lesson_for(trick).status == had.status
+  }
+
+  lesson = @lesson_for(trick)
+  if lesson.status != :learning { return }
+  @put_last(trick, if @has_begun(trick) { lesson } else { kept_lesson }, slate)
+  @cleared.retain(code => code != trick.code())
+  if slate.is_empty() {
+    @cleared = @cleared.last_items(lessons_kept - 1) + [trick.code()]
+  }
+}
+
+fn Diary.put_last(edit self, trick: Trick, lesson: Lesson, take slate: List<Move>) {
   latest = Entry {
     trick_code: trick.code(),
     finished: lesson.finished.map(attempt => attempt.moves),
     current: lesson.current.moves,
     is_given_up: lesson.status == :given_up,
+    slate,
   }
 
   room = if latest.is_blank() { lessons_kept } else { lessons_kept - 1 }
@@ -82,8 +141,21 @@ pub fn Diary.record(edit self, trick: Trick, lesson: Lesson) {
   @entries = @entries.last_items(room) + [latest]
 }
 
-pub fn Diary.has_played(self, trick: Trick) -> Bool {
-  @entries.any(entry => entry.trick_code == trick.code() and not entry.is_blank())
+// Whether it has a move or a giving up for this trick. What's on the slate doesn't count.
+pub fn Diary.has_begun(self, trick: Trick) -> Bool {
+  @entries.any(entry => entry.trick_code == trick.code() and entry.has_begun())
+}
+
+// This is none if the diary knows nothing of the trick.
+pub fn Diary.slate_for(self, trick: Trick) -> List<Move>? {
+  claim if result is some(slate) { slate.size <= trick.level.move_limit }
+
+  if @entries.last_where(it => it.trick_code == trick.code()) is some(entry) {
+    // Saved text may have been written by hand.
+    return some(entry.slate.first_items(trick.level.move_limit))
+  }
+
+  if @cleared.has(trick.code()) { some([]) } else { none }
 }
 
 // The lesson as it was left, or a new one if this trick hasn't been played.

@@ -1,5 +1,5 @@
 import ./cues { Cue }
-import ./helpers { initials_of }
+import ./helpers { initials_of, spell }
 
 fn played(trick: Trick, cues: [Cue]) -> Lesson {
   var lesson = Diary().lesson_for(trick)
@@ -91,4 +91,64 @@ test "of two lessons that went different ways, the one that was saved first stay
   var diary = Diary()
   for lesson in [first, second] { diary.record(trick, lesson) }
   expect diary.lesson_for(trick) == first
+}
+
+const matinee = Trick { level: :matinee, number: 12 }
+
+test "a slate comes back with its lesson, and no move or giving up changes it" (cues: List<Cue>) {
+  var diary = Diary(), lesson = played(matinee, cues)
+  diary.record_slate(matinee, spell("SB"), played(matinee, []))
+  diary.record(matinee, lesson, kept_slate: spell("H"))
+  lesson.give_up()
+  diary.record(matinee, lesson)
+  diary.record_slate(matinee, spell("L"), played(matinee, []))
+  reread = json.decode<Diary>(json.encode(diary))
+  expect reread.slate_for(matinee) == spell("SB") and reread.lesson_for(matinee) == lesson
+}
+
+test "an edit from a tab that has fallen behind changes no try" {
+  var diary = Diary()
+  lesson = played(matinee, [:move(:spin), :finish, :move(:bow)])
+  diary.record(matinee, lesson)
+  diary.record_slate(matinee, spell("H"), played(matinee, [:move(:spin)]))
+  expect diary.slate_for(matinee) == spell("H") and diary.lesson_for(matinee) == lesson
+}
+
+test "a lesson and a slate that the diary has lost come back together" {
+  var by_move = Diary(), by_edit = Diary()
+  lesson = played(matinee, [:move(:spin), :finish])
+  by_move.record(matinee, lesson, kept_slate: spell("H"))
+  by_edit.record_slate(matinee, spell("H"), lesson)
+  expect by_move.slate_for(matinee) == spell("H") and by_move.lesson_for(matinee) == lesson
+  expect by_edit == by_move
+}
+
+test "a lesson with only a slate is one of the twelve, until that's cleared" {
+  var diary = Diary()
+  tricks = List.filled_by(14, number => Trick { level: :gala, number: u32(number) })
+  for trick in tricks[..13] { diary.record_slate(trick, spell("B"), played(trick, [])) }
+  expect tricks.filter(trick => diary.slate_for(trick) == spell("B")) == tricks[1..13]
+  diary.record_slate(tricks[5], [], played(tricks[5], []))
+  diary.record(tricks[13], played(tricks[13], [:move(:bow)]))
+  expect diary.slate_for(tricks[1]) == spell("B") and diary.entries.size == 12
+}
+
+test "a slate that was cleared stays so, though its blank lesson has been dropped" {
+  var diary = Diary()
+  other = Trick { level: :gala, number: 1 }
+  for slate in ["S", ""] {
+    diary.record_slate(matinee, spell(slate), played(matinee, []))
+  }
+
+  diary.record(other, played(other, [:move(:bow)]))
+  diary.record(matinee, played(matinee, [:move(:bow)]), kept_slate: spell("S"))
+  expect diary.slate_for(matinee) == spell("")
+}
+
+test "a saved slate that's too long is cut to the size of a try" {
+  diary = json.decode<Diary>("""
+    \{"entries":[\{"trick_code":"rehearsal-1","finished":[],"current":[],"is_given_up":false,
+    "slate":["spin","bow","spin","bow","spin","bow","header"]}]}
+    """)
+  expect diary.slate_for(Trick { level: :rehearsal, number: 1 }) == spell("SBSBSB")
 }

@@ -68,7 +68,7 @@ fn save() {
 
 // Tabs with the same trick share one lesson. If the diary has lost it, this tab keeps what it has.
 fn follow() {
-  if not @saved.value.has_played(@trick) { return }
+  if not @saved.value.has_begun(@trick) { return }
   shared = @saved.value.lesson_for(@trick)
   if shared == @lesson { return }
   show(shared)
@@ -138,7 +138,7 @@ fn turn_to(next: Trick) {
   catch_up()
   @lessons_left[@trick] = @lesson
   @trick = next
-  kept = if @saved.value.has_played(next) { none } else { @lessons_left.get(next) }
+  kept = if @saved.value.has_begun(next) { none } else { @lessons_left.get(next) }
   show(kept else @saved.value.lesson_for(next))
   take_lead()
   play_cues()
