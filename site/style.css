@@ -2,6 +2,7 @@
 @import "./styles/frame.css";
 @import "./styles/tiles.css";
 @import "./styles/controls.css";
+@import "./styles/slate.css";
 @import "./styles/notebook.css";
 @import "./styles/ending.css";
 @import "./styles/dialogs.css";
@@ -18,4 +19,5 @@
   --sand: #f3e6cf;
   --coral: #c93f2a;
   --gold: #ffc83d;
+  --slate: #2b403d;
 }

@@ -1,12 +1,14 @@
 // The try in hand, and the buttons and keys that add to it.
 import icons { Icon }
 import widgets/shortcuts { Command, Keys }
+import ./chalkboard { Chalkboard }
 import ./cues { Cue }
 import ./game
 import ./moves { Move }
 import ./narration { narrate }
 import ./sound
 import ./tiles { MoveIcon, Tile }
+import ./writing
 
 const finish_key = "t"
 
@@ -31,46 +33,68 @@ pub fn press(event: KeyEvent) {
     return
   }
 
+  if writing.is_open { chalkboard.press(event) }
   cue = @listener.press(event, @commands) else return
 
   // A key that's held down makes one move.
   if event.repeat { return }
   sound.wake()
+  choose(cue)
+}
+
+fn choose(cue: Cue) {
   match cue {
-    :move(move) => game.cue_move(move)
-    :finish => game.cue_finish()
+    :move(move) => if writing.is_open { writing.apply(:write(move)) } else { game.cue_move(move) }
+    :finish => if writing.is_open { writing.perform() } else { game.cue_finish() }
   }
 }
 
 pub view Controls() {
-  <div class="controls">
-    <p class="narration" role="status">{narrate(game.lesson)}</p>
+  // The focus comes here if the slate has it as it closes.
+  <div class="controls" tabindex="-1">
+    <p class="narration" class.sr-only={writing.is_open} role="status">{narrate(game.lesson)}</p>
     <CurrentAttempt/>
-    // A button that's really disabled would lose the focus at the end of every try.
-    <div class="pad">
-      for move in Move.all {
-        <button
-          class="move-{move.name}"
-          aria-label={move.label}
-          aria-disabled={not game.can_move}
-          on.click={game.cue_move(move)}
-        >
-          <MoveIcon move={move}/>
-          {move.label}
-          <shortcuts.KeyCaps keys={key_for(move)}/>
-        </button>
-      }
-      <button
-        class="ta-da"
-        aria-label="Ta-da!"
-        aria-disabled={not game.can_finish}
-        on.click={game.cue_finish()}
-      >
-        <Icon name={icons.sparkles}/>
-        "Ta-da!"
-        <shortcuts.KeyCaps keys={finish_key}/>
-      </button>
+    <div id="desk" class="desk" class.open={writing.is_open}>
+      if writing.is_open { <Chalkboard/> }
+      <Pad/>
     </div>
+  </div>
+}
+
+// A button that's really disabled would lose the focus at the end of every try.
+view Pad() {
+  is_writing = writing.is_open
+  finish_label = if is_writing { "Perform" } else { "Ta-da!" }
+
+  <div class="pad">
+    for move in Move.all {
+      <button
+        class="move move-{move.name}"
+        aria-label={move.label}
+        aria-describedby={if is_writing { some("slate-hint") } else { none }}
+        aria-disabled={if is_writing { game.slate.is_full() } else { not game.can_move }}
+        on.click={choose(:move(move))}
+      >
+        <MoveIcon move={move}/>
+        {move.label}
+        if is_writing { <Icon name={icons.pencil} class="chalk"/> }
+        <shortcuts.KeyCaps keys={key_for(move)}/>
+      </button>
+    }
+    <button
+      class="ta-da"
+      aria-label={finish_label}
+      aria-disabled={not if is_writing { writing.can_perform } else { game.can_finish }}
+      on.click={choose(:finish)}
+    >
+      if is_writing { <Icon name={icons.play}/> } else { <Icon name={icons.sparkles}/> }
+      {finish_label}
+      <shortcuts.KeyCaps keys={finish_key}/>
+    </button>
+    <button class="slate-button" aria-expanded={is_writing} on.click={writing.toggle()}>
+      if is_writing { <Icon name={icons.x}/> } else { <Icon name={icons.pencil}/> }
+      "Slate"
+    </button>
   </div>
 }
 

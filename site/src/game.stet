@@ -10,6 +10,7 @@ import ./diary { Diary }
 import ./lesson { Lesson }
 import ./motion { Act, Motion }
 import ./moves { Move }
+import ./slate { Edit, Slate }
 import ./sound
 import ./trick { Level, Trick, from_code }
 
@@ -25,11 +26,13 @@ live saved = storage.slot("lessons", Diary(), on.outside_change: follow())
 pub var trick = named_trick() else @saved.value.unfinished() else random_trick(:matinee)
 
 pub var lesson = @saved.value.lesson_for(@trick)
+pub var slate = Slate(@trick.level.move_limit, @saved.value.slate_for(@trick) else [])
 pub var cues = Cues()
 pub var scene = opening_scene(@lesson)
 
 // Back returns to these if the diary has lost them meanwhile.
 var lessons_left = Map<Trick, Lesson>()
+var slates_left = Map<Trick, List<Move>>()
 
 // Whether the lesson's latest step was taken in another tab, with nothing asked of this one since.
 pub var is_following = false
@@ -37,6 +40,7 @@ pub var is_following = false
 // The lesson is in the trick that the address names, and her flag is set to her standard.
 tested claim router.query("trick") == @trick.code()
 tested claim @lesson.routine == @trick.routine() and @lesson.move_limit == @trick.level.move_limit
+tested claim @slate.move_limit == @lesson.move_limit
 tested claim @is_over or @scene.flag.standard == @lesson.coach.standard
 
 pub live is_over = @lesson.status != :learning
@@ -62,12 +66,27 @@ fn opening_scene(lesson: Lesson) -> Scene {
 }
 
 fn save() {
-  (played, latest) = (@trick, @lesson)
-  @saved.change(diary => diary.record(played, latest))
+  (played, latest, written) = (@trick, @lesson, @slate.moves)
+  @saved.change(diary => diary.record(played, latest, kept_slate: written))
 }
+
+// Returns whether the slate's moves changed.
+pub fn edit_slate(change: Edit) -> Bool {
+  catch_up()
+  if @is_over { return false }
+  before = @slate.moves
+  @slate.apply(change)
+  if @slate.moves == before { return false }
+  (played, latest, written) = (@trick, @lesson, @slate.moves)
+  @saved.change(diary => diary.record_slate(played, written, latest))
+  true
+}
+
+pub fn place_cursor(place: Int) { @slate.place_cursor(place) }
 
 // Tabs with the same trick share one lesson. If the diary has lost it, this tab keeps what it has.
 fn follow() {
+  if @saved.value.slate_for(@trick) is some(written) { @slate.follow(written) }
   if not @saved.value.has_begun(@trick) { return }
   shared = @saved.value.lesson_for(@trick)
   if shared == @lesson { return }
@@ -76,7 +95,7 @@ fn follow() {
 }
 
 // A tab that the browser had frozen may have missed a save, so it looks before it does anything.
-fn catch_up() { @saved.read_again() }
+pub fn catch_up() { @saved.read_again() }
 
 pub fn take_lead() { @is_following = false }
 
@@ -137,7 +156,10 @@ pub fn start_new(level: Level) {
 fn turn_to(next: Trick) {
   catch_up()
   @lessons_left[@trick] = @lesson
+  @slates_left[@trick] = @slate.moves
   @trick = next
+  written = @saved.value.slate_for(next) else @slates_left.get(next) else []
+  @slate = Slate(next.level.move_limit, written)
   kept = if @saved.value.has_begun(next) { none } else { @lessons_left.get(next) }
   show(kept else @saved.value.lesson_for(next))
   take_lead()

@@ -54,3 +54,21 @@ pub fn notebook(tab: BrowserTab) -> List<Text> { tab.texts(css(".entry p")) }
 
 // The notebook names tries too, so this reads just the heading of the one in hand.
 pub fn current_title(tab: BrowserTab) -> Text { tab.texts(css(".current h2")).join("") }
+
+pub fn is_slate_open(tab: BrowserTab) -> Bool { tab.count(css(".slate")) == 1 }
+
+// The initials of the moves on the open slate, with a bar for the cursor.
+pub fn slate(tab: BrowserTab) -> Text {
+  initials = tab.texts(css(".slate .tile")).map(label => {
+    label.replace("Step ", "")[..1].upper_ascii()
+  })
+  label = tab.attribute(css(".places [aria-current=true]"), "aria-label") else ""
+  cursor = label.replace(",", "").words().list().filter_map(word => word.to_int()).first() else 0
+  "{initials[..cursor].join("")}|{initials[cursor..].join("")}"
+}
+
+// Opens the slate, and writes these moves at its end.
+pub fn write(tab: BrowserTab, initials: Str) {
+  tab.click("Slate")
+  type_moves(tab, initials)
+}

@@ -1,8 +1,14 @@
 .controls {
+  --side: 18px;
+  --foot: 20px;
   display: grid;
   grid-template-columns: minmax(0, 1fr);
   gap: 14px;
-  padding: 14px 18px 20px;
+  padding: 14px var(--side) var(--foot);
+}
+
+.controls:focus {
+  outline: none;
 }
 
 .narration {
@@ -36,8 +42,8 @@
 
 .pad {
   display: grid;
-  grid-template-columns: repeat(6, 1fr);
-  gap: 10px;
+  grid-template-columns: repeat(6, 1fr) 0.75fr;
+  gap: min(10px, 1.4cqw);
 }
 
 .pad button {
@@ -52,6 +58,7 @@
   color: var(--ink);
   background: var(--fill);
   box-shadow: 0 4px 0 var(--edge);
+  font-size: min(1em, 2.05cqw);
   font-weight: 700;
   touch-action: manipulation;
 }

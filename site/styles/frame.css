@@ -64,7 +64,9 @@ html {
 }
 
 .arena canvas {
+  --picture: calc(100cqw * 560 / 960);
+  --sky: min(48px, 8cqw);
   display: block;
   width: 100%;
-  aspect-ratio: 960 / 560;
+  height: var(--picture);
 }

@@ -53,12 +53,15 @@
   }
 
   .arena canvas {
-    aspect-ratio: 4 / 3;
+    --picture: 75cqw;
+    --sky: min(72px, 20cqw);
   }
 
   .controls {
+    --side: 10px;
+    --foot: 16px;
     gap: 10px;
-    padding: 10px 10px 16px;
+    padding-top: 10px;
   }
 
   /* Two lines are kept for it, so that the buttons don't move under a finger. */
@@ -78,7 +81,8 @@
   }
 
   .pad {
-    grid-template-columns: repeat(3, 1fr);
+    grid-template-columns: repeat(3, 1fr) 48px;
+    gap: 10px 6px;
   }
 
   .pad .shortcut {
@@ -87,6 +91,20 @@
 
   .pad button {
     height: 64px;
+    font-size: min(1em, 3.7vw);
+  }
+
+  .pad .slate-button {
+    grid-area: 1 / 4 / 3;
+    height: auto;
+  }
+
+  .writing {
+    grid-column: 1 / 3;
+  }
+
+  .tools {
+    grid-column: 2;
   }
 
   .comparison {
@@ -106,6 +124,11 @@
     display: grid;
     grid-template-columns: repeat(2, minmax(0, 1fr));
     align-items: center;
+  }
+
+  .arena canvas {
+    --picture: 37.5cqw;
+    --sky: 0px;
   }
 }
 

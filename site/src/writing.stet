@@ -1,0 +1,49 @@
+// Whether this tab has the slate open, and what's done with it there. Its moves are in game.stet.
+import browser
+import ./game
+import ./slate { Edit }
+
+var is_opened = false
+var was_refused = false
+
+pub live is_open = @is_opened and not game.is_over
+pub live is_refusing = @was_refused and game.slate.is_full()
+pub live can_perform = game.can_repeat and not game.slate.moves.is_empty()
+
+// It's opened for one lesson, and closes when that's left.
+task close_on_leaving {
+  restart on game.trick, game.is_over
+
+  close()
+  window.on_pagehide(_ => close())
+}
+
+fn open() {
+  game.catch_up()
+  @is_opened = true
+  place_cursor(game.slate.moves.size)
+  Window.scroll_into_view("desk")
+}
+
+fn close() { @is_opened = false }
+
+pub fn toggle() {
+  if @is_open { close() } else { open() }
+}
+
+pub fn place_cursor(place: Int) {
+  @was_refused = false
+  game.place_cursor(place)
+}
+
+pub fn apply(change: Edit) {
+  is_made = game.edit_slate(change)
+  @was_refused = change is :write(_) and not is_made
+}
+
+pub fn perform() {
+  game.catch_up()
+  if not @can_perform { return }
+  close()
+  game.cue_again(game.slate.moves)
+}
