@@ -38,11 +38,14 @@ pub view Chalkboard() {
   <section id="slate" class="slate" aria-label="Your slate" tabindex="-1">
     <p id="slate-hint" class="hint" class.refusing={writing.is_refusing} role="status">
       if writing.is_refusing {
-        "The slate is full. It holds {slate.move_limit} moves, like a try."
+        "The slate is full, at {slate.move_limit} moves."
       } else {
-        "Moves go on the slate, and aren't performed."
+        "Writing on the slate, not performing."
       }
     </p>
+    if writing.reading is some(reading) {
+      <p class="finding" role="status">{reading.finding.text(game.trick.level.routine_size)}</p>
+    }
     <Writing/>
     <div class="tools">
       <button

@@ -2,7 +2,9 @@
 import icons { Icon }
 import ./attempt { Attempt }
 import ./game
+import ./hunches { Clash }
 import ./tiles { Tile }
+import ./writing
 
 pub view Notebook() {
   finished = game.lesson.finished
@@ -12,18 +14,36 @@ pub view Notebook() {
   </h2>
   if finished.is_empty() { <HowToPlay/> }
   <ol class="entries">
-    for index in reverse 0..finished.size { <Entry attempt={finished[index]} number={index + 1}/> }
+    for index in reverse 0..finished.size {
+      clash = if writing.reading is some(reading) { reading.clashes[index] } else { none }
+      <Entry attempt={finished[index]} number={index + 1} clash={clash}/>
+    }
   </ol>
 }
 
-view Entry(attempt: Attempt, number: Int) {
+view Entry(attempt: Attempt, number: Int, clash: Clash?) {
   <li class="entry" class.rewarded={attempt.is_rewarded()}>
     <p><b>"Try {number}"</b>" · wanted {attempt.standard} · {outcome(attempt)}"</p>
     <ol class="tiles">
-      for at, move in attempt.moves key at { <Tile move={move} is_barked={attempt.is_barked[at]}/> }
+      for at, move in attempt.moves key at {
+        <Tile move={move} is_barked={attempt.is_barked[at]} is_clash={clash?.at == at}/>
+      }
     </ol>
+    if clash is some(mark) {
+      <div class="clash">
+        <span class="sr-only">"Move {mark.at + 1}, {attempt.moves[mark.at].label}: "</span>
+        <span>{mark.text()}</span>
+      </div>
+    }
     <button
-      class="icon ghost small"
+      class="copy ghost small"
+      aria-label="Copy to slate, try {number}"
+      on.click={writing.copy_in(attempt.moves)}
+    >
+      "Copy to slate"
+    </button>
+    <button
+      class="repeat icon ghost small"
       aria-label="Repeat try {number}"
       data-tip="Do these moves again"
       aria-disabled={not game.can_repeat}
@@ -51,6 +71,11 @@ pub view HowToPlay() {
       "They needn't be her first moves, and extras in between do no harm."
     </li>
     <li><b>"She wants more as you improve,"</b>" and eases off after three silent tries."</li>
+    <li>
+      <b>"Plan on the slate."</b>
+      " While it's open, moves are only written, and Perform plays them. Shift with ← or → moves "
+      "its cursor. Write as many moves as her trick has, and it checks that hunch against your tries."
+    </li>
     <li><b>"Do the whole trick twice"</b>" to see it, and to find out what you only imagined."</li>
   </ol>
 }

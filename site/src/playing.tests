@@ -72,3 +72,11 @@ pub fn write(tab: BrowserTab, initials: Str) {
   tab.click("Slate")
   type_moves(tab, initials)
 }
+
+pub fn finding(tab: BrowserTab) -> Text { tab.texts(css(".finding")).join("") }
+
+// Clears the open slate, and writes these moves on it.
+pub fn rewrite(tab: BrowserTab, initials: Str) {
+  tab.click("Clear")
+  type_moves(tab, initials)
+}

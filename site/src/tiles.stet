@@ -20,6 +20,7 @@ pub view Tile(
   is_ahead: Bool = false,
   is_flourish: Bool = false,
   is_playing: Bool = false,
+  is_clash: Bool = false,
 ) {
   <li
     class="tile move-{move.name}"
@@ -27,6 +28,7 @@ pub view Tile(
     class.ahead={is_ahead}
     class.flourish={is_flourish}
     class.playing={is_playing}
+    class.clashing={is_clash}
   >
     <MoveIcon move={move}/>
     <span class="sr-only">

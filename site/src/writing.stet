@@ -1,6 +1,8 @@
 // Whether this tab has the slate open, and what's done with it there. Its moves are in game.stet.
 import browser
 import ./game
+import ./hunches
+import ./moves { Move }
 import ./slate { Edit }
 
 var is_opened = false
@@ -8,7 +10,11 @@ var was_refused = false
 
 pub live is_open = @is_opened and not game.is_over
 pub live is_refusing = @was_refused and game.slate.is_full()
-pub live can_perform = game.can_repeat and not game.slate.moves.is_empty()
+pub live can_perform = game.can_repeat and not @written.is_empty()
+
+// Moving the cursor leaves this as it was, so a long notebook isn't checked again.
+live written = game.slate.moves
+pub live reading = if @is_open { some(hunches.check(@written, game.lesson)) } else { none }
 
 // It's opened for one lesson, and closes when that's left.
 task close_on_leaving {
@@ -21,7 +27,7 @@ task close_on_leaving {
 fn open() {
   game.catch_up()
   @is_opened = true
-  place_cursor(game.slate.moves.size)
+  place_cursor(@written.size)
   Window.scroll_into_view("desk")
 }
 
@@ -41,9 +47,15 @@ pub fn apply(change: Edit) {
   @was_refused = change is :write(_) and not is_made
 }
 
+pub fn copy_in(moves: [Move]) {
+  apply(:replace(moves))
+  Window.focus("slate")
+  open()
+}
+
 pub fn perform() {
   game.catch_up()
   if not @can_perform { return }
   close()
-  game.cue_again(game.slate.moves)
+  game.cue_again(@written)
 }

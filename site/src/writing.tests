@@ -8,17 +8,18 @@ with test_tabs
 
 test "while the slate is open, the buttons and keys write on it and perform nothing" {
   tab = open_game()
-  expect tab.attribute("Slate", "aria-expanded") == "false" and not tab.is_visible("Perform")
+  expect tab.attribute("Slate", "aria-expanded") == "false"
+    and not tab.is_visible(role(:button, "Perform"))
   write(tab, "SLRBH")
   for label in ["Header", "Step left"] { tab.click(role(:button, label)) }
   wait(5s)
   expect slate(tab) == "SLRBHHL|" and current_tiles(tab) == [] and fish(tab) == "0 fish"
-  expect tab.is_visible("Moves go on the slate, and aren't performed.")
-  expect tab.is_visible("Perform") and not tab.is_visible("Ta-da!")
+  expect tab.is_visible("Writing on the slate, not performing.")
+  expect tab.is_visible(role(:button, "Perform")) and not tab.is_visible(role(:button, "Ta-da!"))
   tab.click("Slate")
   tab.press("backspace")
   play(tab, "S")
-  expect current_tiles(tab) == ["Spin, bark"] and tab.is_visible("Ta-da!")
+  expect current_tiles(tab) == ["Spin, bark"] and tab.is_visible(role(:button, "Ta-da!"))
   tab.click("Slate")
   expect slate(tab) == "SLRBHHL|" and tab.attribute("Slate", "aria-expanded") == "true"
 }
@@ -71,7 +72,7 @@ test "a move's key that's held down writes once, and Backspace goes on removing"
 }
 
 test "a full slate refuses a move and says so, until it's edited" {
-  (tab, refusal) = (open_trick("rehearsal-1"), "The slate is full. It holds 6 moves, like a try.")
+  (tab, refusal) = (open_trick("rehearsal-1"), "The slate is full, at 6 moves.")
   write(tab, "BHLSSS")
   expect not tab.is_visible(refusal)
   type_moves(tab, "S")
@@ -95,9 +96,9 @@ test "Perform closes the slate and plays it, and leaves the try open and the sla
 }
 
 test "Perform does nothing with an empty slate, or in the middle of a try" {
-  (tab, (made, written)) = (open_game(), each(("", ""), ("R", "S")))
+  (tab, (made, planned)) = (open_game(), each(("", ""), ("R", "S")))
   play(tab, made)
-  write(tab, written)
+  write(tab, planned)
   expect tab.attribute("Perform", "aria-disabled") == "true"
   tab.click("Perform")
   play(tab, "T")

@@ -99,12 +99,13 @@
     height: auto;
   }
 
-  .writing {
-    grid-column: 1 / 3;
+  .slate {
+    grid-template: "hint hint" "writing writing" "finding tools" / minmax(0, 1fr) auto;
   }
 
-  .tools {
-    grid-column: 2;
+  .finding {
+    justify-self: start;
+    font-size: 1rem;
   }
 
   .comparison {

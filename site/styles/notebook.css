@@ -57,6 +57,7 @@
 
 .entry {
   --tile: 30px;
+  position: relative;
   display: grid;
   grid-template-columns: minmax(0, 1fr) auto;
   align-items: center;
@@ -77,9 +78,48 @@
 }
 
 .entry .tiles {
-  grid-column: 1;
+  grid-area: 2 / 1 / 3 / 3;
 }
 
-.entry button {
-  grid-area: 1 / 2 / 3;
+.entry:has(.repeat) .tiles {
+  margin-right: 30px;
+}
+
+.entry .copy {
+  grid-area: 1 / 2;
+  margin-block: -4px;
+  padding-inline: 6px;
+  color: #12708c;
+  font-size: 0.8rem;
+}
+
+.entry .repeat {
+  grid-area: 2 / 2;
+  justify-self: end;
+}
+
+.clash {
+  grid-area: 3 / 1 / 4 / 3;
+  margin: 2px 6px 0 0;
+  padding: 2px 10px;
+  border-radius: 6px;
+  color: white;
+  background: var(--coral);
+  font-size: 0.8rem;
+  font-weight: 700;
+}
+
+/* The words below have a tail, which points up at their move. */
+.tile.clashing::before {
+  content: "";
+  position: absolute;
+  top: calc(100% + 1px);
+  width: 16px;
+  height: 12px;
+  background: var(--coral);
+  clip-path: polygon(50% 0, 100% 100%, 0 100%);
+}
+
+.tile.clashing {
+  box-shadow: 0 0 0 2.5px var(--coral);
 }

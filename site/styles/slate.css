@@ -55,7 +55,7 @@
 
 .slate {
   display: grid;
-  grid-template-columns: minmax(0, 1fr) auto;
+  grid-template: "hint finding finding" "writing writing tools" / minmax(0, 1fr) auto auto;
   align-items: center;
   gap: 2px 10px;
 }
@@ -69,7 +69,7 @@
 }
 
 .slate .hint {
-  grid-area: 1 / 1 / 2 / 3;
+  grid-area: hint;
   font-size: 0.8rem;
   line-height: 22px;
 }
@@ -79,7 +79,14 @@
   font-weight: 700;
 }
 
+.finding {
+  grid-area: finding;
+  justify-self: end;
+  font: italic 700 1.1rem / 1 var(--font-heading);
+}
+
 .tools {
+  grid-area: tools;
   display: flex;
   gap: 4px;
 }
@@ -98,6 +105,7 @@
 .writing {
   --step: calc(100% / (var(--limit) + 1));
   position: relative;
+  grid-area: writing;
   max-width: calc(42px * (var(--limit) + 1));
   color: var(--ink);
 }
