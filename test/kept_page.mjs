@@ -21,6 +21,19 @@ await withChromium({}, async openTab => {
   assert.equal(await count("dialog[open]"), 0, "the question about giving up has closed");
   assert.equal(await count(".ahead"), 0, "the moves that were waiting are dropped");
 
+  // The slate closes too, and then has what was written on it in another tab meanwhile.
+  await tab.click(".slate-button");
+  await tab.press("s");
+  await goTo("gala-1", "history.back()");
+  const other = await openTab("/?trick=gala-2");
+  await other.click(".slate-button");
+  await other.press("ArrowUp");
+  await other.waitFor(`document.querySelectorAll(".slate .tile").length == 2`);
+  await goTo("gala-2", "history.forward()");
+  assert.equal(await count(".slate"), 0, "the slate has closed");
+  await tab.click(".slate-button");
+  await tab.waitFor(`document.querySelectorAll(".slate .tile").length == 2`);
+
   // A try that's left as it ends still ends.
   await goTo("rehearsal-0", `location.assign("?trick=rehearsal-0")`);
   for (const key of ["ArrowRight", "ArrowUp", "s"]) await tab.press(key);

@@ -124,3 +124,64 @@ test "every click and game key switches the speakers on again, unless they're mu
   opener.use(tab)
   expect (Speakers.switch_on.calls.size > before) == not mutes
 }
+
+// Goes round the page with Tab, and presses Enter at this button.
+fn press_by_keyboard(tab: BrowserTab, button: Str) {
+  for _ in 0..40 {
+    if tab.is_focused(button) { return tab.press("enter") }
+    tab.press("tab")
+  }
+
+  panic("Tab never reached {button}")
+}
+
+test "a try is copied, mended in silence and performed twice, by keyboard alone" {
+  set_time_limit(120s)
+  tab = open_game()
+  playing.play(tab, "RSBT")
+  before = heard().size
+  press_by_keyboard(tab, "Copy to slate, try 1")
+  expect playing.finding(tab) == "A hunch has 4 moves"
+  for key in ["shift+left", "left"] { tab.press(key) }
+  expect playing.slate(tab) == "RSL|B" and playing.finding(tab) == "Ruled out by try 1"
+  for key in ["home", "shift+right", "backspace", "end", "up"] { tab.press(key) }
+  wait(3s)
+  expect playing.slate(tab) == "SLBH|" and playing.finding(tab) == "Fits all your tries"
+  expect heard().size == before and playing.current_title(tab) == "Try 2"
+  expect playing.current_tiles(tab) == [] and playing.flag(tab) == "2 of 4"
+  expect playing.fish(tab) == "2 fish"
+  tab.press("t")
+  expect not playing.is_slate_open(tab)
+  wait(4s)
+  expect heard()[before..]
+    == [:note(:spin), :note(:left), :bark, :note(:bow), :bark, :note(:header), :bark, :ta_da]
+  expect playing.current_title(tab) == "Try 3" and playing.fish(tab) == "5 fish"
+  press_by_keyboard(tab, "Slate")
+  press_by_keyboard(tab, "Perform")
+  wait(4s)
+  expect tab.is_visible("Trained in 3 tries!") and playing.fish(tab) == "7 fish"
+}
+
+test "an edit in another tab neither drops this one's waiting moves nor silences it" {
+  set_time_limit(120s)
+  (first, second) = (open_game(), open_game())
+  second.click("Slate")
+  type_moves(first, "RSLT")
+  wait(each(100ms, 450ms, 900ms, 1500ms))
+  type_moves(second, "B")
+  wait(4s)
+  expect heard() == [:note(:right), :note(:spin), :bark, :note(:left), :bark, :ta_da]
+  for tab in [first, second] {
+    expect playing.notebook(tab) == ["Try 1 · wanted 1 · 2 barks"]
+  }
+
+  expect playing.slate(second) == "B|" and not playing.is_slate_open(first)
+  first.click("Slate")
+  expect playing.slate(first) == "B|"
+  playing.give_up(first)
+  wait(5s)
+  expect not playing.is_slate_open(second) and second.is_visible("Untamed after 1 try")
+
+  // Writing isn't playing, so the curtain call is heard in the first tab alone.
+  expect heard().count(sound => sound == :note(:bow)) == 1
+}

@@ -1,0 +1,181 @@
+// The slate is saved with its lesson, and tabs share it.
+import json
+import random
+import test_tabs { BrowserTab, wait }
+import ./diary { Diary }
+import ./helpers { initials_of, lesson_after, spell }
+import ./lesson { Lesson }
+import ./moves { Move }
+import ./playing {
+  current_tiles, finding, is_slate_open, new_trick, notebook, open_game, open_trick, play, slate,
+  type_moves, write,
+}
+import ./trick { Trick }
+
+with test_tabs
+
+const matinee = Trick { level: :matinee, number: 12 }
+
+// Opens the slate, which has to have been closed, and reads it.
+fn reopened(tab: BrowserTab) -> Text {
+  expect not is_slate_open(tab)
+  tab.click("Slate")
+  slate(tab)
+}
+
+test "the slate survives a reload, Back and Forward, which close it" {
+  tab = open_game()
+  write(tab, "SB")
+  tab.reload()
+  expect reopened(tab) == "SB|"
+  new_trick(tab, "Gala")
+  expect reopened(tab) == "|"
+  type_moves(tab, "H")
+  tab.back()
+  expect reopened(tab) == "SB|"
+  tab.forward()
+  expect reopened(tab) == "H|"
+  tab.visit("/?trick=matinee-12")
+  expect reopened(tab) == "SB|"
+}
+
+test "a lesson that was saved before there was a slate opens with its tries and an empty one" {
+  tab = open_game()
+  entry = `{"trick_code":"matinee-12","finished":[["spin"]],"current":[],"is_given_up":false}`
+  tab.store(:local, "lessons", `{"entries":[` + entry + "]}", is_heard: false)
+  tab.reload()
+  expect notebook(tab) == ["Try 1 · wanted 1 · 1 bark"] and reopened(tab) == "|"
+}
+
+test "tabs share the slate, each with its own cursor" {
+  (first, second) = (open_game(), open_game())
+  write(first, "SBH")
+  write(second, "")
+  second.press("home")
+  type_moves(second, "L")
+  expect slate(first) == "LSBH|" and slate(second) == "L|SBH"
+  first.press("backspace")
+  expect slate(first) == "LSB|" and slate(second) == "L|SB"
+  first.click("Clear")
+  expect slate(second) == "|"
+  type_moves(second, "RLBH")
+  second.click("Slate")
+  play(second, "RT")
+  expect slate(first) == "RLBH|" and finding(first) == "Ruled out by try 1"
+}
+
+// What another tab would save after writing each of these on the slate in turn.
+fn saved_with(slates: List<Text>) -> Diary {
+  var diary = Diary()
+  for moves in slates {
+    diary.record_slate(matinee, spell(moves), lesson_after("SLBH", []))
+  }
+
+  diary
+}
+
+test "a tab that missed an edit goes on from it, whatever it does next" {
+  set_time_limit(120s)
+  (tab, step) = (open_game(), each("move", "write", "perform"))
+  write(tab, "R")
+  if step == "move" { tab.click("Slate") }
+  tab.store(:local, "lessons", json.encode(saved_with(["SL"])), is_heard: false)
+  play(tab, if step == "perform" { "T" } else { "B" })
+  tab.reload()
+  expect reopened(tab) == if step == "write" { "SLB|" } else { "SL|" }
+  expect current_tiles(tab).join(" ") == match step {
+    "move" => "Bow, bark"
+    "write" => ""
+    else => "Spin, bark Step left, bark"
+  }
+}
+
+test "a slate that another tab cleared doesn't come back, though its blank lesson was dropped" {
+  (tab, has_left) = (open_game(), each(false, true))
+  write(tab, "S")
+  if has_left { new_trick(tab, "Gala") } else { tab.click("Slate") }
+  var diary = saved_with(["S", ""])
+  other = Trick { level: :gala, number: 1 }
+  diary.record(other, diary.lesson_for(other))
+  tab.store(:local, "lessons", json.encode(diary), is_heard: false)
+  if has_left { tab.back() }
+  play(tab, "R")
+  expect reopened(tab) == "|"
+}
+
+test "a tab keeps a slate that's no longer saved, and saves it with the lesson at its next step" {
+  set_time_limit(120s)
+  (tab, saved, edits) = (open_game(), each(`{"entries": 7}`, `{"entries": []}`), each(false, true))
+  play(tab, "ST")
+  write(tab, "BH")
+  new_trick(tab, "Gala")
+  tab.store(:local, "lessons", saved)
+  tab.back()
+  if edits { write(tab, "L") } else { play(tab, "L") }
+  tab.reload()
+  expect notebook(tab) == ["Try 1 · wanted 1 · 1 bark"]
+  expect reopened(tab) == if edits { "BHL|" } else { "BH|" }
+}
+
+test "writing in a fresh tab doesn't take a lost lesson from the tab that kept it" {
+  first = open_game()
+  play(first, "ST")
+  first.store(:local, "lessons", none)
+  second = open_game()
+  second.click("Slate")
+  type_moves(first, "SL")
+  type_moves(second, "B")
+  wait(2s)
+  for tab in [first, second] {
+    expect notebook(tab) == ["Try 1 · wanted 1 · 1 bark"] and current_tiles(tab).size == 2
+  }
+
+  expect reopened(first) == "B|"
+}
+
+test "an edit that couldn't be saved is kept, and is saved with a later move" {
+  tab = open_game()
+  write(tab, "S")
+  tab.set_storage_full(true)
+  type_moves(tab, "B")
+  tab.click("Slate")
+  play(tab, "R")
+  expect reopened(tab) == "SB|"
+  tab.click("Slate")
+  tab.set_storage_full(false)
+  play(tab, "R")
+  tab.reload()
+  expect reopened(tab) == "SB|" and current_tiles(tab).size == 2
+}
+
+// These land before, at and after the height of a move, and in a Ta-da or the walk back.
+const pauses: List<Duration> = [0ms, 100ms, 200ms, 300ms, 650ms]
+
+test "while one tab plays and another writes, no move and no edit is lost" {
+  set_time_limit(120s)
+  (player, writer) = (open_trick(matinee.code()), open_trick(matinee.code()))
+  var rng = random.new(each(0..3)), lesson = Lesson(matinee.routine(), 8), written = List<Move>()
+  writer.click("Slate")
+  for _ in 0..3 {
+    moves = List.filled_by(3, _ => Move.all[rng.below(Move.all.size)])
+    lesson.replay(moves)
+    lesson.finish_attempt()
+    type_moves(player, "{initials_of(moves)}T")
+    for move in moves {
+      wait(pauses[rng.below(pauses.size)])
+      if rng.below(4) == 0 {
+        writer.press("backspace")
+        _ = written.pop()
+      } else {
+        type_moves(writer, initials_of([move]))
+        if written.size < 8 { written.push(move) }
+      }
+    }
+  }
+
+  wait(10s)
+  saved = json.decode<Diary>(player.stored(:local, "lessons") else "")
+  expect saved.lesson_for(matinee) == lesson and saved.slate_for(matinee) == written
+  expect reopened(player) == "{initials_of(written)}|" and slate(writer) == slate(player)
+  expect notebook(player).size == 3 and notebook(writer) == notebook(player)
+}
