@@ -1,11 +1,12 @@
 // What the page shows once the lesson is over: her trick, the player's version, and their beliefs.
 import widgets/tabs
-import ./attempt { Attempt }
 import ./chart { LearningCurve }
 import ./curtain_call
 import ./game
 import ./menu
+import ./flourishes { mark_counted }
 import ./moves { Move }
+import ./progress { progress }
 import ./superstitions { Superstition }
 import ./tiles { MarkedTiles, Tile }
 
@@ -43,20 +44,35 @@ pub view Comparison() {
       <div class="yours">
         <MarkedTiles attempt={best} playing={curtain_call.position_of(:player)}/>
       </div>
-      <p>{tally(best)}</p>
+      <p>{tally(game.lesson.routine, best.moves)}</p>
+    }
+    if not game.slate.moves.is_empty() {
+      <LastSlate routine={game.lesson.routine} moves={game.slate.moves}/>
     }
   </div>
 }
 
-fn tally(attempt: Attempt) -> Text {
-  flourishes = attempt.moves.size - attempt.progress()
+// It was never a try, so it has no barks.
+view LastSlate(routine: [Move], moves: [Move]) {
+  is_counted = mark_counted(routine, moves)
+
+  <h2>"Your slate"</h2>
+  <ol class="tiles last-slate">
+    for at, move in moves key at { <Tile move={move} is_flourish={not is_counted[at]}/> }
+  </ol>
+  <p>{tally(routine, moves)}</p>
+}
+
+fn tally(routine: [Move], moves: [Move]) -> Text {
+  counted = progress(routine, moves)
+  flourishes = moves.size - counted
   extra = if flourishes == 0 {
     "no flourishes"
   } else {
     flourishes.with_noun("flourish", "flourishes")
   }
 
-  "{attempt.progress()} of her {attempt.routine.size} moves, and {extra}"
+  "{counted} of her {routine.size} moves, and {extra}"
 }
 
 pub view Verdict() {

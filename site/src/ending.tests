@@ -162,3 +162,55 @@ test "a move that she barked at is a flourish if the full progress can't be reac
     ["Spin", "Spin, flourish", "Step left, bark"],
   ]
 }
+
+test "the slate is shown with its flourishes, and is no try and no superstition" {
+  (tab, written) = (open_game(), each("RSHLB", ""))
+  play(tab, "RST")
+  playing.write(tab, written)
+  give_up(tab)
+  type_moves(tab, "H")
+  tab.press("backspace")
+  for _ in 0..2 {
+    expect tab.is_visible("Untamed after 1 try") and playing.fish(tab) == "1 fish"
+    expect tab.has_text(css(".summary"), "No superstitions") and tab.count(css(".desk")) == 0
+    if written.is_empty() {
+      expect tab.texts(css(".comparison h2")) == ["Her trick", "Your version"]
+    } else {
+      expect tab.texts(css(".comparison h2")) == ["Her trick", "Your version", "Your slate"]
+      expect tab.texts(css(".last-slate .tile"))
+        == ["Step right, flourish", "Spin", "Header, flourish", "Step left", "Bow"]
+      expect tab.texts(css(".last-slate + p")) == ["3 of her 4 moves, and 2 flourishes"]
+    }
+
+    tab.reload()
+  }
+}
+
+test "a slate is shown though no try was made, with the moves past her whole trick" {
+  tab = open_game()
+  playing.write(tab, "SLBHH")
+  give_up(tab)
+  expect tab.texts(css(".comparison h2")) == ["Her trick", "Your slate"]
+  expect tab.texts(css(".last-slate .tile"))
+    == ["Spin", "Step left", "Bow", "Header", "Header, flourish"]
+  expect tab.is_visible("4 of her 4 moves, and 1 flourish") and playing.fish(tab) == "0 fish"
+}
+
+test "the fish under Your version keep clear of the words above" {
+  set_time_limit(120s)
+  tab = open_trick("gala-1")
+  play(tab, "HST")
+  playing.write(tab, each("", "LRSBHLRSBH"))
+  give_up(tab)
+  for (width, height) in [(1280, 720), (390, 760), (844, 390)] {
+    tab.resize(width, height)
+    for words in tab.bounding_boxes(css(".hers + p, h2:has(+ .yours)")) {
+      // A tile rises by 5 pixels while it's played.
+      expect tab.bounding_boxes(css(".yours .bark-badge")).all(badge => {
+        not badge.overlaps(test_tabs.BoundingBox { ..words, height: words.height + 6.0 })
+      })
+    }
+
+    expect not tab.overflows_horizontally(css(".arena"))
+  }
+}

@@ -9,6 +9,12 @@
   padding: 14px 18px;
 }
 
+/* Three rows take little more room than two. */
+.comparison:has(.yours):has(.last-slate) {
+  --tile: 34px;
+  padding-block: 10px 4px;
+}
+
 .comparison h2 {
   grid-row: span 2;
   margin: 0;
@@ -18,6 +24,12 @@
 
 .comparison p {
   margin: 0 0 4px;
+}
+
+/* A fish stands above its tile, and the tile rises while it's played. */
+.yours,
+.comparison h2:has(+ .yours) {
+  margin-top: calc(var(--tile) / 4);
 }
 
 .comparison h2:focus {

@@ -117,6 +117,15 @@
     grid-row: auto;
     text-align: left;
   }
+
+  .comparison h2:has(+ .yours) {
+    margin-top: 0;
+  }
+
+  /* These tiles have to shrink, and their question marks would then hide them. */
+  .last-slate:has(> :nth-child(9)) {
+    --tile: 30px;
+  }
 }
 
 /* A phone on its side has the buttons beside the picture. */
