@@ -100,7 +100,7 @@ pub fn Diary.record(edit self, trick: Trick, lesson: Lesson, kept_slate: [Move] 
 pub fn Diary.record_slate(edit self, trick: Trick, slate: [Move], kept_lesson: Lesson) {
   require is_lesson_in(kept_lesson, trick) and slate.size <= trick.level.move_limit
   spec had = (old self).lesson_for(trick)
-  spec has_begun = (old self).has_begun(trick)
+  spec has_begun = had.finished.size + had.current.moves.size > 0
   claim if had.status == :learning {
     @slate_for(trick) is some(saved)
       and saved == slate
@@ -120,7 +120,8 @@ pub fn Diary.record_slate(edit self, trick: Trick, slate: [Move], kept_lesson: L
 
   lesson = @lesson_for(trick)
   if lesson.status != :learning { return }
-  @put_last(trick, if @has_begun(trick) { lesson } else { kept_lesson }, slate)
+  is_empty = lesson.finished.is_empty() and lesson.current.moves.is_empty()
+  @put_last(trick, if is_empty { kept_lesson } else { lesson }, slate)
   @cleared.retain(code => code != trick.code())
   if slate.is_empty() {
     @cleared = @cleared.last_items(lessons_kept - 1) + [trick.code()]
