@@ -15,7 +15,7 @@ It's a web page that draws on a 2D canvas, written in Stet. Stet's pages are exp
 |-|-|-|-|-|-|
 | ← | → | S | ↓ | ↑ | T |
 
-Each has a button too. Her flag shows how many of her moves she wants in order, and she barks at the move that gets you there. The notebook keeps your tries and can repeat one. Do the whole trick twice to finish, or give up and she'll show you.
+Each has a button too. Her flag shows how many of her moves she wants in order, and she barks at the move that gets you there. The notebook keeps your tries and can repeat one, and [the slate](#the-slate) lets you plan a try or check a guess. Do the whole trick twice to finish, or give up and she'll show you.
 
 A trick has 3, 4 or 6 moves. The page's address names it, so a friend can try the same one. An address always names the same routine, since links and saved lessons hold only that name.
 
@@ -35,7 +35,7 @@ The brief gives the three in bold. The rest is how this page reads them.
 - A move that she barked at can be a flourish too, if an earlier one does as well, or if the try's full progress can't be reached with it.
 - A *superstition* is the same flourish, ahead of the same needed move, in two or more rewarded tries. So what you do after a try's last bark is never one. The ending lists them all, with those from the most tries first, and marks every other flourish too.
 - A superstition is *outgrown* if you earned a bark in a try without it, and never went back to it, even in a silent try. Otherwise you believed it to the end.
-- The question marks under "Your version" and "Every try", the curtain call and the superstitions all follow that one choice of moves, in saved lessons too.
+- The question marks under "Your version", "Your slate" and "Every try", the curtain call and the superstitions all follow that one choice of moves, in saved lessons too.
 
 Keys pressed while a try ends by itself are dropped, since the page can't tell which try they were meant for. To type the next try ahead, press Ta-da first. S and T need a Latin keyboard layout, and have their buttons.
 
@@ -84,7 +84,7 @@ Each lesson has a slate for plans and hunches, which is empty at first. The Slat
 - A lesson with moves on its slate counts as played, for the limit of twelve, and an edit makes it the latest. If you clear the slate before any move, the trick is again one that you've only chosen.
 - Tabs share it, and the latest edit wins. Each opens it separately and has its own cursor. After another tab's edit, a cursor that was at the end stays there, and any other keeps its position if the slate is still that long.
 - An edit never drops another tab's waiting moves or silences it, and a move never undoes an edit, apart from the limit on the same instant. Writing isn't playing, so a tab that's following stays quiet.
-- If the saved lesson is unreadable or has dropped out of the twelve, an open tab keeps the slate too, and saves both at its next move or edit. Writing on that trick's slate in a fresh tab doesn't count as starting it afresh.
+- If the saved lesson is unreadable or has dropped out of the twelve, an open tab keeps the slate too, and saves both at its next move or edit. A fresh tab follows that save like any other. Writing on that trick's slate in a fresh tab doesn't count as starting it afresh.
 
 **The ending.** The slate closes for good. If it has moves, they're shown under "Your slate", with their flourishes and a tally, and no barks. It isn't a try, and adds no superstition.
 
@@ -109,10 +109,17 @@ These hold for every routine and every sequence of moves.
 - Each time that a superstition is cited, you really made that move, she barked later in that try, and it could have been removed without losing progress.
 - One counts as outgrown exactly as described above.
 
+**The slate** (slate.stet, hunches.stet)
+- A move goes in at the cursor, Backspace removes just the one before it, and the others keep their order. A move is refused only when the slate is full, and it never holds more than its limit.
+- A slate is a hunch exactly when it's the size of her trick. A finished try rules it out exactly as described above, and its mark is at the first move that differs, and says which way. The latest such try and the number of others are right.
+- No try ever rules out her real trick.
+- In two lessons of one size whose finished tries have the same moves, standards and barks, any slate gets the same finding and the same marks.
+
 **Tricks and saving** (trick.stet, diary.stet)
 - Every trick deals a routine of its level's size, with no move twice running. Its code reads back as the same trick.
 - Recording a lesson never removes or changes a finished try that the diary holds for its trick, or changes a lesson that has ended. It's either taken, or leaves the diary as it was. It's always taken if nothing is saved for its trick, or if it's the saved lesson or one move, Ta-da or giving up further on. That an unfinished try isn't saved over is only tested.
 - A lesson that's taken keeps all its moves, and the diary keeps the eleven other lessons that were played last, or all twelve if this one hasn't been played. Whatever the diary holds, it gives back a lesson in the routine that was asked for.
+- Recording a lesson never changes the slate that the diary holds for its trick. Recording an edit saves just that slate, and changes no saved move, bark or standard. It's refused exactly when the lesson has ended. A slate with moves makes its lesson one of the twelve.
 - A lesson that the diary holds comes back with the same tries, barks and standards, and is as mastered or given up as it was. A trick that it doesn't hold starts afresh.
 
 **Where the proofs stop.** They're about the rules' values, and not about what the page passes to them or draws from them. Three small things are proved of the page itself, assuming that Stet's experimental model of pages is right:
@@ -126,6 +133,8 @@ These hold for every routine and every sequence of moves.
 - That the page saves each move and reads the diary back, including text that's already in browsers. Tests also check which lesson it resumes when the address names none, and which links get the notice.
 - That tabs follow each other. Tests take random steps in two tabs, and try moves at the same instant, a missed save, a closed tab, and storage that's full, unreadable or has lost the lesson.
 - Back and Forward, by random walks through the history, and by a script for a page that the browser has kept frozen. Also when the question about giving up closes.
+- That writing on the slate makes no move or sound, that Perform plays what's written, and that the slate's words and marks are drawn as they were found. Tests use the keyboard alone, the mouse and touch, and compare the marks with a slow model.
+- That the page saves the slate, closes it on leaving, and shares it between tabs. Tests write in one tab while another plays, and try a missed edit, a missed Clear, and storage that's full or has lost the lesson.
 - That the page plays the lesson that the rules give, with keys at random times, so long as each try is ended with Ta-da. After every event of every page test, the lesson has to be in the trick that the address names, and until it ends, the flag has to be set to her standard.
 - All that the page shows. Tests play it in Chromium, and read back the tiles, the notebook, the narration, the ending, the chart and some of the canvas's pixels. They try interrupted moves, typing ahead, reloads and small screens.
 - Which sounds are played, that Mute silences them, that a following tab makes none, and that they're heard from the first click or game key. Tests listen in the synthesizer's place.
@@ -133,7 +142,7 @@ These hold for every routine and every sequence of moves.
 - That the scenery holds still for less motion. Tests watch a line of pixels across each of nine ornaments, in the lesson and after the curtain call, and a patch that confetti falls on. A new ornament needs a row in stage.tests.
 - That it can be won. A simulated player who only tinkers blindly masters a typical trick of each size.
 
-One rule is checked on every save: a lesson has to have the routine and the move limit of the trick that it's saved under.
+One rule is checked on every save: a lesson has to have the routine and the move limit of the trick that it's saved under, and its slate has to be within that limit.
 
 ## The code
 
@@ -141,12 +150,12 @@ It's in site/src, with each file's tests beside it. The scripts in test/ drive t
 
 | Part | Files |
 |-|-|
-| The rules, with no vars or views | moves, trick, progress, attempt, coach, lesson, flourishes, superstitions |
+| The rules, with no vars or views | moves, trick, progress, attempt, coach, lesson, flourishes, superstitions, slate, hunches |
 | Her standard as the claims define it | standard |
 | Other plain functions | cues, diary, narration, motion, layout |
-| State and timing | game, curtain_call, sound |
-| Views | app, menu, stage, controls, tiles, notebook, ending, chart |
+| State and timing | game, writing, curtain_call, sound |
+| Views | app, menu, stage, controls, chalkboard, tiles, notebook, ending, chart |
 | The canvas's drawings, and the sounds | art/, synth |
 | Lemmas for the claims in flourishes and superstitions | proofs/ |
 
-The page uses Stet's look, icons, dialog, toasts, tabs, tooltips and shortcuts. It leaves extra/data_table, because the notebook is a running list of tile strips, with no columns to sort or filter. It leaves extra/sortable, because moves are performed as they're chosen and can't be rearranged.
+The page uses Stet's look, icons, dialog, toasts, tabs, tooltips and shortcuts. It leaves extra/data_table, because the notebook is a running list of tile strips, with no columns to sort or filter. It leaves extra/sortable, because the slate is edited at a cursor and not by dragging, and widgets/list_keys, because the plain arrows are moves.
