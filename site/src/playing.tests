@@ -59,9 +59,8 @@ pub fn is_slate_open(tab: BrowserTab) -> Bool { tab.count(css(".slate")) == 1 }
 
 // The initials of the moves on the open slate, with a bar for the cursor.
 pub fn slate(tab: BrowserTab) -> Text {
-  initials = tab.texts(css(".slate .tile")).map(label => {
-    label.replace("Step ", "")[..1].upper_ascii()
-  })
+  initials =
+    tab.texts(css(".slate .tile")).map(label => { label.replace("Step ", "")[..1].upper_ascii() })
   label = tab.attribute(css(".places [aria-current=true]"), "aria-label") else ""
   cursor = label.replace(",", "").words().list().filter_map(word => word.to_int()).first() else 0
   "{initials[..cursor].join("")}|{initials[cursor..].join("")}"
