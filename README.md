@@ -9,13 +9,17 @@ It's a web page that draws on a 2D canvas, written in Stet. Stet's pages are exp
     stet test --thorough --scripts    # needs Node 22.15 or later, and Chromium
     stet release                      # writes the site to site/dist
 
+## An open question
+
+Should Go easier do anything in the middle of a try? Its ticket says that pressing it lowers her standard, and the brief says that her standard changes only between tries. The brief's rule is kept, so the button is unavailable from a try's first move until its Ta-da. The request could instead be held until the try ends.
+
 ## How to play
 
-| Step left | Step right | Spin | Bow | Header | Ta-da, to finish a try |
-|-|-|-|-|-|-|
-| ← | → | S | ↓ | ↑ | T |
+| Step left | Step right | Spin | Bow | Header | Ta-da, to finish a try | Go easier |
+|-|-|-|-|-|-|-|
+| ← | → | S | ↓ | ↑ | T | E |
 
-Each has a button too. Her flag shows how many of her moves she wants in order, and she barks at the move that gets you there. The notebook keeps your tries and can repeat one, and [the slate](#the-slate) lets you plan a try or check a guess. Do the whole trick twice to finish, or give up and she'll show you.
+Each has a button too. Her flag shows how many of her moves she wants in order, and she barks at the move that gets you there. If she wants too much, [ask her to go easier](#going-easier). The notebook keeps your tries and can repeat one, and [the slate](#the-slate) lets you plan a try or check a guess. Do the whole trick twice to finish, or give up and she'll show you.
 
 A trick has 3, 4 or 6 moves. The page's address names it, so a friend can try the same one. An address always names the same routine, since links and saved lessons hold only that name.
 
@@ -27,7 +31,7 @@ The brief gives the three in bold. The rest is how this page reads them.
 
 **The seal never rewards a try below her standard, and changes it only between tries.**
 - She barks at the move that brings a try up to her standard, and at each later one that adds progress. Every bark comes with a fish.
-- Her standard starts at one move. It rises by one when you beat it or have met it twice, since that much is then usual. It falls by one after three silent tries in a row. Both counts start again when it moves, so silences that can't take it below one don't cancel an earlier hit.
+- Her standard starts at one move. It rises by one when you beat it or have met it twice, since that much is then usual. It falls by one after three silent tries in a row, or when you ask. Both counts start again when it moves, so silences that can't take it below one don't cancel an earlier hit.
 - A try ends at Ta-da, when it's full, or as soon as it has the whole trick in it. Ta-da with no moves isn't a try.
 
 **A move is called a superstition only if removing it loses no progress.**
@@ -37,7 +41,7 @@ The brief gives the three in bold. The rest is how this page reads them.
 - A superstition is *outgrown* if you earned a bark in a try without it, and never went back to it, even in a silent try. Otherwise you believed it to the end.
 - The question marks under "Your version", "Your slate" and "Every try", the curtain call and the superstitions all follow that one choice of moves, in saved lessons too.
 
-Keys pressed while a try ends by itself are dropped, since the page can't tell which try they were meant for. To type the next try ahead, press Ta-da first. S and T need a Latin keyboard layout, and have their buttons.
+Keys pressed while a try ends by itself are dropped, since the page can't tell which try they were meant for. To type the next try ahead, press Ta-da first. S, T and E need a Latin keyboard layout, and have their buttons.
 
 The browser keeps the twelve lessons that you played last. A trick that you've only chosen isn't one of them, and is kept until you play or choose another. A move is saved as it's made, and a Ta-da once it's over, so a reload drops any that are still to come.
 
@@ -58,6 +62,16 @@ Tabs with the same trick share one lesson, and nothing that you do in one remove
 Sound begins with your first click or game key, so an ending that you reopen is quiet until then. If the browser suspends the sound, the next click or game key brings it back, unless it's muted. Sounds that came meanwhile aren't played late.
 
 For those who ask for less motion, the scenery holds still and there's no confetti. The moves, and what answers them, still play.
+
+## Going easier
+
+The Go easier button is there until the ending, whether the slate is open or closed.
+- Between tries, it lowers her standard by one, and her counts of hits and silences start again. From there she raises and eases it as usual. The line under the picture says that you asked until your next move, even after a reload.
+- It costs no fish, makes no sound, and isn't a move or a try. You can ask as often as you like, but a key that's held down asks once.
+- It looks unavailable, and it and its key do nothing, at a standard of one and in the middle of a try. A try has begun as soon as it has a move, even one that's still waiting.
+- Once you've pressed Ta-da, you can ask ahead. The request waits until that try is over and she has judged it, and is dropped whenever waiting moves are.
+- It never changes a finished try, its barks or its fish. The notebook, the chart and the slate's check go by the standard that each try was held to, and the open slate stays as it was.
+- It's saved with the lesson, and tabs share it as they share a move. Lessons that were saved before you could ask open as they did.
 
 ## The slate
 
