@@ -13,11 +13,13 @@ pub spec fn earns_bark(routine: [Move], standard: Int, moves: [Move]) -> Bool {
 pub type Attempt {
   pub readonly routine: List<Move>,
   pub readonly standard: Int,
+  // How many times she went easier on request, since the try before.
+  pub readonly asks: Int = 0,
   pub readonly moves: List<Move> = [],
   // Whether she barked at each move.
   pub readonly is_barked: List<Bool> = [],
 }
-  claim @standard >= 1 and @is_barked.size == @moves.size
+  claim @standard >= 1 and @asks >= 0 and @is_barked.size == @moves.size
   // A try below her standard is never rewarded, and one that meets it always is.
   claim @is_barked.has(true) == (most_in_order(@routine, @moves) >= @standard)
   // She barks once for meeting her standard, and once for each move of progress beyond it.
@@ -26,11 +28,12 @@ pub type Attempt {
     @is_barked[at] == earns_bark(@routine, @standard, @moves[..at + 1])
   }
 
-pub fn Attempt.new(routine: [Move], standard: Int) -> Attempt {
-  require standard >= 1
+pub fn Attempt.new(routine: [Move], standard: Int, asks: Int = 0) -> Attempt {
+  require standard >= 1 and asks >= 0
   claim result.routine == routine and result.standard == standard and result.moves.is_empty()
+  claim result.asks == asks
 
-  Attempt { routine, standard }
+  Attempt { routine, standard, asks }
 }
 
 pub fn Attempt.progress(self) -> Int {
@@ -65,7 +68,7 @@ pub fn Attempt.perform(edit self, move: Move) -> Bool {
   // She barks at just those moves that get closer, once the try is up to her standard.
   claim result == (has > had and has >= @standard)
   claim @moves == old @moves + [move] and @is_barked == old @is_barked + [result]
-  claim @standard == old @standard and @routine == old @routine
+  claim @standard == old @standard and @asks == old @asks and @routine == old @routine
 
   before = progress(@routine, @moves)
   @moves.push(move)

@@ -54,6 +54,15 @@ pub fn Coach.review(edit self, progress: Int) {
   }
 }
 
+// Lowers the standard because the player has asked her to.
+pub fn Coach.ease(edit self) {
+  require @standard > 1
+  claim @standard == old @standard - 1 and @routine_size == old @routine_size
+  claim @hits == 0 and @misses_in_a_row == 0
+
+  self = reset_to(@standard - 1, @routine_size)
+}
+
 fn reset_to(standard: Int, routine_size: Int) -> Coach {
   Coach { standard: standard.clamp(1, routine_size), routine_size }
 }

@@ -11,11 +11,16 @@ pub fn initials_of(moves: [Move]) -> Text {
 }
 
 // A lesson of up to eight moves a try, in which each of these tries has been made and finished.
+// An "E" in place of a try asks her to go easier.
 pub fn lesson_after(routine: Str, tries: List<Text>) -> Lesson {
   var lesson = Lesson(spell(routine), 8)
   for initials in tries {
-    for move in spell(initials) { _ = lesson.perform(move) }
-    lesson.finish_attempt()
+    if initials == "E" {
+      lesson.ask()
+    } else {
+      for move in spell(initials) { _ = lesson.perform(move) }
+      lesson.finish_attempt()
+    }
   }
 
   lesson

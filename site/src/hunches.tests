@@ -36,6 +36,13 @@ test "the latest try that rules a hunch out is named, and all of them are marked
   ]
 }
 
+test "a try is checked at the standard that it was held to, after asking too" {
+  lesson = lesson_after("SLBH", ["RSB", "E", "H"])
+  expect read_out("SLBH", lesson) == ["Fits all your tries"]
+  expect read_out("SLBB", lesson)
+    == ["Ruled out by try 2", "2 Header: She wouldn't have barked here"]
+}
+
 test "the try in hand doesn't count" {
   var lesson = lesson_after("BHL", [])
   _ = lesson.perform(:spin)

@@ -27,12 +27,20 @@ pub type Lesson {
 }
   // The try in hand is always judged by her current standard, so she can't change it midway.
   claim @current.standard == @coach.standard
-  // Her standard is the one that the finished tries call for, and so it was for each of them.
-  claim @coach.standard == standard_after(@finished)
-  claim every at, attempt in @finished { attempt.standard == standard_after(@finished[..at]) }
-  // Her counts are right wherever they could move it.
-  claim @coach.standard == @routine.size or @coach.hits == times_met(@finished, @coach.standard)
-  claim @coach.standard == 1 or @coach.misses_in_a_row == times_missed(@finished, @coach.standard)
+  // Her standard is the one that the finished tries call for, less one for each time that she has
+  // been asked since, and so it was for each of them.
+  claim @coach.standard == standard_after(@finished) - @current.asks
+  claim every at, attempt in @finished {
+    attempt.standard == standard_after(@finished[..at]) - attempt.asks
+  }
+  // Her counts start again when she's asked, and are otherwise right wherever they could move it.
+  claim if @current.asks > 0 {
+    @coach.hits == 0 and @coach.misses_in_a_row == 0
+  } else {
+    (@coach.standard == @routine.size or @coach.hits == times_met(@finished, @coach.standard))
+      and (@coach.standard == 1
+        or @coach.misses_in_a_row == times_missed(@finished, @coach.standard))
+  }
   claim @current.routine == @routine and @coach.routine_size == @routine.size
   claim every attempt in @finished { attempt.routine == @routine }
   claim has_no_overrun(@current, @move_limit)
@@ -101,11 +109,41 @@ pub fn Lesson.goes_on_from(self, earlier: Lesson) -> Bool {
   }
 
   if earlier.status != :learning {
-    return @finished == earlier.finished and @status == earlier.status
+    return @finished == earlier.finished
+      and @current == earlier.current
+      and @status == earlier.status
   }
 
+  if not @finished.starts_with(earlier.finished) { return false }
   next = @finished.get(earlier.finished.size) else @current
-  @finished.starts_with(earlier.finished) and next.moves.starts_with(earlier.current.moves)
+  if earlier.current.moves.is_empty() { return next.asks >= earlier.current.asks }
+  next.asks == earlier.current.asks and next.moves.starts_with(earlier.current.moves)
+}
+
+// Asks her to go easier. She does so only between tries, and never goes below one move.
+pub fn Lesson.ask(edit self) {
+  spec is_heeded =
+    old @status == :learning and old @current.moves.is_empty() and old @coach.standard > 1
+  claim if is_heeded {
+    @coach.standard == old @coach.standard - 1
+      and @coach.hits == 0
+      and @coach.misses_in_a_row == 0
+      and @current.asks == old @current.asks + 1
+  } else {
+    identical(self, old self)
+  }
+
+  claim identical(self, Lesson { ..old self, coach: @coach, current: @current })
+  claim @goes_on_from(old self)
+
+  // It never costs or earns a fish, makes a move, or changes a try that has begun.
+  claim @finished == old @finished and @fish() == old @fish()
+  claim @current.moves == old @current.moves
+  claim @current.moves.is_empty() or @current == old @current
+
+  if @status != :learning or not @current.moves.is_empty() or @coach.standard == 1 { return }
+  @coach.ease()
+  @current = Attempt(@routine, @coach.standard, asks: @current.asks + 1)
 }
 
 // Adds a move to the try in hand if it can take one, and returns whether she barks.
@@ -139,6 +177,7 @@ pub fn Lesson.replay(edit self, moves: [Move]) {
         and saved.moves == moves
         and saved.routine == @routine
         and saved.standard == @coach.standard
+        and saved.asks == old @current.asks
         and has_no_overrun(saved, @move_limit) {
       @current == saved
     }
@@ -158,7 +197,7 @@ pub fn Lesson.replay(edit self, moves: [Move]) {
   }
 }
 
-// Ends the try in hand, unless it hasn't begun. Only here does her standard change.
+// Ends the try in hand, unless it hasn't begun. Only here does she move her standard unasked.
 pub fn Lesson.finish_attempt(edit self) {
   spec has_begun = old @status == :learning and not old @current.moves.is_empty()
   claim if has_begun {
@@ -167,7 +206,7 @@ pub fn Lesson.finish_attempt(edit self) {
     identical(self, old self)
   }
 
-  claim @coach.standard == standard_after(@finished)
+  claim if has_begun { @coach.standard == standard_after(@finished) }
   claim @routine == old @routine and @move_limit == old @move_limit
   claim (@status == :given_up) == (old @status == :given_up)
   claim @goes_on_from(old self)

@@ -37,6 +37,76 @@ test "giving up keeps the try that was under way, and nothing happens after it" 
   expect lesson.status == :given_up and lesson.finished.size == 2
 }
 
+test "asking lowers her standard by one each time, and leaves the finished tries as they were" {
+  var lesson = lesson_after("SLBH", ["SLB", "SLB"])
+  before = lesson.finished
+  for standard in [2, 1, 1] {
+    lesson.ask()
+    expect lesson.coach.standard == standard and lesson.finished == before and lesson.fish() == 5
+  }
+}
+
+test "asking does nothing at a standard of one, in the middle of a try or after the ending" {
+  var midway = lesson_after("SLBH", ["SL"])
+  _ = midway.perform(:right)
+  for before in [lesson_after("SLBH", ["S"]), midway, lesson_after("SLBH", ["SLBH", "SLBH"])] {
+    var lesson = copy before
+    lesson.ask()
+    expect lesson == before
+  }
+}
+
+// A try that gets this far, or none for asking her to go easier.
+type Step = Int?
+
+// README's rule as it's worded, which looks back over the tries since the standard last moved.
+fn slow_standard(steps: [Step]) -> Int {
+  var standard = 1, since = List<Int>()
+  for step in steps {
+    was = standard
+    if step is some(progress) {
+      since.push(progress)
+      if progress > was or since.count(it => it == was) >= 2 { standard = min(was + 1, 4) }
+      if since.last_items(3).count(it => it < was) == 3 { standard = max(was - 1, 1) }
+    } else {
+      standard = max(was - 1, 1)
+    }
+
+    if standard != was { since.clear() }
+  }
+
+  standard
+}
+
+// Follows these steps, which led to this lesson, with every run of up to `more` others.
+fn expect_slow_standards(lesson: Lesson, steps: List<Step>, more: Int) {
+  expect lesson.coach.standard == slow_standard(steps)
+  if more == 0 { return }
+  var asked = lesson
+  asked.ask()
+  expect_slow_standards(asked, steps + [none], more - 1)
+  for progress in 0..4 {
+    var tried = lesson
+    tried.replay(spell("RSLB")[..progress + 1])
+    tried.finish_attempt()
+    expect_slow_standards(tried, steps + [some(progress)], more - 1)
+  }
+}
+
+test "every run of seven tries and requests moves her standard as the rule says" {
+  expect_slow_standards(lesson_after("SLBH", []), [], 7)
+}
+
+test "a lesson goes on from another only with all its requests, and none after a try had begun" {
+  (plain, asked) = (lesson_after("SLBH", ["SL"]), lesson_after("SLBH", ["SL", "E"]))
+  var moved = copy plain, moved_after_asking = copy asked
+  moved.replay([:right])
+  moved_after_asking.replay([:right])
+  expect asked.goes_on_from(plain) and moved_after_asking.goes_on_from(asked)
+  expect not plain.goes_on_from(asked) and not moved.goes_on_from(asked)
+  expect not asked.goes_on_from(moved) and not moved_after_asking.goes_on_from(moved)
+}
+
 // Plays as a superstitious person would, who repeats their best try with new moves slipped in,
 // and drops an old one when there's no room. They go only by the barks and her standard.
 fn tries_to_master(trick: Trick) -> Int {

@@ -11,18 +11,19 @@ spec fn is_met(attempt: Attempt) -> Bool {
 pub spec fn times_met(tries: [Attempt], standard: Int) -> Int {
   latest = tries.last() else return 0
   if latest.standard != standard { return 0 }
-  times_met(tries[..tries.size - 1], standard) + if is_met(latest) { 1 } else { 0 }
+  earlier = if latest.asks > 0 { 0 } else { times_met(tries[..tries.size - 1], standard) }
+  earlier + if is_met(latest) { 1 } else { 0 }
 }
 
-// How many of the latest tries in a row were held to this standard, and fell short.
+// How many of the latest tries in a row have fallen short of this standard since she moved to it.
 pub spec fn times_missed(tries: [Attempt], standard: Int) -> Int {
   latest = tries.last() else return 0
   if latest.standard != standard or is_met(latest) { return 0 }
-  times_missed(tries[..tries.size - 1], standard) + 1
+  if latest.asks > 0 { 1 } else { times_missed(tries[..tries.size - 1], standard) + 1 }
 }
 
 // It starts at one move. It rises by one when it's beaten or has been met twice, and falls by one
-// after three silent tries in a row.
+// after three silent tries in a row. This is where it stands before she's asked to go easier.
 pub spec fn standard_after(tries: [Attempt]) -> Int {
   latest = tries.last() else return 1
   was = latest.standard
