@@ -1,5 +1,6 @@
-// The lessons that the browser keeps. Only the player's moves are saved, and a lesson comes back by
-// making them again, so saved data can't hold a bark or a standard that the rules wouldn't give.
+// The lessons that the browser keeps. Only the player's moves and requests are saved, and a lesson
+// comes back by making them again, so saved data can't hold a bark or a standard that the rules
+// wouldn't give.
 import json { Json }
 import ./lesson { Lesson }
 import ./moves { Move }
@@ -13,9 +14,14 @@ data Entry {
   current: List<Move>,
   is_given_up: Bool,
   slate: List<Move> = [],
+  // How many times she went easier before each finished try, and then before the one in hand.
+  asks: List<Int> = [],
 }
 
 Entry is Json
+
+// A lesson that was saved before she could be asked has no counts.
+fn Entry.asks_before(self, attempt_index: Int) -> Int { @asks.get(attempt_index) else 0 }
 
 fn Entry.has_begun(self) -> Bool {
   not @finished.is_empty() or not @current.is_empty() or @is_given_up
@@ -34,6 +40,8 @@ spec fn is_record_of(entry: Entry, trick: Trick, lesson: Lesson) -> Bool {
     and entry.finished == lesson.finished.map(attempt => attempt.moves)
     and entry.current == lesson.current.moves
     and entry.is_given_up == (lesson.status == :given_up)
+    and entry.asks_before(lesson.finished.size) == lesson.current.asks
+    and every at, attempt in lesson.finished { entry.asks_before(at) == attempt.asks }
 }
 
 fn is_lesson_in(lesson: Lesson, trick: Trick) -> Bool {
@@ -135,6 +143,7 @@ fn Diary.put_last(edit self, trick: Trick, lesson: Lesson, take slate: List<Move
     current: lesson.current.moves,
     is_given_up: lesson.status == :given_up,
     slate,
+    asks: lesson.finished.map(attempt => attempt.asks) + [lesson.current.asks],
   }
 
   room = if latest.is_blank() { lessons_kept } else { lessons_kept - 1 }
@@ -187,11 +196,14 @@ pub fn Diary.lesson_for(self, trick: Trick) -> Lesson {
     }
 
     invariant lesson.current.moves.is_empty() and lesson.status != :given_up
+    invariant lesson.current.asks == 0
 
+    lesson.ask_again(entry.asks_before(done))
     lesson.replay(moves)
     lesson.finish_attempt()
   }
 
+  lesson.ask_again(entry.asks_before(entry.finished.size))
   lesson.replay(entry.current)
   if entry.is_given_up { lesson.give_up() }
   lesson

@@ -51,6 +51,54 @@ test "text that's already in browsers comes back with the same barks and standar
     == [("RSB", 1, 2), ("H", 2, 0), ("SLH", 2, 2), ("LBH", 3, 1)]
 }
 
+// A try is the first so many moves of her routine after a stray one, and none is a request.
+type Step = u8?
+
+test "a lesson with requests is saved at every step, and comes back just as it was" (
+  trick: Trick,
+  steps: List<Step>,
+  stray: Move,
+  gives_up: Bool,
+) {
+  var lesson = played(trick, []), diary = Diary()
+  for step in steps {
+    earlier = lesson
+    if step is some(size) {
+      lesson.replay([stray] + lesson.routine[..Int(size) % lesson.routine.size].list())
+      lesson.finish_attempt()
+    } else {
+      lesson.ask()
+    }
+
+    // A tab that has fallen a step behind saves too.
+    for saved in [lesson, earlier] { diary.record(trick, saved) }
+    diary.record_slate(trick, [stray], earlier)
+    expect json.decode<Diary>(json.encode(diary)).lesson_for(trick) == lesson
+  }
+
+  if gives_up { lesson.give_up() }
+  diary.record(trick, lesson)
+  expect json.decode<Diary>(json.encode(diary)).lesson_for(trick) == lesson
+}
+
+// The standard of each try and of the one in hand, in a saved lesson that has these counts.
+fn standards_with(asks: Str) -> List<Int> {
+  tries = `[["spin","left","bow"],["spin","left","bow"],["right"]]`
+  lesson = json.decode<Diary>("""
+    \{"entries":[\{"trick_code":"matinee-12","finished":{tries},
+    "current":[],"is_given_up":false,"asks":{asks}}]}
+    """)
+    .lesson_for(matinee)
+  (lesson.finished + [lesson.current]).map(attempt => attempt.standard)
+}
+
+test standards_with {
+  "[]"                       => [1, 2, 3, 3]
+  "[0,0,1,1]"                => [1, 2, 2, 1]
+  "[0,1,0,0]"                => [1, 1, 2, 2]
+  "[5,-1,9000000000000,0,7]" => [1, 2, 1, 1]
+}
+
 test "the diary keeps the twelve lessons that were played last" {
   var diary = Diary()
   tricks = List.filled_by(13, number => Trick { level: :gala, number: u32(number) })

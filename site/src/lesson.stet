@@ -146,6 +146,20 @@ pub fn Lesson.ask(edit self) {
   @current = Attempt(@routine, @coach.standard, asks: @current.asks + 1)
 }
 
+// Makes the requests that came before a saved try again.
+pub fn Lesson.ask_again(edit self, times: Int) {
+  spec is_fresh = old @status == :learning and old @current.moves.is_empty()
+  claim identical(self, Lesson { ..old self, coach: @coach, current: @current })
+  claim @current.moves == old @current.moves
+  claim if times == 0 { identical(self, old self) }
+  claim if is_fresh and 0 <= times < old @coach.standard {
+    @current.asks == old @current.asks + times
+  }
+
+  // Saved text may have been written by hand, and she heeds none once she's down to one move.
+  for _ in 0..min(times, @coach.standard - 1) { @ask() }
+}
+
 // Adds a move to the try in hand if it can take one, and returns whether she barks.
 pub fn Lesson.perform(edit self, move: Move) -> Bool {
   spec is_open = old @status == :learning and not old @must_finish()
