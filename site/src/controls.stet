@@ -11,6 +11,7 @@ import ./tiles { MoveIcon, Tile }
 import ./writing
 
 const finish_key = "t"
+const ask_key = "e"
 
 table key_for(move: Move) -> Keys {
   :left   => "left"
@@ -22,7 +23,11 @@ table key_for(move: Move) -> Keys {
 
 live commands = Move.all.map(move => {
   Command { id: Cue.move(move), label: move.label, keys: key_for(move) }
-}) + [Command { id: Cue.finish, label: "Ta-da!", keys: finish_key }]
+})
+  + [
+    Command { id: Cue.finish, label: "Ta-da!", keys: finish_key },
+    Command { id: Cue.ask, label: "Go easier", keys: ask_key },
+  ]
 
 var listener = shortcuts.Listener()
 
@@ -36,7 +41,7 @@ pub fn press(event: KeyEvent) {
   if writing.is_open { chalkboard.press(event) }
   cue = @listener.press(event, @commands) else return
 
-  // A key that's held down makes one move.
+  // A key that's held down makes one move, or asks once.
   if event.repeat { return }
   sound.wake()
   choose(cue)
@@ -46,6 +51,7 @@ fn choose(cue: Cue) {
   match cue {
     :move(move) => if writing.is_open { writing.apply(:write(move)) } else { game.cue_move(move) }
     :finish => if writing.is_open { writing.perform() } else { game.cue_finish() }
+    :ask => game.cue_ask()
   }
 }
 
@@ -90,6 +96,19 @@ view Pad() {
       if is_writing { <Icon name={icons.play}/> } else { <Icon name={icons.sparkles}/> }
       {finish_label}
       <shortcuts.KeyCaps keys={finish_key}/>
+    </button>
+    <button
+      class="easier"
+      aria-label="Go easier"
+      data-tip="Lower her standard by one, between tries"
+      aria-disabled={not game.can_ask}
+      on.click={choose(:ask)}
+      // The browser would click again and again while Enter is held down.
+      on.keydown={if event.repeat and event.key == "Enter" { event.prevent_default() }}
+    >
+      <Icon name={icons.flag}/>
+      "Go easier"
+      <shortcuts.KeyCaps keys={ask_key}/>
     </button>
     <button class="slate-button" aria-expanded={is_writing} on.click={writing.toggle()}>
       if is_writing { <Icon name={icons.x}/> } else { <Icon name={icons.pencil}/> }

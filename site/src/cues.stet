@@ -1,7 +1,7 @@
 // What the player has asked for and not yet done. Keys can be pressed faster than moves are made.
 import ./moves { Move }
 
-pub type Cue = move(Move) | finish
+pub type Cue = move(Move) | finish | ask
 
 pub type Cues { waiting: List<Cue> = [] }
 
@@ -21,15 +21,17 @@ pub fn Cues.has_finish(self) -> Bool { @waiting.has(:finish) }
 pub fn Cues.moves_ahead(self) -> List<Move> {
   @waiting[..@waiting.find(:finish) else @waiting.size].filter_map(cue => match cue {
     :move(move) => some(move)
-    :finish => none
+    :finish | :ask => none
   })
 }
 
 // The size of the try that a new cue would join, if the one in hand has had `performed` moves.
 pub fn Cues.open_size(self, performed: Int) -> Int {
-  last_finish = @waiting.find_last(:finish) else return performed + @waiting.size
-  @waiting.size - last_finish - 1
+  last_finish = @waiting.find_last(:finish) else return performed + count_moves(@waiting)
+  count_moves(@waiting[last_finish..])
 }
+
+fn count_moves(cues: [Cue]) -> Int { cues.count(cue => cue is :move(_)) }
 
 // Forgets whatever is left of the try in hand, so that none of it spills into the next.
 pub fn Cues.drop_attempt(edit self) {

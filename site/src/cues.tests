@@ -13,3 +13,11 @@ test "dropping a try keeps the one that was typed after it" {
   cues.drop_attempt()
   expect cues.next() is none
 }
+
+test "a request to go easier takes no room in a try, and outlasts the one before it" {
+  var cues = Cues { waiting: [:move(:spin), :finish, :ask] }
+  expect cues.open_size(3) == 0
+  cues.add(:move(:left))
+  cues.drop_attempt()
+  expect cues.next() == Cue.ask and cues.open_size(0) == 1 and cues.moves_ahead() == [:left]
+}

@@ -7,6 +7,7 @@ fn played(trick: Trick, cues: [Cue]) -> Lesson {
     match cue {
       :move(move) => _ = lesson.perform(move)
       :finish => lesson.finish_attempt()
+      :ask => lesson.ask()
     }
   }
 

@@ -50,6 +50,7 @@ live is_open = not @is_over and (@cues.has_finish() or not @lesson.must_finish()
 pub live can_move = @is_open and @open_size < @lesson.move_limit
 pub live can_finish = not @is_over and @open_size > 0
 pub live can_repeat = @is_open and @open_size == 0
+pub live can_ask = @can_repeat and @lesson.coach.standard > 1
 
 fn named_trick() -> Trick? { from_code(try router.query("trick")) }
 
@@ -192,6 +193,20 @@ pub fn cue_finish() {
   play_cues()
 }
 
+// Her standard changes only between tries, so a request waits for a Ta-da that's still to come.
+pub fn cue_ask() {
+  catch_up()
+  if not @can_ask { return }
+  take_lead()
+  if @cues.has_finish() { @cues.add(:ask) } else { ask() }
+}
+
+fn ask() {
+  @lesson.ask()
+  save()
+  @scene.flag.hoist(@lesson.coach.standard, now())
+}
+
 // Moves that were still waiting are never made.
 pub fn give_up() {
   catch_up()
@@ -212,6 +227,8 @@ action play_cues() {
       await play_finish()
     } else if @cues.next() is some(:move(move)) {
       await play_move(move)
+    } else if @cues.next() is some(:ask) {
+      play_ask()
     } else {
       return
     }
@@ -259,6 +276,13 @@ fn play_finish() {
     begin(:walk_back, easy_pace)
     await sleep(easy_pace)
   }
+}
+
+fn play_ask() {
+  catch_up()
+  if @is_following { return }
+  @cues.drop_next()
+  ask()
 }
 
 fn begin(act: Act, duration: Duration) {

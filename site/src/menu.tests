@@ -127,6 +127,7 @@ test "the help can be read again in the middle of a lesson" {
   play(tab, "ST")
   tab.click("Help")
   expect tab.count(css(".how li")) == 6 and tab.has_text(css(".how"), "Plan on the slate.")
+  expect tab.has_text(css(".how"), "Go easier")
   tab.press("escape")
   play(tab, "R")
   expect tab.count(css(".how li")) == 0 and current_tiles(tab) == ["Step right"]

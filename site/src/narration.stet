@@ -4,6 +4,10 @@ import ./lesson { Lesson }
 
 pub fn narrate(lesson: Lesson) -> Text {
   if not lesson.current.moves.is_empty() { return during(lesson) }
+  if lesson.current.asks > 0 {
+    return "You asked nicely, so she lowers her standard. {wants(lesson.coach.standard)}"
+  }
+
   last = lesson.finished.last()
     else return "She has a secret trick of {lesson.routine.size} moves. Try anything, and listen for a bark."
 

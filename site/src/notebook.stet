@@ -70,7 +70,10 @@ pub view HowToPlay() {
       " She barks the moment you've done that many of her moves in order, and at each one more. "
       "They needn't be her first moves, and extras in between do no harm."
     </li>
-    <li><b>"She wants more as you improve,"</b>" and eases off after three silent tries."</li>
+    <li>
+      <b>"She wants more as you improve,"</b>
+      " and eases off after three silent tries, or if you press Go easier (E) between tries."
+    </li>
     <li>
       <b>"Plan on the slate."</b>
       " While it's open, moves are only written, and Perform plays them. Shift with ← or → moves "

@@ -8,11 +8,11 @@ pub fn open_trick(code: Str) -> BrowserTab {
   tab
 }
 
-// Presses a key for each initial, where T is for Ta-da, and doesn't wait.
+// Presses a key for each initial, where T is for Ta-da and E for Go easier, and doesn't wait.
 pub fn type_moves(tab: BrowserTab, initials: Str) {
-  keys = ["left", "right", "s", "down", "up", "t"]
+  keys = ["left", "right", "s", "down", "up", "t", "e"]
   for initial in initials.bytes {
-    tab.press(keys["LRSBHT".find(initial) else panic("no such move")])
+    tab.press(keys["LRSBHTE".find(initial) else panic("no such move")])
   }
 }
 

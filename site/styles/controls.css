@@ -42,8 +42,8 @@
 
 .pad {
   display: grid;
-  grid-template-columns: repeat(6, 1fr) 0.75fr;
-  gap: min(10px, 1.4cqw);
+  grid-template-columns: repeat(2, 1.15fr) repeat(4, 1fr) 1.1fr 0.75fr;
+  gap: min(10px, 1cqw);
 }
 
 .pad button {
@@ -58,7 +58,7 @@
   color: var(--ink);
   background: var(--fill);
   box-shadow: 0 4px 0 var(--edge);
-  font-size: min(1em, 2.05cqw);
+  font-size: min(1em, 1.9cqw);
   font-weight: 700;
   touch-action: manipulation;
 }
@@ -70,7 +70,7 @@
 
 .pad .shortcut {
   position: absolute;
-  inset: 4px 4px auto auto;
+  inset: 2px 2px auto auto;
 }
 
 .pad kbd kbd {
@@ -92,4 +92,9 @@
 .pad .ta-da {
   --fill: var(--gold);
   --edge: #b98700;
+}
+
+.pad .easier {
+  --fill: white;
+  --edge: var(--coral);
 }

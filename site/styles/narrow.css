@@ -81,7 +81,7 @@
   }
 
   .pad {
-    grid-template-columns: repeat(3, 1fr) 48px;
+    grid-template-columns: repeat(3, 1fr) 56px;
     gap: 10px 6px;
   }
 
@@ -94,9 +94,15 @@
     font-size: min(1em, 3.7vw);
   }
 
-  .pad .slate-button {
-    grid-area: 1 / 4 / 3;
-    height: auto;
+  .pad .easier {
+    grid-area: 1 / 4;
+    line-height: 1;
+    white-space: normal;
+  }
+
+  .pad .easier > svg {
+    width: 20px;
+    height: 20px;
   }
 
   .slate {
