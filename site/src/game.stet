@@ -59,7 +59,7 @@ fn random_trick(level: Level) -> Trick { Trick { level, number: u32(Random.below
 fn opening_scene(lesson: Lesson) -> Scene {
   (standard, moves) = (lesson.coach.standard, lesson.current.moves)
   Scene {
-    flag: Flag { notches: lesson.routine.size, standard, previous: standard },
+    flag: Flag { notches: lesson.routine.size, standard, previous: F64(standard) },
     player: Motion {
       from: moves.count(move => move == :right) - moves.count(move => move == :left),
     },

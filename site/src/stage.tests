@@ -51,6 +51,19 @@ test "her flag goes up and down with her standard, and only between tries" {
   expect label.ends_with("she wants 2 of 4 moves.")
 }
 
+test "her flag slides down when she's asked, and doesn't jump when she's asked again at once" {
+  tab = open_game()
+  play(tab, "SLBTSLBT")
+  tab.set_frame_rate(20)
+  type_moves(tab, "EE")
+  wait(100ms)
+  expect flag_notch(tab) == 3
+  wait(300ms)
+  expect flag_notch(tab) == 2
+  wait(1s)
+  expect flag_notch(tab) == 1
+}
+
 test "the bark's bubble shows for a move that she rewards, and for no other" {
   tab = open_game()
   tab.set_frame_rate(10)

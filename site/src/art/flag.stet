@@ -8,19 +8,23 @@ const foot = rock + Point { x: 112.0, y: -4.0 }
 const pole_height = 272.0
 const hoist_seconds = 0.8
 
-pub data Flag { notches: Int, standard: Int = 1, previous: Int = 1, moved_at: F64 = 0.0 }
+// It's on its way to `standard` from `previous`, which may be between two notches.
+pub data Flag { notches: Int, standard: Int = 1, previous: F64 = 1.0, moved_at: F64 = 0.0 }
 
 pub fn Flag.hoist(edit self, standard: Int, now: F64) {
-  self = Flag { ..self, standard, previous: @standard, moved_at: now }
+  self = Flag { ..self, standard, previous: @notch_at(now), moved_at: now }
 }
 
-fn Flag.notch_y(self, notch: Int) -> F64 {
-  -mix(56.0, pole_height - 34.0, F64(notch - 1) / F64(@notches - 1))
+fn Flag.notch_at(self, now: F64) -> F64 {
+  mix(@previous, F64(@standard), eased((now - @moved_at) / hoist_seconds))
+}
+
+fn Flag.notch_y(self, notch: F64) -> F64 {
+  -mix(56.0, pole_height - 34.0, (notch - 1.0) / F64(@notches - 1))
 }
 
 pub fn draw(pen: Pen, flag: Flag, now: F64, time: F64) {
-  share = eased((now - flag.moved_at) / hoist_seconds)
-  y = mix(flag.notch_y(flag.previous), flag.notch_y(flag.standard), share)
+  y = flag.notch_y(flag.notch_at(now))
   wave = 4.0 * (time * 3.0).sin()
   placed(pen, foot.x, foot.y, () => {
     oval(pen, "#84766d", 0.0, 0.0, 11.0, 4.0)
@@ -34,8 +38,9 @@ pub fn draw(pen: Pen, flag: Flag, now: F64, time: F64) {
     })
 
     for notch in 1..=flag.notches {
-      disc(pen, ink, 0.0, flag.notch_y(notch), 8.0)
-      disc(pen, if notch <= flag.standard { gold } else { cream }, 0.0, flag.notch_y(notch), 5.5)
+      notch_y = flag.notch_y(F64(notch))
+      disc(pen, ink, 0.0, notch_y, 8.0)
+      disc(pen, if notch <= flag.standard { gold } else { cream }, 0.0, notch_y, 5.5)
     }
   })
 }
