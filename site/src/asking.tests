@@ -1,9 +1,15 @@
 // Go easier, which asks her to lower her standard.
+import json
+import random
 import test_tabs { BrowserTab, css, wait }
+import ./diary { Diary }
+import ./helpers { spell }
+import ./lesson { Lesson }
 import ./playing {
-  current_tiles, current_title, finding, fish, flag, give_up, notebook, open_game, open_trick, play,
-  slate, type_moves, write,
+  current_tiles, current_title, finding, fish, flag, give_up, is_on_screen, notebook, open_game,
+  open_trick, play, slate, type_moves, write,
 }
+import ./trick { Trick }
 
 with test_tabs
 
@@ -159,4 +165,57 @@ test "a request that's waiting is dropped at a reload, or if its try masters the
   expect flag(tab) == "2 of 4"
   play(tab, "SLBHTE")
   expect tab.is_visible("Trained in 2 tries!") and fish(tab) == "7 fish"
+}
+
+test "in a Gala, the button shows with the picture, the moves and the open slate, and can be read" {
+  set_time_limit(120s)
+  (tab, is_open) = (open_trick("gala-1"), each(false, true))
+  play(tab, "HST")
+  if is_open { write(tab, "LRSBHLRSBH") }
+  for (width, height) in [(390, 760), (340, 640), (844, 390), (961, 600), (1366, 650)] {
+    tab.resize(width, height)
+    expect is_on_screen(tab, "canvas, .desk, .desk button", width, height)
+    expect tab.has_text(css(".easier"), "Go easier")
+    for button in 1..=tab.count(css(".pad button")) {
+      expect not tab.overflows_horizontally(css(".pad button:nth-child({button})"))
+    }
+  }
+}
+
+test "the buttons stay put when she's asked" {
+  (tab, (width, height)) = (open_game(), each((390, 760), (1366, 650)))
+  tab.resize(width, height)
+  play(tab, "SLBTSLBT")
+  before = tab.bounding_box("Go easier").y
+  for _ in 0..2 {
+    tab.click("Go easier")
+    expect tab.bounding_box("Go easier").y == before
+  }
+}
+
+// These land before, at and after the height of a move, and in a Ta-da or the walk back.
+const pauses: List<Duration> = [0ms, 0ms, 300ms, 650ms, 1400ms]
+
+test "however requests are timed, the page plays and saves the lesson that the rules give" {
+  set_time_limit(120s)
+  trick = Trick { level: :gala, number: 1 }
+  (tab, follower) = (open_trick(trick.code()), open_trick(trick.code()))
+  var lesson = Lesson(trick.routine(), trick.level.move_limit), rng = random.new(each(0..3))
+  for key in "HSRTHSRTEHESTEERTHSTERET".bytes.map(it => "{Char(it)}") {
+    match key {
+      "T" => lesson.finish_attempt()
+      // The key does nothing while the flag says one, even if a try that's ending will raise it.
+      "E" => if flag(tab) != "1 of 6" { lesson.ask() }
+      else => lesson.replay(spell(key))
+    }
+
+    type_moves(tab, key)
+    wait(pauses[rng.below(pauses.size)])
+  }
+
+  wait(15s)
+  expect lesson.finished.any(attempt => attempt.asks > 0)
+  expect json.decode<Diary>(tab.stored(:local, "lessons") else "").lesson_for(trick) == lesson
+  expect fish(tab) == "{lesson.fish()} fish" and flag(tab) == "{lesson.coach.standard} of 6"
+  expect follower.texts(css("main")) == tab.texts(css("main")) and flag(follower) == flag(tab)
 }

@@ -1,8 +1,8 @@
 // What the open slate says, and what it marks in the notebook.
 import test_tabs { BrowserTab, css, wait }
 import ./playing {
-  current_tiles, current_title, finding, fish, is_slate_open, open_game, open_trick, play, rewrite,
-  slate, type_moves, write,
+  current_tiles, current_title, finding, fish, is_on_screen, is_slate_open, open_game, open_trick,
+  play, rewrite, slate, type_moves, write,
 }
 
 with test_tabs
@@ -112,12 +112,6 @@ test "Copy to slate replaces the slate and opens it, with the cursor at the end"
   tab.click("Copy to slate, try 1")
   wait(2s)
   expect slate(tab) == "RS|" and current_tiles(tab) == []
-}
-
-fn is_on_screen(tab: BrowserTab, selector: Str, width: Int, height: Int) -> Bool {
-  tab.bounding_boxes(css(selector)).all(box => {
-    0.0 <= box.x <= F64(width) - box.width and 0.0 <= box.y <= F64(height) - box.height
-  })
 }
 
 const slate_parts = ".slate .tile, .hint, .finding, .desk button"

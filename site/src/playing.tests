@@ -55,6 +55,12 @@ pub fn notebook(tab: BrowserTab) -> List<Text> { tab.texts(css(".entry p")) }
 // The notebook names tries too, so this reads just the heading of the one in hand.
 pub fn current_title(tab: BrowserTab) -> Text { tab.texts(css(".current h2")).join("") }
 
+pub fn is_on_screen(tab: BrowserTab, selector: Str, width: Int, height: Int) -> Bool {
+  tab.bounding_boxes(css(selector)).all(box => {
+    0.0 <= box.x <= F64(width) - box.width and 0.0 <= box.y <= F64(height) - box.height
+  })
+}
+
 pub fn is_slate_open(tab: BrowserTab) -> Bool { tab.count(css(".slate")) == 1 }
 
 // The initials of the moves on the open slate, with a bar for the cursor.

@@ -185,3 +185,11 @@ test "an edit in another tab neither drops this one's waiting moves nor silences
   // Writing isn't playing, so the curtain call is heard in the first tab alone.
   expect heard().count(sound => sound == :note(:bow)) == 1
 }
+
+test "asking her to go easier makes no sound" {
+  tab = open_game()
+  playing.play(tab, "SLT")
+  before = heard().size
+  playing.play(tab, "E")
+  expect playing.flag(tab) == "1 of 4" and heard().size == before
+}

@@ -126,6 +126,50 @@ test "a tab that missed a save goes on from it at its next key" {
   expect notebook(tab) == ["Try 1 · wanted 1 · 2 barks"] and current_tiles(tab) == ["Bow"]
 }
 
+test "tabs share a request to go easier" {
+  (first, second) = (open_game(), open_game())
+  play(first, "RSBT")
+  second.click("Go easier")
+  expect flag(first) == "1 of 4" and flag(second) == "1 of 4"
+  play(first, "HT")
+  for tab in [first, second] { expect notebook(tab)[0] == "Try 2 · wanted 1 · 1 bark" }
+}
+
+test "a request races a try's first move, and whichever is saved first stands" {
+  (first, second, has_landed) = (open_game(), open_game(), each(false, true))
+  play(first, "RSBT")
+  type_moves(first, "H")
+  wait(if has_landed { 400ms } else { 100ms })
+  play(second, "E")
+  for tab in [first, second] {
+    expect flag(tab) == if has_landed { "2 of 4" } else { "1 of 4" }
+    expect current_tiles(tab).join("") == if has_landed { "Header" } else { "" }
+  }
+}
+
+test "a tab that missed a request goes on from it, whatever it does next" {
+  set_time_limit(120s)
+  (tab, step) = (open_game(), each("H", "E"))
+  play(tab, "SLBTSLBT")
+  tab.store(:local, "lessons", saved_after(["SLB", "SLB", "E"]), is_heard: false)
+  play(tab, step)
+  tab.reload()
+  expect flag(tab) == if step == "E" { "1 of 4" } else { "2 of 4" }
+  expect current_tiles(tab).size == if step == "E" { 0 } else { 1 }
+}
+
+test "a tab that missed a try's first move can't lower the standard that it's held to" {
+  tab = open_game()
+  play(tab, "SLT")
+  var diary = Diary(), lesson = lesson_after("SLBH", ["SL"])
+  lesson.replay([:header])
+  diary.record(Trick { level: :matinee, number: 12 }, lesson)
+  tab.store(:local, "lessons", json.encode(diary), is_heard: false)
+  play(tab, "E")
+  expect flag(tab) == "2 of 4" and current_tiles(tab) == ["Header"]
+  expect tab.stored(:local, "lessons") == json.encode(diary)
+}
+
 test "a tab that missed a win can't spoil it, even in the middle of a step" {
   set_time_limit(120s)
   (tab, step, win) = (open_game(), each("B", "T", "give up"), saved_after(["SLBH", "SLBH"]))
