@@ -191,12 +191,11 @@ pub fn Diary.lesson_for(self, trick: Trick) -> Lesson {
   for done, moves in entry.finished {
     invariant every saved: Lesson {
       if is_lesson_in(saved, trick) and is_record_of(entry, trick, saved) {
-        lesson.finished == saved.finished[..done]
+        lesson.finished == saved.finished[..done] and lesson.current.asks == 0
       }
     }
 
     invariant lesson.current.moves.is_empty() and lesson.status != :given_up
-    invariant lesson.current.asks == 0
 
     lesson.ask_again(entry.asks_before(done))
     lesson.replay(moves)

@@ -56,6 +56,8 @@ pub type Lesson {
   }
   // The ending shows only finished tries, so no move is left out of it.
   claim @status == :learning or @current.moves.is_empty()
+  // She can't be asked to go easier once the trick is mastered.
+  claim @status != :mastered or @current.asks == 0
 
 pub fn Lesson.new(routine: [Move], move_limit: Int) -> Lesson {
   require 1 <= routine.size <= move_limit
@@ -137,7 +139,7 @@ pub fn Lesson.ask(edit self) {
   claim @goes_on_from(old self)
 
   // It never costs or earns a fish, makes a move, or changes a try that has begun.
-  claim @finished == old @finished and @fish() == old @fish()
+  claim @finished == old @finished and @current.is_barked == old @current.is_barked
   claim @current.moves == old @current.moves
   claim @current.moves.is_empty() or @current == old @current
 
