@@ -100,11 +100,8 @@ view Pad() {
     <button
       class="easier"
       aria-label="Go easier"
-      data-tip="Lower her standard by one, between tries"
       aria-disabled={not game.can_ask}
       on.click={choose(:ask)}
-      // The browser would click again and again while Enter is held down.
-      on.keydown={if event.repeat and event.key == "Enter" { event.prevent_default() }}
     >
       <Icon name={icons.flag}/>
       "Go easier"

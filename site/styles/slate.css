@@ -26,9 +26,9 @@
 
 .pad .move > .chalk {
   position: absolute;
-  inset: 6px auto auto 6px;
-  width: 14px;
-  height: 14px;
+  inset: 3px auto auto 3px;
+  width: 12px;
+  height: 12px;
 }
 
 .desk.open .pad .move kbd kbd {
