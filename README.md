@@ -53,7 +53,7 @@ An address that gives no trick resumes your latest lesson if it's unfinished, an
 
 Tabs with the same trick share one lesson, and nothing that you do in one removes or changes a finished try that another has saved, or changes a lesson that has ended. The limit of twelve lessons still applies, as does the one on the same instant.
 - A tab shows what another has saved, without a reload, and its next move goes on from there. Moves that it still had waiting are dropped.
-- A tab that's only following makes no sound, even at the ending. It's heard again once you play in it, give up or press Watch again.
+- A tab that's only following makes no sound, even at the ending. It's heard again once you play or ask in it, give up or press Watch again.
 - A try is finished once, however many tabs show it. If its own tab is closed while it's ending by itself, another finishes it a moment later.
 - Of two moves made in different tabs at the same instant, one may be lost, but the tabs then agree.
 - If the saved lesson is unreadable or has dropped out of the twelve, an open tab keeps what it has, and saves it at its next move. If another tab starts that trick afresh first, it follows that one.
@@ -104,7 +104,7 @@ Each lesson has a slate for plans and hunches, which is empty at first. The Slat
 
 ## What's proved
 
-These hold for every routine and every sequence of moves.
+These hold for every routine, and every sequence of moves and requests to go easier.
 
 **Progress and barks** (progress.stet, attempt.stet, lesson.stet)
 - Progress is exact: the routine and the try do share that many moves in order, and no more.
@@ -112,8 +112,9 @@ These hold for every routine and every sequence of moves.
 - A try takes every move until it's full or has the whole trick in it, and none after that. No finished try is empty.
 
 **Her standard** (lesson.stet, standard.stet, coach.stet)
-- It starts at one, and rises and falls exactly as described above, going by the record of finished tries. Each try is held to the standard that the tries before it call for.
+- It starts at one, and rises and falls exactly as described above, going by the record of finished tries and requests. Each try is held to the standard that those before it call for.
 - Making a move never changes it. Finishing a try changes it by one at most, never upward after silence or downward after a bark. It stays between one move and the whole routine.
+- Asking lowers it by exactly one, and starts both counts again. It changes nothing at a standard of one, once the try in hand has a move, or after the ending. It never makes a move, or changes a finished try or a bark, and so never a fish.
 
 **The ending** (lesson.stet, flourishes.stet, superstitions.stet)
 - A lesson counts as mastered exactly when two finished tries have had the whole trick in them, and no try comes after that. Giving up keeps the try that was under way. The best try is the latest of those that got furthest.
@@ -131,10 +132,10 @@ These hold for every routine and every sequence of moves.
 
 **Tricks and saving** (trick.stet, diary.stet)
 - Every trick deals a routine of its level's size, with no move twice running. Its code reads back as the same trick.
-- Recording a lesson never removes or changes a finished try that the diary holds for its trick, or changes a lesson that has ended. It's either taken, or leaves the diary as it was. It's always taken if nothing is saved for its trick, or if it's the saved lesson or one move, Ta-da or giving up further on. That an unfinished try isn't saved over is only tested.
-- A lesson that's taken keeps all its moves, and the diary keeps the eleven other lessons that were played last, or all twelve if this one hasn't been played. Whatever the diary holds, it gives back a lesson in the routine that was asked for.
+- Recording a lesson never removes or changes a finished try that the diary holds for its trick, or changes a lesson that has ended. It's either taken, or leaves the diary as it was. It's always taken if nothing is saved for its trick, or if it's the saved lesson or one move, request, Ta-da or giving up further on. That an unfinished try, or a request since the last finished one, isn't saved over is only tested.
+- A lesson that's taken keeps all its moves and requests, and the diary keeps the eleven other lessons that were played last, or all twelve if this one hasn't been played. Whatever the diary holds, it gives back a lesson in the routine that was asked for.
 - Recording a lesson never changes the slate that the diary holds for its trick. Recording an edit saves just that slate, and changes no saved move, bark or standard. It's refused exactly when the lesson has ended. A slate with moves makes its lesson one of the twelve.
-- A lesson that the diary holds comes back with the same tries, barks and standards, and is as mastered or given up as it was. A trick that it doesn't hold starts afresh.
+- A lesson that the diary holds comes back with the same tries, barks and standards, whether or not you asked her to go easier, and is as mastered or given up as it was. A trick that it doesn't hold starts afresh.
 
 **Where the proofs stop.** They're about the rules' values, and not about what the page passes to them or draws from them. Three small things are proved of the page itself, assuming that Stet's experimental model of pages is right:
 - It calls for the bark's sound whenever the lesson reports a bark for a move that's being played, and at no other time. (game.stet, app.stet)
@@ -149,6 +150,7 @@ These hold for every routine and every sequence of moves.
 - Back and Forward, by random walks through the history, and by a script for a page that the browser has kept frozen. Also when the question about giving up closes.
 - That writing on the slate makes no move or sound, that Perform plays what's written, and that the slate's words and marks are drawn as they were found. Tests use the keyboard alone, the mouse and touch, and compare the marks with a slow model.
 - That the page saves the slate, closes it on leaving, and shares it between tabs. Tests write in one tab while another plays, and try a missed edit, a missed Clear, and storage that's full or has lost the lesson.
+- That Go easier and its key ask once, and wait for a Ta-da that's still to come. Also that the request is saved and shared, and makes no sound. Tests ask at random times, race a request against another tab's move, and compare every run of seven tries and requests with a slow model.
 - That the page plays the lesson that the rules give, with keys at random times, so long as each try is ended with Ta-da. After every event of every page test, the lesson has to be in the trick that the address names, and until it ends, the flag has to be set to her standard.
 - All that the page shows. Tests play it in Chromium, and read back the tiles, the notebook, the narration, the ending, the chart and some of the canvas's pixels. They try interrupted moves, typing ahead, reloads and small screens.
 - Which sounds are played, that Mute silences them, that a following tab makes none, and that they're heard from the first click or game key. Tests listen in the synthesizer's place.
