@@ -112,40 +112,41 @@ These hold for every routine, and every sequence of moves and requests to go eas
 - A try takes every move until it's full or has the whole trick in it, and none after that. No finished try is empty.
 
 **Her standard** (lesson.stet, standard.stet, coach.stet)
-- It starts at one, and rises and falls exactly as described above, going by the record of finished tries and requests. Each try is held to the standard that those before it call for.
+- It starts at one, and rises and falls exactly as described above. Each try is held to the standard that the tries and requests before it call for.
 - Making a move never changes it. Finishing a try changes it by one at most, never upward after silence or downward after a bark. It stays between one move and the whole routine.
-- Asking lowers it by exactly one, and starts both counts again. It changes nothing at a standard of one, once the try in hand has a move, or after the ending. It never makes a move, or changes a finished try or a bark, and so never a fish.
+- Asking lowers it by exactly one, and starts both counts again. It does nothing at a standard of one, in the middle of a try, or after the ending. It never makes a move, or changes a finished try, its barks or its fish.
 
 **The ending** (lesson.stet, flourishes.stet, superstitions.stet)
 - A lesson counts as mastered exactly when two finished tries have had the whole trick in them, and no try comes after that. Giving up keeps the try that was under way. The best try is the latest of those that got furthest.
 - Any flourish can be removed from its try without losing progress. So can all of them at once, which leaves only moves that count.
 - The moves that count are the earliest that give the try's full progress, and no flourish could have counted in place of a later move.
-- The superstitions are exactly the flourishes, by that choice, that came ahead of the same needed move in two or more rewarded tries. Each is listed once and names all its tries, and those from the most tries come first.
-- Each time that a superstition is cited, you really made that move, she barked later in that try, and it could have been removed without losing progress.
-- One counts as outgrown exactly as described above.
+- The superstitions are exactly the flourishes that came ahead of the same needed move in two or more rewarded tries. Each is listed once and names all its tries, and those from the most tries come first.
+- In each try that a superstition names, you really made that move, she barked later in that try, and it could have been removed without losing progress.
+- A superstition counts as outgrown exactly as described above.
 
 **The slate** (slate.stet, hunches.stet)
 - A move goes in at the cursor, Backspace removes just the one before it, and the others keep their order. A move is refused only when the slate is full, and it never holds more than its limit.
-- A slate is a hunch exactly when it's the size of her trick. A finished try rules it out exactly as described above, and its mark is at the first move that differs, and says which way. The latest such try and the number of others are right.
+- A slate is a hunch exactly when it's the size of her trick. A finished try rules it out exactly as described above, and is marked at the first move that differs, with whether she'd have barked there. The slate names the latest such try, and counts the others correctly.
 - No try ever rules out her real trick.
-- In two lessons of one size whose finished tries have the same moves, standards and barks, any slate gets the same finding and the same marks.
+- The check gives nothing away. If two tricks of one size have the same moves, standards and barks in their notebooks, any slate gets the same answer and marks in both.
 
 **Tricks and saving** (trick.stet, diary.stet)
-- Every trick deals a routine of its level's size, with no move twice running. Its code reads back as the same trick.
-- Recording a lesson never removes or changes a finished try that the diary holds for its trick, or changes a lesson that has ended. It's either taken, or leaves the diary as it was. It's always taken if nothing is saved for its trick, or if it's the saved lesson or one move, request, Ta-da or giving up further on. That an unfinished try, or a request since the last finished one, isn't saved over is only tested.
-- A lesson that's taken keeps all its moves and requests, and the diary keeps the eleven other lessons that were played last, or all twelve if this one hasn't been played. Whatever the diary holds, it gives back a lesson in the routine that was asked for.
-- Recording a lesson never changes the slate that the diary holds for its trick. Recording an edit saves just that slate, and changes no saved move, bark or standard. It's refused exactly when the lesson has ended. A slate with moves makes its lesson one of the twelve.
-- A lesson that the diary holds comes back with the same tries, barks and standards, whether or not you asked her to go easier, and is as mastered or given up as it was. A trick that it doesn't hold starts afresh.
+- Every trick deals a routine of its level's size, with no move twice running. The name in its address reads back as the same trick.
+- A saved lesson comes back with the same tries, barks and standards, whether or not you asked her to go easier, and is as mastered or given up as it was. A trick with nothing saved starts afresh. Whatever is saved, you get a lesson in the routine that you asked for.
+- Saving a lesson keeps all its moves and requests, or else is refused and changes nothing. It's never refused if nothing is saved for that trick, or if it's the saved lesson or one move, request, Ta-da or giving up further on.
+- Saving a lesson never removes or changes that trick's finished tries or its slate, or changes its lesson once that has ended. That it doesn't save over an unfinished try, or a request since the last finished one, is only tested.
+- An edit to the slate is saved unless the lesson has ended, and changes none of that lesson's saved moves, barks or standards.
+- The twelve lessons that you played last are kept, and saving a thirteenth drops the oldest. One move on a slate is enough to count as playing, so an edit can drop a lesson too.
 
-**Where the proofs stop.** They're about the rules' values, and not about what the page passes to them or draws from them. Three small things are proved of the page itself, assuming that Stet's experimental model of pages is right:
-- It calls for the bark's sound whenever the lesson reports a bark for a move that's being played, and at no other time. (game.stet, app.stet)
-- Only one function asks the synthesizer for a sound. That it heeds Mute, and is quiet in a following tab, is only tested. (app.stet)
-- The player sways by the scenery's clock, on both sides of the pool. That this clock stops for less motion is only tested. (art/scene.stet)
+**Where the proofs stop.** They cover the rules, and not the page around them. What a key does, what's drawn, and what's written to the browser's storage are only tested. Three small things are proved of the page itself, assuming that Stet's experimental model of pages is right:
+- It asks for her bark at each move that earns one as it's played, and at no other time. That each sound is the right one is only tested. (game.stet, app.stet)
+- Every sound goes through one function. That this function heeds Mute, and is quiet in a following tab, is only tested. (app.stet)
+- The player's swaying keeps time with the scenery, on both sides of the pool. That both stop for less motion is only tested. (art/scene.stet)
 
 ## What's only tested
 
 - That an address still names the routine that it always has. Tests pin eighteen routines, a digest of 10,000 for each level, and each level's move limit. They open four of those addresses in Chromium too.
-- That the page saves each move and reads the diary back, including text that's already in browsers. Tests also check which lesson it resumes when the address names none, and which links get the notice.
+- That the page saves each move and reads its lessons back, including text that's already in browsers. Tests also check which lesson it resumes when the address names none, and which links get the notice.
 - That tabs follow each other. Tests take random steps in two tabs, and try moves at the same instant, a missed save, a closed tab, and storage that's full, unreadable or has lost the lesson.
 - Back and Forward, by random walks through the history, and by a script for a page that the browser has kept frozen. Also when the question about giving up closes.
 - That writing on the slate makes no move or sound, that Perform plays what's written, and that the slate's words and marks are drawn as they were found. Tests use the keyboard alone, the mouse and touch, and compare the marks with a slow model.
