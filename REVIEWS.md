@@ -36,3 +36,49 @@ All of it was on the built site in Chromium. No other browser or screen reader w
 - A slate edit in one trick, timed at a Ta-da in another, twenty times. No Ta-da was lost.
 - Screens from 320 to 1,280 wide, with the slate open and closed, and at the ending.
 - Long lessons. One of 200 tries loads in 0.7 s, and one of 2,000 in 4.8 s.
+
+## 2027-01-09, a second look at the same code (7eb5906)
+
+Two more bugs. Neither is in the brief's three rules. The bug above is still there, since no code has changed.
+
+### Bug 1: playing one trick undoes a finished try in another, and drops what was typed ahead
+
+**Input.** With nothing saved, open `?trick=matinee-12` in tab A, `?trick=gala-1` in tab B, and some other page in tab C, all in one window. In A, press Mute and type ahead ↓ T ↓ T ↓ T ↓ T. Switch to B, and within a second start typing ↓ T ↓ T ↓ T. Switch to C for fifteen seconds, and then come back.
+
+**The right answer** is four tries in A and three in B. README says that a move is saved as it's made and a Ta-da once it's over, and that you can type ahead after Ta-da. It allows one of two moves made at the same instant to be lost, but it says that of tabs with the same trick. These share no lesson, and no two keys were pressed together.
+
+**What it did.** B's first try went into its notebook, and was then taken out again. B was left with an empty notebook and an open try of one Bow, even after a reload. Its other two tries were never played, and nothing said so. That happened in seven runs of eight, in Chromium in real time. In the eighth, B kept one try of its three.
+
+- It can cost a win. With S ← ↓ ↑ T twice in A, and ↑ S → ← ↓ T in B, five runs of ten went wrong. In two, A's winning try was never played, and in three, B's try stopped after two moves.
+- It's rarer without Mute, or in view. With six Bows and a Ta-da in each of gala-1 and gala-2, it happened in one run of three with the sound on, and in one of twenty with two windows showing and no tab C.
+- Nothing was lost in seven runs that stayed in B, or in four with nothing typed in B.
+
+### Bug 2: on a phone, Watch again and Learn another trick leave the picture off the screen
+
+**Input.** On a touch screen of 390 by 760, in matinee-12, do Step right, Spin, Step left, Bow, Header, Ta-da twice. Swipe down the page to the ending's buttons, and tap Watch again. Then tap Learn another trick, and Matinee.
+
+**The right answer** is that you see the curtain call that you asked to watch, and then the new lesson's pool and flag.
+
+**What it did.** The page stays scrolled to where the buttons were. The curtain call plays wholly above the screen, so Watch again seems to do nothing but make sounds. The new lesson opens with the seal, her flag, the line and the try all out of view. At 360 by 640 the move buttons are out of view too, and the screen has only How to play. It's the same at 844 by 390. Scrolling up cures it, and nothing is lost.
+
+### For the owner to decide
+
+Each of these was seen, and could fairly be left as it is.
+
+1. **A double click or double tap on Perform also finishes the try,** because Ta-da has taken its place by the second one. A single one leaves the try open, as README says.
+2. **On a phone, Repeat can play out of view.** At 390 by 760, with six tries in the notebook, repeating the first shows neither the picture nor the try.
+3. **At 640 by 360, the picture is taller than the screen,** and the move buttons start 266 pixels below the screen's foot. So you can't watch her as you press them. At 667 by 375 they're side by side.
+4. **In forced colors, as with Windows' high contrast, a hunch's mark points at nothing.** "She'd have barked here" is shown, but no move is picked out. The chart's key loses its colors too.
+5. **With the slate open, "You asked nicely" isn't shown.** The line under the picture is hidden then, which README doesn't say. The flag does come down.
+
+### What was tried
+
+All of it was on the built site in headless Chromium, with phones emulated. No other browser or screen reader was tried, and nobody listened to it. Apart from the above, nothing went wrong but the top bar, which runs off a screen 700 wide when the browser's text is set to 24 pixels.
+
+- 1,020 random clicks, taps and keys in three windows, sped up, without waiting for moves to end. They took in New trick, Back, Forward, reloads, giving up and the slate. No saved try changed, no try stuck, and each window agreed with a fresh one in all 153 checks.
+- Storage that's blocked outright, and storage that fills and is then freed. The page said that it couldn't save, and played on.
+- Quitting the browser, and killing it three seconds after the eighteenth try. Every try came back.
+- Eleven addresses, with bad escapes, fragments, index.html and oddly named folders, each followed by New trick and Back.
+- Double clicks and taps, Enter held on Give up, New trick and a move, and keys after dismissing a notice.
+- Dark mode, forced colors, large text, and phones on their side.
+- Each caption and lit tile of a curtain call with flourishes.
