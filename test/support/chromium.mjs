@@ -88,6 +88,17 @@ async function openTab(sendToBrowser, url, firstScript = "") {
       }
     },
 
+    // This hides the other tabs, whose timers then run only on each whole second.
+    async switchTo() {
+      await sendToBrowser("Target.activateTarget", { targetId });
+      await tab.waitFor("!document.hidden");
+    },
+
+    async reload() {
+      await tab.evaluate("window.isOldPage = true; setTimeout(() => location.reload())");
+      await tab.waitFor(`!window.isOldPage && document.querySelector("canvas")`);
+    },
+
     async click(selector) {
       const element = `document.querySelector(${JSON.stringify(selector)})`;
       const box = await tab.evaluate(`${element}.getBoundingClientRect().toJSON()`);

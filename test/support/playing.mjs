@@ -1,0 +1,17 @@
+// Steps that the scripts with several tabs share.
+const keys = { L: "ArrowLeft", R: "ArrowRight", S: "s", B: "ArrowDown", H: "ArrowUp", T: "t" };
+
+// Presses a key for each initial, as the page tests do, and doesn't wait.
+export async function typeMoves(tab, initials) {
+  for (const initial of initials) await tab.press(keys[initial]);
+}
+
+// A browser doesn't slow a hidden tab that's making a sound.
+export const mute = tab => tab.click(`[aria-label="Mute"]`);
+
+export const shown = tab => tab.evaluate(`({
+  notebook: [...document.querySelectorAll(".entry p")].map(line => line.textContent),
+  fish: document.querySelector(".fish").textContent,
+  flag: document.querySelector("canvas").ariaLabel.match(/\\d of \\d/)?.[0],
+  inHand: document.querySelectorAll(".current .tile").length,
+})`);
