@@ -1,0 +1,97 @@
+// Nothing that's done in one trick undoes anything in another, even at the same instant.
+import random
+import test_tabs { BrowserTab, css, open_tab }
+import ./playing { give_up, is_slate_open, new_trick, play, slate, write }
+
+with test_tabs
+
+// Tabs hear of each other's saves a little late. These are in two browsers, so that the test can
+// say how late, and it does so without knowing what the page keeps under which key.
+fn open_apart(code: Str, browser: Str) -> BrowserTab {
+  tab = open_tab("/?trick={code}", browser: browser)
+  tab.set_frame_rate(1)
+  tab
+}
+
+fn stored_in(tab: BrowserTab) -> Map<Text, Text> {
+  Map.of(tab.stored_keys(:local), key => (key, tab.stored(:local, key) else ""))
+}
+
+// Gives both tabs all that either has stored or removed since they both had `agreed`. Where they
+// both wrote to one key, `later` has the last word.
+fn hear_each_other(earlier: BrowserTab, later: BrowserTab, agreed: Map<Text, Text>) {
+  for stored in [stored_in(earlier), stored_in(later)] {
+    for key in Set.of(stored.keys() + agreed.keys()) {
+      if stored.get(key) == agreed.get(key) { continue }
+      for tab in [earlier, later] { tab.store(:local, key, stored.get(key)) }
+    }
+  }
+}
+
+type Step = move | whole_try | ask | write | clear | choose | give_up
+
+fn Step.take_in(self, tab: BrowserTab) {
+  if not tab.is_visible("Give up") { return new_trick(tab, "Gala") }
+  match self {
+    :move => play(tab, "H")
+    :whole_try => play(tab, "SHT")
+    :ask => play(tab, "SHTE")
+    :write => write(tab, "B")
+    :clear => {
+      write(tab, "")
+      tab.click("Clear")
+    }
+    :choose => new_trick(tab, "Gala")
+    :give_up => give_up(tab)
+  }
+
+  if is_slate_open(tab) { tab.click("Slate") }
+}
+
+// The lesson and its slate.
+fn shown_in(tab: BrowserTab) -> List<Text> {
+  shown = tab.texts(css(".fish, .controls, .panel, .comparison"))
+  if not tab.is_visible("Give up") { return shown }
+  tab.click("Slate")
+  written = slate(tab)
+  tab.click("Slate")
+  shown + [written]
+}
+
+// The first tab's trick is the one that the second tab's save would drop, had it stayed as it was.
+type Start = nothing_saved | only_chosen | oldest_of_twelve
+
+test "whatever two tabs do in different tricks at the same instant, each keeps all of it" {
+  set_time_limit(120s)
+  (start, seed) = (each(Start.all), each(0..2))
+  tabs = [open_apart("matinee-12", "first"), open_apart("gala-1", "second")]
+  match start {
+    :nothing_saved => {}
+    :only_chosen => new_trick(tabs[0], "Matinee")
+    :oldest_of_twelve => {
+      for number in reverse 1..=12 {
+        tabs[0].visit("/?trick=matinee-{number}")
+        write(tabs[0], "S")
+      }
+
+      tabs[0].visit("/?trick=matinee-12")
+    }
+  }
+
+  hear_each_other(tabs[0], tabs[1], Map())
+  var rng = random.new(10 * Int(start) + seed)
+  for round in 0..4 {
+    agreed = stored_in(tabs[0])
+    for tab in tabs {
+      // Each starts by playing, so that there's something to lose.
+      Step.all[rng.below(if round == 0 { 4 } else { Step.all.size })].take_in(tab)
+    }
+
+    before = tabs.map(shown_in)
+    later = rng.below(2)
+    hear_each_other(tabs[1 - later], tabs[later], agreed)
+    expect tabs.map(shown_in) == before
+    for tab in tabs { tab.reload() }
+    expect tabs.map(shown_in) == before
+  }
+}
