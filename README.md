@@ -51,13 +51,15 @@ The question about giving up closes when its lesson ends, in whichever tab, or i
 
 An address that gives no trick resumes your latest lesson if it's unfinished, and otherwise deals a Matinee. So does one whose trick can't be read, even an empty `?trick=`, but then a notice says that the link is damaged, until you dismiss it or reload. A link that's cut down to another valid name, as `gala-31` to `gala-3`, can't be noticed.
 
+Nothing that you do in one trick undoes or drops anything in another's lesson or slate, even at the same instant, apart from the limit of twelve and a failed save. Each trick is saved by itself. Lessons from when they were all saved together open as they did, but a tab that's still running that version doesn't see what this one saves, and in a trick that both play, this one's lesson is kept.
+
 Tabs with the same trick share one lesson, and nothing that you do in one removes or changes a finished try that another has saved, or changes a lesson that has ended. The limit of twelve lessons still applies, as does the one on the same instant.
 - A tab shows what another has saved, without a reload, and its next move goes on from there. Moves that it still had waiting are dropped.
 - A tab that's only following makes no sound, even at the ending. It's heard again once you play or ask in it, give up or press Watch again.
 - A try is finished once, however many tabs show it. If its own tab is closed while it's ending by itself, another finishes it a moment later.
 - Of two moves made in different tabs at the same instant, one may be lost, but the tabs then agree.
 - If the saved lesson is unreadable or has dropped out of the twelve, an open tab keeps what it has, and saves it at its next move. If another tab starts that trick afresh first, it follows that one.
-- If saving fails, the tab says so and keeps what it has. It follows no other tab until it has saved again. If another has saved meanwhile, it can't save until it's reloaded, since that could erase the other's work.
+- If saving fails, the tab says so and keeps what it has. It follows no other tab until it has saved again. If another has saved meanwhile, in any trick, it can't save until it's reloaded, since that could erase the other's work.
 
 Sound begins with your first click or game key, so an ending that you reopen is quiet until then. If the browser suspends the sound, the next click or game key brings it back, unless it's muted. Sounds that came meanwhile aren't played late.
 
@@ -130,13 +132,14 @@ These hold for every routine, and every sequence of moves and requests to go eas
 - No try ever rules out her real trick.
 - The check gives nothing away. If two tricks of one size have the same moves, standards and barks in their notebooks, any slate gets the same answer and marks in both.
 
-**Tricks and saving** (trick.stet, diary.stet)
+**Tricks and saving** (trick.stet, diary.stet, shelf.stet)
 - Every trick deals a routine of its level's size, with no move twice running. The name in its address reads back as the same trick.
 - A saved lesson comes back with the same tries, barks and standards, whether or not you asked her to go easier, and is as mastered or given up as it was. A trick with nothing saved starts afresh. Whatever is saved, you get a lesson in the routine that you asked for.
 - Saving a lesson keeps all its moves and requests, or else is refused and changes nothing. It's never refused if nothing is saved for that trick, or if it's the saved lesson or one move, request, Ta-da or giving up further on.
 - Saving a lesson never removes or changes that trick's finished tries or its slate, or changes its lesson once that has ended. That it doesn't save over an unfinished try, or a request since the last finished one, is only tested.
 - An edit to the slate is saved unless the lesson has ended, and changes none of that lesson's saved moves, barks or standards.
 - The twelve lessons that you played last are kept, and saving a thirteenth drops the oldest. One move on a slate is enough to count as playing, so an edit can drop a lesson too.
+- A save goes under a new key that no other trick can have. It removes only saves that its tab has read, and of those only its own trick's, ones that have been replaced, and ones whose trick the diary no longer keeps. That the saves add up to the diary again, and what's dropped from an older version's, are only tested.
 
 **Where the proofs stop.** They cover the rules, and not the page around them. What a key does, what's drawn, and what's written to the browser's storage are only tested. Three small things are proved of the page itself, assuming that Stet's experimental model of pages is right:
 - It asks for her bark at each move that earns one as it's played, and at no other time. That each sound is the right one is only tested. (game.stet, app.stet)
@@ -147,6 +150,7 @@ These hold for every routine, and every sequence of moves and requests to go eas
 
 - That an address still names the routine that it always has. Tests pin eighteen routines, a digest of 10,000 for each level, and each level's move limit. They open four of those addresses in Chromium too.
 - That the page saves each move and reads its lessons back, including text that's already in browsers. Tests also check which lesson it resumes when the address names none, and which links get the notice.
+- That one trick never undoes another. Tests take random steps in two tricks while each tab's saves are held back from the other, mix their writes in any order, and compare the saves with a diary that's kept whole. A script plays two tricks in hidden tabs.
 - That tabs follow each other. Tests take random steps in two tabs, and try moves at the same instant, a missed save, a closed tab, and storage that's full, unreadable or has lost the lesson.
 - Back and Forward, by random walks through the history, and by a script for a page that the browser has kept frozen. Also when the question about giving up closes.
 - That writing on the slate makes no move or sound, that Perform plays what's written, and that the slate's words and marks are drawn as they were found. Tests use the keyboard alone, the mouse and touch, and compare the marks with a slow model.
@@ -169,8 +173,8 @@ It's in site/src, with each file's tests beside it. The scripts in test/ drive t
 |-|-|
 | The rules, with no vars or views | moves, trick, progress, attempt, coach, lesson, flourishes, superstitions, slate, hunches |
 | Her standard as the claims define it | standard |
-| Other plain functions | cues, diary, narration, motion, layout |
-| State and timing | game, writing, curtain_call, sound |
+| Other plain functions | cues, diary, shelf, narration, motion, layout |
+| State and timing | game, saved, writing, curtain_call, sound |
 | Views | app, menu, stage, controls, chalkboard, tiles, notebook, ending, chart |
 | The canvas's drawings, and the sounds | art/, synth |
 | Lemmas for the claims in flourishes and superstitions | proofs/ |

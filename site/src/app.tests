@@ -1,11 +1,10 @@
-import json
 import random
 import test_tabs { BrowserTab, css, wait }
-import ./diary { Diary }
 import ./helpers { initials_of }
 import ./lesson { Lesson }
 import ./moves { Move }
 import ./playing { current_tiles, current_title, give_up, open_game, open_trick, play, type_moves }
+import ./storing { diary_in }
 import ./trick { Trick }
 
 with test_tabs
@@ -154,8 +153,7 @@ test "however the keys are timed, the page plays and saves the lesson that the r
   (trick, skill) = (Trick { level: :rehearsal, number: 0 }, each(0..8))
   tab = open_trick(trick.code())
   expected = play_at_random(tab, trick, skill)
-  saved = json.decode<Diary>(tab.stored(:local, "lessons") else "")
-  expect saved.lesson_for(trick) == expected
+  expect diary_in(tab).lesson_for(trick) == expected
   expect tab.texts(css(".fish")) == ["{expected.fish()} fish"]
   expect tab.is_visible("Her trick") == (expected.status == :mastered)
 }

@@ -1,14 +1,13 @@
 // Go easier, which asks her to lower her standard.
-import json
 import random
 import test_tabs { BrowserTab, css, wait }
-import ./diary { Diary }
 import ./helpers { spell }
 import ./lesson { Lesson }
 import ./playing {
   current_tiles, current_title, finding, fish, flag, give_up, is_on_screen, notebook, open_game,
   open_trick, play, slate, type_moves, write,
 }
+import ./storing { diary_in, stored_in }
 import ./trick { Trick }
 
 with test_tabs
@@ -43,10 +42,10 @@ test "at a standard of one it does nothing, and an earlier hit still counts" {
   tab = open_game()
   expect not looks_available(tab)
   play(tab, "ST")
-  before = (tab.texts(css("main")), tab.stored(:local, "lessons"))
+  before = (tab.texts(css("main")), stored_in(tab))
   play(tab, "E")
   tab.click("Go easier")
-  expect (tab.texts(css("main")), tab.stored(:local, "lessons")) == before
+  expect (tab.texts(css("main")), stored_in(tab)) == before
   play(tab, "ST")
   expect flag(tab) == "2 of 4"
 }
@@ -215,7 +214,7 @@ test "however requests are timed, the page plays and saves the lesson that the r
 
   wait(15s)
   expect lesson.finished.any(attempt => attempt.asks > 0)
-  expect json.decode<Diary>(tab.stored(:local, "lessons") else "").lesson_for(trick) == lesson
+  expect diary_in(tab).lesson_for(trick) == lesson
   expect fish(tab) == "{lesson.fish()} fish" and flag(tab) == "{lesson.coach.standard} of 6"
   expect follower.texts(css("main")) == tab.texts(css("main")) and flag(follower) == flag(tab)
 }

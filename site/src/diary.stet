@@ -56,7 +56,7 @@ pub type Diary {
   cleared: List<Text> = [],
 }
 
-pub Diary is Json
+pub Diary is Json { is_saved = true }
 
 pub fn Diary.new() -> Diary { Diary {} }
 
@@ -150,6 +150,45 @@ fn Diary.put_last(edit self, trick: Trick, lesson: Lesson, take slate: List<Move
   @entries.retain(entry => entry.trick_code != trick.code() and not entry.is_blank())
   @entries = @entries.last_items(room) + [latest]
 }
+
+// All that it has of one trick, which is saved apart from the rest.
+pub fn Diary.page(self, trick: Trick) -> Diary {
+  code = trick.code()
+  entries = @entries.filter(entry => entry.trick_code == code)
+  is_blank = entries.all(entry => entry.is_blank())
+  Diary { entries, cleared: @cleared.filter(it => it == code and is_blank) }
+}
+
+// Puts this page last, in place of what it had of the trick.
+pub fn Diary.put_page(edit self, trick: Trick, page: Diary) {
+  claim @entries.filter(it => it.trick_code != trick.code())
+    == (old @entries).filter(it => it.trick_code != trick.code())
+
+  (code, own) = (trick.code(), page.page(trick))
+  @entries.retain(entry => entry.trick_code != code)
+  @entries.extend(own.entries)
+  @cleared.retain(it => it != code)
+  @cleared.extend(own.cleared)
+}
+
+// Pages that were saved at the same instant can add up to more than a diary keeps.
+pub fn Diary.trim(edit self) {
+  claim @entries.filter(was_played) == (old @entries).filter(was_played).last_items(12)
+
+  chosen = @entries.last_items(1).filter(entry => entry.is_blank())
+  @entries.retain(entry => not entry.is_blank())
+  @entries = @entries.last_items(lessons_kept) + chosen
+}
+
+// Forgets the tricks that `later` has forgotten, and returns whether there were any.
+pub fn Diary.keep_within(edit self, later: Diary) -> Bool {
+  before = @entries.size + @cleared.size
+  @entries.retain(entry => later.entries.any(it => it.trick_code == entry.trick_code))
+  @cleared.retain(code => later.cleared.has(code))
+  @entries.size + @cleared.size < before
+}
+
+pub fn Diary.knows(self, trick: Trick) -> Bool { @slate_for(trick) is not none }
 
 // Whether it has a move or a giving up for this trick. What's on the slate doesn't count.
 pub fn Diary.has_begun(self, trick: Trick) -> Bool {

@@ -6,10 +6,10 @@ import widgets/toasts
 import ./art/flag { Flag }
 import ./art/scene { Scene }
 import ./cues { Cues }
-import ./diary { Diary }
 import ./lesson { Lesson }
 import ./motion { Act, Motion }
 import ./moves { Move }
+import ./saved
 import ./slate { Edit, Slate }
 import ./sound
 import ./trick { Level, Trick, from_code }
@@ -21,12 +21,12 @@ const quick_pace = 400ms
 // This is longer than a tab takes to finish its last move and a Ta-da.
 const other_tabs_turn = 1500ms
 
-live saved = storage.slot("lessons", Diary(), on.outside_change: follow())
+live other_tabs = storage.watch("lessons", on.outside_change: catch_up())
 
-pub var trick = named_trick() else @saved.value.unfinished() else random_trick(:matinee)
+pub var trick = named_trick() else saved.diary.unfinished() else random_trick(:matinee)
 
-pub var lesson = @saved.value.lesson_for(@trick)
-pub var slate = Slate(@trick.level.move_limit, @saved.value.slate_for(@trick) else [])
+pub var lesson = saved.diary.lesson_for(@trick)
+pub var slate = Slate(@trick.level.move_limit, saved.diary.slate_for(@trick) else [])
 pub var cues = Cues()
 pub var scene = opening_scene(@lesson)
 
@@ -67,8 +67,9 @@ fn opening_scene(lesson: Lesson) -> Scene {
 }
 
 fn save() {
-  (played, latest, written) = (@trick, @lesson, @slate.moves)
-  @saved.change(diary => diary.record(played, latest, kept_slate: written))
+  var diary = copy saved.diary
+  diary.record(@trick, @lesson, kept_slate: @slate.moves)
+  saved.save(@trick, diary)
 }
 
 // Returns whether the slate's moves changed.
@@ -78,8 +79,9 @@ pub fn edit_slate(change: Edit) -> Bool {
   before = @slate.moves
   @slate.apply(change)
   if @slate.moves == before { return false }
-  (played, latest, written) = (@trick, @lesson, @slate.moves)
-  @saved.change(diary => diary.record_slate(played, written, latest))
+  var diary = copy saved.diary
+  diary.record_slate(@trick, @slate.moves, @lesson)
+  saved.save(@trick, diary)
   true
 }
 
@@ -87,16 +89,18 @@ pub fn place_cursor(place: Int) { @slate.place_cursor(place) }
 
 // Tabs with the same trick share one lesson. If the diary has lost it, this tab keeps what it has.
 fn follow() {
-  if @saved.value.slate_for(@trick) is some(written) { @slate.follow(written) }
-  if not @saved.value.has_begun(@trick) { return }
-  shared = @saved.value.lesson_for(@trick)
+  if saved.diary.slate_for(@trick) is some(written) { @slate.follow(written) }
+  if not saved.diary.has_begun(@trick) { return }
+  shared = saved.diary.lesson_for(@trick)
   if shared == @lesson { return }
   show(shared)
   @is_following = true
 }
 
 // A tab that the browser had frozen may have missed a save, so it looks before it does anything.
-pub fn catch_up() { @saved.read_again() }
+pub fn catch_up() {
+  if saved.read_again() { follow() }
+}
 
 pub fn take_lead() { @is_following = false }
 
@@ -159,10 +163,10 @@ fn turn_to(next: Trick) {
   @lessons_left[@trick] = @lesson
   @slates_left[@trick] = @slate.moves
   @trick = next
-  written = @saved.value.slate_for(next) else @slates_left.get(next) else []
+  written = saved.diary.slate_for(next) else @slates_left.get(next) else []
   @slate = Slate(next.level.move_limit, written)
-  kept = if @saved.value.has_begun(next) { none } else { @lessons_left.get(next) }
-  show(kept else @saved.value.lesson_for(next))
+  kept = if saved.diary.has_begun(next) { none } else { @lessons_left.get(next) }
+  show(kept else saved.diary.lesson_for(next))
   take_lead()
   play_cues()
 }

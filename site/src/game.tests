@@ -1,5 +1,6 @@
 import test_tabs { css, wait }
 import ./playing { current_tiles, current_title, open_game, open_trick, play, type_moves }
+import ./storing { spoil_saves }
 
 with test_tabs
 
@@ -63,7 +64,9 @@ test "two tabs can each work on a trick at once" {
 
 test "saved text that can't be read doesn't stop the game" {
   tab = open_game()
+  play(tab, "R")
   tab.store(:local, "lessons", `{"entries": 7}`)
+  spoil_saves(tab, `{"entries": 7}`)
   tab.reload()
   play(tab, "S")
   expect current_tiles(tab) == ["Spin, bark"]

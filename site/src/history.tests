@@ -4,6 +4,7 @@ import test_tabs { BrowserTab, css, wait }
 import ./playing {
   current_tiles, current_title, fish, flag, new_trick, give_up, open_trick, play, type_moves,
 }
+import ./storing { spoil_saves }
 
 with test_tabs
 
@@ -77,7 +78,7 @@ test "Back returns to a lesson that couldn't be saved, or that the diary has los
   tab.set_storage_full(is_full)
   play(tab, "HSTH")
   new_trick(tab, "Matinee")
-  if not is_full { tab.store(:local, "lessons", `{"entries": []}`) }
+  if not is_full { spoil_saves(tab, `{"entries": []}`) }
   tab.back()
   expect current_title(tab) == "Try 2" and current_tiles(tab) == ["Header"]
 }

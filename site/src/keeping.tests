@@ -1,5 +1,4 @@
 // The slate is saved with its lesson, and tabs share it.
-import json
 import random
 import test_tabs { BrowserTab, wait }
 import ./diary { Diary }
@@ -10,6 +9,7 @@ import ./playing {
   current_tiles, finding, is_slate_open, new_trick, notebook, open_game, open_trick, play, slate,
   type_moves, write,
 }
+import ./storing { diary_in, save_elsewhere, spoil_saves }
 import ./trick { Trick }
 
 with test_tabs
@@ -79,7 +79,7 @@ test "a tab that missed an edit goes on from it, whatever it does next" {
   (tab, step) = (open_game(), each("move", "write", "perform"))
   write(tab, "R")
   if step == "move" { tab.click("Slate") }
-  tab.store(:local, "lessons", json.encode(saved_with(["SL"])), is_heard: false)
+  save_elsewhere(tab, matinee, saved_with(["SL"]), is_heard: false)
   play(tab, if step == "perform" { "T" } else { "B" })
   tab.reload()
   expect reopened(tab) == if step == "write" { "SLB|" } else { "SL|" }
@@ -95,9 +95,10 @@ test "a slate that another tab cleared doesn't come back, though its blank lesso
   write(tab, "S")
   if has_left { new_trick(tab, "Gala") } else { tab.click("Slate") }
   var diary = saved_with(["S", ""])
+  save_elsewhere(tab, matinee, diary, is_heard: false)
   other = Trick { level: :gala, number: 1 }
   diary.record(other, diary.lesson_for(other))
-  tab.store(:local, "lessons", json.encode(diary), is_heard: false)
+  save_elsewhere(tab, other, diary, is_heard: false)
   if has_left { tab.back() }
   play(tab, "R")
   expect reopened(tab) == "|"
@@ -109,7 +110,7 @@ test "a tab keeps a slate that's no longer saved, and saves it with the lesson a
   play(tab, "ST")
   write(tab, "BH")
   new_trick(tab, "Gala")
-  tab.store(:local, "lessons", saved)
+  spoil_saves(tab, saved)
   tab.back()
   if edits { write(tab, "L") } else { play(tab, "L") }
   tab.reload()
@@ -120,7 +121,7 @@ test "a tab keeps a slate that's no longer saved, and saves it with the lesson a
 test "writing in a fresh tab doesn't take a lost lesson from the tab that kept it" {
   first = open_game()
   play(first, "ST")
-  first.store(:local, "lessons", none)
+  spoil_saves(first, none)
   second = open_game()
   second.click("Slate")
   type_moves(first, "SL")
@@ -174,7 +175,7 @@ test "while one tab plays and another writes, no move and no edit is lost" {
   }
 
   wait(10s)
-  saved = json.decode<Diary>(player.stored(:local, "lessons") else "")
+  saved = diary_in(player)
   expect saved.lesson_for(matinee) == lesson and saved.slate_for(matinee) == written
   expect reopened(player) == "{initials_of(written)}|" and slate(writer) == slate(player)
   expect notebook(player).size == 3 and notebook(writer) == notebook(player)

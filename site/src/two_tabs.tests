@@ -1,5 +1,4 @@
 // Tabs with the same trick share one lesson.
-import json
 import random
 import test_tabs { BrowserTab, wait }
 import ./diary { Diary }
@@ -9,9 +8,12 @@ import ./moves { Move }
 import ./playing {
   current_tiles, current_title, fish, flag, notebook, open_game, open_trick, play, type_moves,
 }
+import ./storing { diary_in, save_elsewhere, spoil_saves, stored_in }
 import ./trick { Trick }
 
 with test_tabs
+
+const matinee = Trick { level: :matinee, number: 12 }
 
 test "a key in a forgotten tab doesn't erase a win" {
   (first, forgotten) = (open_game(), open_game())
@@ -106,22 +108,22 @@ test "of two moves at the same instant one is kept, and the tabs agree" {
 }
 
 // What another tab would save after these tries at the trick that `open_game` opens.
-fn saved_after(tries: List<Text>) -> Text {
+fn saved_after(tries: List<Text>) -> Diary {
   var diary = Diary()
-  diary.record(Trick { level: :matinee, number: 12 }, lesson_after("SLBH", tries))
-  json.encode(diary)
+  diary.record(matinee, lesson_after("SLBH", tries))
+  diary
 }
 
 test "a tab whose move was saved over at the same instant goes by what's saved" {
   tab = open_game()
   play(tab, "STL")
-  tab.store(:local, "lessons", saved_after(["S"]))
+  save_elsewhere(tab, matinee, saved_after(["S"]))
   expect current_title(tab) == "Try 2" and current_tiles(tab) == []
 }
 
 test "a tab that missed a save goes on from it at its next key" {
   tab = open_game()
-  tab.store(:local, "lessons", saved_after(["SL"]), is_heard: false)
+  save_elsewhere(tab, matinee, saved_after(["SL"]), is_heard: false)
   play(tab, "B")
   expect notebook(tab) == ["Try 1 · wanted 1 · 2 barks"] and current_tiles(tab) == ["Bow"]
 }
@@ -151,7 +153,7 @@ test "a tab that missed a request goes on from it, whatever it does next" {
   set_time_limit(120s)
   (tab, step) = (open_game(), each("H", "E"))
   play(tab, "SLBTSLBT")
-  tab.store(:local, "lessons", saved_after(["SLB", "SLB", "E"]), is_heard: false)
+  save_elsewhere(tab, matinee, saved_after(["SLB", "SLB", "E"]), is_heard: false)
   play(tab, step)
   tab.reload()
   expect flag(tab) == if step == "E" { "1 of 4" } else { "2 of 4" }
@@ -163,11 +165,12 @@ test "a tab that missed a try's first move can't lower the standard that it's he
   play(tab, "SLT")
   var diary = Diary(), lesson = lesson_after("SLBH", ["SL"])
   lesson.replay([:header])
-  diary.record(Trick { level: :matinee, number: 12 }, lesson)
-  tab.store(:local, "lessons", json.encode(diary), is_heard: false)
+  diary.record(matinee, lesson)
+  save_elsewhere(tab, matinee, diary, is_heard: false)
+  before = stored_in(tab)
   play(tab, "E")
   expect flag(tab) == "2 of 4" and current_tiles(tab) == ["Header"]
-  expect tab.stored(:local, "lessons") == json.encode(diary)
+  expect stored_in(tab) == before
 }
 
 test "a tab that missed a win can't spoil it, even in the middle of a step" {
@@ -175,31 +178,38 @@ test "a tab that missed a win can't spoil it, even in the middle of a step" {
   (tab, step, win) = (open_game(), each("B", "T", "give up"), saved_after(["SLBH", "SLBH"]))
   play(tab, "R")
   if step == "give up" { tab.click("Give up") } else { type_moves(tab, step) }
-  tab.store(:local, "lessons", win, is_heard: false)
+  save_elsewhere(tab, matinee, win, is_heard: false)
+  before = stored_in(tab)
   if step == "give up" { tab.click("Show me") }
   wait(2s)
-  expect tab.is_visible("Trained in 2 tries!") and tab.stored(:local, "lessons") == win
+  expect tab.is_visible("Trained in 2 tries!") and stored_in(tab) == before
 }
 
-fn twelve_others() -> Text {
-  var diary = Diary()
+fn save_twelve_others(tab: BrowserTab) {
+  var diary = diary_in(tab)
   for number in 0..12 {
     trick = Trick { level: :gala, number: u32(number) }
     var lesson = diary.lesson_for(trick)
     lesson.give_up()
     diary.record(trick, lesson)
+    save_elsewhere(tab, trick, diary)
   }
 
-  json.encode(diary)
+  expect not diary_in(tab).knows(matinee)
 }
 
 test "a tab keeps a lesson that's no longer saved, and saves it at its next move" {
   set_time_limit(120s)
-  saved: Text? = each(none, `{"entries": 7}`, twelve_others(), saved_after([]))
-  tab = open_game()
+  (tab, loss) = (open_game(), each("removed", "unreadable", "dropped", "chosen afresh"))
   play(tab, "SLT")
   type_moves(tab, "S")
-  tab.store(:local, "lessons", saved)
+  match loss {
+    "removed" => spoil_saves(tab, none)
+    "unreadable" => spoil_saves(tab, `{"entries": 7}`)
+    "dropped" => save_twelve_others(tab)
+    else => save_elsewhere(tab, matinee, saved_after([]))
+  }
+
   expect notebook(tab) == ["Try 1 · wanted 1 · 2 barks"]
   wait(1s)
   tab.reload()
@@ -211,10 +221,31 @@ test "a tab that couldn't save keeps what it has, and doesn't save over another'
   tab.set_storage_full(true)
   play(tab, "SLT")
   tab.set_storage_full(false)
-  tab.store(:local, "lessons", saved_after(["B"]))
+  save_elsewhere(tab, matinee, saved_after(["B"]))
   play(tab, "S")
   expect notebook(tab) == ["Try 1 · wanted 1 · 2 barks"] and current_tiles(tab) == ["Spin"]
-  expect tab.stored(:local, "lessons") == saved_after(["B"])
+  expect diary_in(tab) == saved_after(["B"]) and tab.is_visible(save_notice)
+}
+
+const save_notice = "Your changes couldn't be saved on this device."
+
+test "a tab that couldn't save says so until it has, and then all of its tricks are saved" {
+  set_time_limit(120s)
+  (tab, has_other_saved) = (open_game(), each(false, true))
+  play(tab, "S")
+  tab.set_storage_full(true)
+  play(tab, "LT")
+  playing.new_trick(tab, "Gala")
+  wait(1m)
+  expect tab.is_visible(save_notice)
+  tab.set_storage_full(false)
+  if has_other_saved { play(open_trick("gala-1"), "H") }
+  play(tab, "R")
+  expect tab.is_visible(save_notice) == has_other_saved
+  tab.reload()
+  expect current_tiles(tab).size == if has_other_saved { 0 } else { 1 }
+  tab.back()
+  expect current_title(tab) == if has_other_saved { "Try 1" } else { "Try 2" }
 }
 
 fn expect_shown(tab: BrowserTab, lesson: Lesson) {

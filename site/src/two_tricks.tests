@@ -1,7 +1,10 @@
 // Nothing that's done in one trick undoes anything in another, even at the same instant.
 import random
 import test_tabs { BrowserTab, css, open_tab }
-import ./playing { give_up, is_slate_open, new_trick, play, slate, write }
+import ./playing {
+  current_tiles, fish, flag, give_up, is_slate_open, new_trick, notebook, play, slate, write,
+}
+import ./storing { stored_in }
 
 with test_tabs
 
@@ -11,10 +14,6 @@ fn open_apart(code: Str, browser: Str) -> BrowserTab {
   tab = open_tab("/?trick={code}", browser: browser)
   tab.set_frame_rate(1)
   tab
-}
-
-fn stored_in(tab: BrowserTab) -> Map<Text, Text> {
-  Map.of(tab.stored_keys(:local), key => (key, tab.stored(:local, key) else ""))
 }
 
 // Gives both tabs all that either has stored or removed since they both had `agreed`. Where they
@@ -93,5 +92,37 @@ test "whatever two tabs do in different tricks at the same instant, each keeps a
     expect tabs.map(shown_in) == before
     for tab in tabs { tab.reload() }
     expect tabs.map(shown_in) == before
+  }
+}
+
+// As the page saved them when it kept them all under one key, from the oldest.
+const twelve_saved = [
+  `"gala-2","finished":[],"current":["bow"],"is_given_up":false,"slate":[],"asks":[0]`,
+  `"matinee-12","finished":[["spin","left","bow","header"],["spin","left","bow","header"]],`
+    + `"current":[],"is_given_up":false,"slate":[],"asks":[0,0,0]`,
+  `"gala-1","finished":[["header","spin"]],"current":[],"is_given_up":false,"slate":[],"asks":[0,1]`,
+  `"gala-3","finished":[],"current":[],"is_given_up":false,"slate":["spin","bow"],"asks":[0]`,
+]
+
+test "twelve lessons from before open as they were, and a thirteenth drops only the oldest" {
+  set_time_limit(120s)
+  tab = open_apart("gala-13", "first")
+  more = List.filled_by(8, at => twelve_saved[0].replace("gala-2", "gala-{at + 4}"))
+  entries = (twelve_saved.list() + more).map(entry => `{"trick_code":` + entry + "}")
+  tab.store(:local, "lessons", `{"entries":[` + entries.join(",") + `],"cleared":[]}`)
+  for is_full in [false, true] {
+    tab.visit("/?trick=gala-13")
+    if is_full { play(tab, "R") }
+    tab.visit("/?trick=matinee-12")
+    expect tab.is_visible("Trained in 2 tries!") and fish(tab) == "7 fish"
+    tab.visit("/?trick=gala-1")
+    expect notebook(tab) == ["Try 1 · wanted 1 · 2 barks"] and flag(tab) == "1 of 6"
+    tab.visit("/?trick=gala-3")
+    tab.click("Slate")
+    expect slate(tab) == "SB|"
+    for number in [2, 4, 11] {
+      tab.visit("/?trick=gala-{number}")
+      expect current_tiles(tab).size == if is_full and number == 2 { 0 } else { 1 }
+    }
   }
 }
