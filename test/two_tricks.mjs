@@ -25,7 +25,8 @@ await withChromium({ "/other.html": "<canvas></canvas>" }, async openTab => {
   await sleep(15_000);
 
   for (const [tab, count, flag] of [[matinee, 4, "2 of 4"], [gala, 3, "2 of 6"]]) {
-    const expected = { notebook: tries.slice(0, count).reverse(), fish: "2 fish", flag, inHand: 0 };
+    const notebook = tries.slice(0, count).reverse();
+    const expected = { notebook, title: "Your notebook", fish: "2 fish", flag, inHand: 0 };
     await tab.switchTo();
     await tab.waitFor(`!document.querySelector(".ahead")`);
     await sleep(1500);

@@ -8,7 +8,7 @@ import { extname, join } from "node:path";
 import { setTimeout as sleep } from "node:timers/promises";
 
 const contentTypes = { ".html": "text/html", ".js": "text/javascript", ".css": "text/css" };
-const keyCodes = { ArrowLeft: 37, ArrowUp: 38, ArrowRight: 39, ArrowDown: 40, s: 83, t: 84 };
+const keyCodes = { ArrowLeft: 37, ArrowUp: 38, ArrowRight: 39, ArrowDown: 40, e: 69, s: 83, t: 84 };
 
 // Calls `use` with a function that opens a tab. `extras` are more files to serve, by their paths.
 export async function withChromium(extras, use) {
@@ -93,6 +93,8 @@ async function openTab(sendToBrowser, url, firstScript = "") {
       await sendToBrowser("Target.activateTarget", { targetId });
       await tab.waitFor("!document.hidden");
     },
+
+    close: () => sendToBrowser("Target.closeTarget", { targetId }),
 
     async reload() {
       await tab.evaluate("window.isOldPage = true; setTimeout(() => location.reload())");

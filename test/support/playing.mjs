@@ -1,5 +1,7 @@
 // Steps that the scripts with several tabs share.
-const keys = { L: "ArrowLeft", R: "ArrowRight", S: "s", B: "ArrowDown", H: "ArrowUp", T: "t" };
+const keys = {
+  L: "ArrowLeft", R: "ArrowRight", S: "s", B: "ArrowDown", H: "ArrowUp", T: "t", E: "e",
+};
 
 // Presses a key for each initial, as the page tests do, and doesn't wait.
 export async function typeMoves(tab, initials) {
@@ -11,6 +13,7 @@ export const mute = tab => tab.click(`[aria-label="Mute"]`);
 
 export const shown = tab => tab.evaluate(`({
   notebook: [...document.querySelectorAll(".entry p")].map(line => line.textContent),
+  title: document.querySelector(".panel h2").textContent,
   fish: document.querySelector(".fish").textContent,
   flag: document.querySelector("canvas").ariaLabel.match(/\\d of \\d/)?.[0],
   inHand: document.querySelectorAll(".current .tile").length,
