@@ -1,5 +1,5 @@
 // Steps that read the browser's storage, or write to it as another tab would.
-import test_tabs { BrowserTab }
+import test_tabs { BrowserTab, open_tab }
 import ./diary { Diary }
 import ./shelf { Shelf, is_diary_key }
 import ./trick { Trick }
@@ -23,4 +23,23 @@ pub fn spoil_saves(tab: BrowserTab, text: Text?) {
   keys = tab.stored_keys(:local).filter(key => is_diary_key(key))
   expect not keys.is_empty()
   for key in keys { tab.store(:local, key, text) }
+}
+
+// Tabs hear of each other's saves a little late. These are in two browsers, so that the test can
+// say how late, and it does so without knowing what the page keeps under which key.
+pub fn open_apart(code: Str, browser: Str) -> BrowserTab {
+  tab = open_tab("/?trick={code}", browser: browser)
+  tab.set_frame_rate(1)
+  tab
+}
+
+// Gives both tabs all that either has stored or removed since they both had `agreed`. Where they
+// both wrote to one key, `later` has the last word.
+pub fn hear_each_other(earlier: BrowserTab, later: BrowserTab, agreed: Map<Text, Text>) {
+  for stored in [stored_in(earlier), stored_in(later)] {
+    for key in Set.of(stored.keys() + agreed.keys()) {
+      if stored.get(key) == agreed.get(key) { continue }
+      for tab in [earlier, later] { tab.store(:local, key, stored.get(key)) }
+    }
+  }
 }

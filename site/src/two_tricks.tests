@@ -1,31 +1,12 @@
 // Nothing that's done in one trick undoes anything in another, even at the same instant.
 import random
-import test_tabs { BrowserTab, css, open_tab }
+import test_tabs { BrowserTab, css }
 import ./playing {
   current_tiles, fish, flag, give_up, is_slate_open, new_trick, notebook, play, slate, write,
 }
-import ./storing { stored_in }
+import ./storing { hear_each_other, open_apart, stored_in }
 
 with test_tabs
-
-// Tabs hear of each other's saves a little late. These are in two browsers, so that the test can
-// say how late, and it does so without knowing what the page keeps under which key.
-fn open_apart(code: Str, browser: Str) -> BrowserTab {
-  tab = open_tab("/?trick={code}", browser: browser)
-  tab.set_frame_rate(1)
-  tab
-}
-
-// Gives both tabs all that either has stored or removed since they both had `agreed`. Where they
-// both wrote to one key, `later` has the last word.
-fn hear_each_other(earlier: BrowserTab, later: BrowserTab, agreed: Map<Text, Text>) {
-  for stored in [stored_in(earlier), stored_in(later)] {
-    for key in Set.of(stored.keys() + agreed.keys()) {
-      if stored.get(key) == agreed.get(key) { continue }
-      for tab in [earlier, later] { tab.store(:local, key, stored.get(key)) }
-    }
-  }
-}
 
 type Step = move | whole_try | ask | write | clear | choose | give_up
 
