@@ -9,10 +9,6 @@ It's a web page that draws on a 2D canvas, written in Stet. Stet's pages are exp
     stet test --thorough --scripts    # needs Node 22.15 or later, and Chromium
     stet release                      # writes the site to site/dist
 
-## An open question
-
-Should Go easier do anything in the middle of a try? Its ticket says that pressing it lowers her standard, and the brief says that her standard changes only between tries. The brief's rule is kept, so the button is unavailable from a try's first move until its Ta-da. The request could instead be held until the try ends.
-
 ## How to play
 
 | Step left | Step right | Spin | Bow | Header | Ta-da, to finish a try | Go easier |
@@ -71,7 +67,7 @@ The Go easier button is there until the ending, whether the slate is open or clo
 - Between tries, it lowers her standard by one, and her counts of hits and silences start again. From there she raises and eases it as usual. The line under the picture says that you asked until your next move, even after a reload.
 - It costs no fish, makes no sound, and isn't a move or a try. You can ask as often as you like, but a key that's held down asks once.
 - It looks unavailable, and it and its key do nothing, at a standard of one and in the middle of a try. A try has begun as soon as it has a move, even one that's still waiting.
-- Once you've pressed Ta-da, you can ask ahead. The request waits until that try is over and she has judged it, and is dropped whenever waiting moves are.
+- Once you've pressed Ta-da, you can ask ahead. The request waits until that try is over and she has judged it, and is dropped whenever waiting moves are. While her flag still says one, you can ask ahead only if the try in hand has the whole trick in it.
 - It never changes a finished try, its barks or its fish. The notebook, the chart and the slate's check go by the standard that each try was held to, and the open slate stays as it was.
 - It's saved with the lesson, and tabs share it as they share a move. Lessons that were saved before you could ask open as they did.
 

@@ -50,6 +50,17 @@ test "at a standard of one it does nothing, and an earlier hit still counts" {
   expect flag(tab) == "2 of 4"
 }
 
+test "while the flag says one, she can be asked ahead only after Ta-da on the whole trick" {
+  set_time_limit(120s)
+  (keys, is_heeded) = each(("SLBHT", true), ("RSLBHRT", true), ("SLBH", false), ("RSBT", false))
+  tab = open_game()
+  type_moves(tab, keys)
+  expect flag(tab) == "1 of 4" and looks_available(tab) == is_heeded
+  type_moves(tab, "E")
+  wait(6s)
+  expect notebook(tab).size == 1 and flag(tab) == if is_heeded { "1 of 4" } else { "2 of 4" }
+}
+
 fn hold_down(tab: BrowserTab, key: Str) {
   tab.key_down(key)
   for _ in 0..3 { tab.key_repeat(key) }
@@ -203,7 +214,7 @@ test "however requests are timed, the page plays and saves the lesson that the r
   for key in "HSRTHSRTEHESTEERTHSTERET".bytes.map(it => "{Char(it)}") {
     match key {
       "T" => lesson.finish_attempt()
-      // The key does nothing while the flag says one, even if a try that's ending will raise it.
+      // The key does nothing while the flag says one, even if one of these tries will raise it.
       "E" => if flag(tab) != "1 of 6" { lesson.ask() }
       else => lesson.replay(spell(key))
     }

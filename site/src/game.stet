@@ -9,6 +9,7 @@ import ./cues { Cues }
 import ./lesson { Lesson }
 import ./motion { Act, Motion }
 import ./moves { Move }
+import ./progress { progress }
 import ./saved
 import ./slate { Edit, Slate }
 import ./sound
@@ -50,7 +51,11 @@ live is_open = not @is_over and (@cues.has_finish() or not @lesson.must_finish()
 pub live can_move = @is_open and @open_size < @lesson.move_limit
 pub live can_finish = not @is_over and @open_size > 0
 pub live can_repeat = @is_open and @open_size == 0
-pub live can_ask = @can_repeat and @lesson.coach.standard > 1
+pub live can_ask = @can_repeat and (@lesson.coach.standard > 1 or @is_whole_ahead)
+
+// A try that has the whole trick is sure to raise a standard of one.
+live is_whole_ahead =
+  progress(@lesson.routine, @lesson.current.moves + @cues.moves_ahead()) == @lesson.routine.size
 
 fn named_trick() -> Trick? { from_code(try router.query("trick")) }
 
