@@ -52,7 +52,8 @@ Nothing that you do in one trick undoes or drops anything in another's lesson or
 Tabs with the same trick share one lesson, and nothing that you do in one removes or changes a finished try that another has saved, or changes a lesson that has ended. The limit of twelve lessons still applies, as does the one on the same instant.
 - A tab shows what another has saved, without a reload, and its next move goes on from there. Moves that it still had waiting are dropped.
 - A tab that's only following makes no sound, even at the ending. It's heard again once you play or ask in it, give up or press Watch again.
-- A try is finished once, however many tabs show it. If its own tab is closed while it's ending by itself, another finishes it a moment later.
+- Watching never changes a lesson. A tab in which you press nothing never costs another its waiting moves, Ta-das or requests, though a hidden tab may play them slowly.
+- A try is finished once, however many tabs show it. If its own tab is closed or slow while it's ending by itself, another finishes it a moment later. That isn't playing, even if you press Ta-da there, so it drops nothing that the first tab has waiting.
 - Of two moves made in different tabs at the same instant, one may be lost, but the tabs then agree.
 - If the saved lesson is unreadable or has dropped out of the twelve, an open tab keeps what it has, and saves it at its next move. If another tab starts that trick afresh first, it follows that one.
 - If saving fails, the tab says so and keeps what it has. It follows no other tab until it has saved again. If another has saved meanwhile, in any trick, it can't save until it's reloaded, since that could erase the other's work.
@@ -148,6 +149,7 @@ These hold for every routine, and every sequence of moves and requests to go eas
 - That the page saves each move and reads its lessons back, including text that's already in browsers. Tests also check which lesson it resumes when the address names none, and which links get the notice.
 - That one trick never undoes another. Tests take random steps in two tricks while each tab's saves are held back from the other, mix their writes in any order, and compare the saves with a diary that's kept whole. A script plays two tricks in hidden tabs.
 - That tabs follow each other. Tests take random steps in two tabs, and try moves at the same instant, a missed save, a closed tab, and storage that's full, unreadable or has lost the lesson.
+- That watching changes nothing. Tests open a second tab just as a try is ending, and hold its saves back. A script watches a hidden tab, and closes one.
 - Back and Forward, by random walks through the history, and by a script for a page that the browser has kept frozen. Also when the question about giving up closes.
 - That writing on the slate makes no move or sound, that Perform plays what's written, and that the slate's words and marks are drawn as they were found. Tests use the keyboard alone, the mouse and touch, and compare the marks with a slow model.
 - That the page saves the slate, closes it on leaving, and shares it between tabs. Tests write in one tab while another plays, and try a missed edit, a missed Clear, and storage that's full or has lost the lesson.

@@ -6,6 +6,7 @@ import widgets/toasts
 import ./art/flag { Flag }
 import ./art/scene { Scene }
 import ./cues { Cues }
+import ./diary { Diary }
 import ./lesson { Lesson }
 import ./motion { Act, Motion }
 import ./moves { Move }
@@ -19,7 +20,7 @@ import ./trick { Level, Trick, from_code }
 const easy_pace = 600ms
 const quick_pace = 400ms
 
-// This is longer than a tab takes to finish its last move and a Ta-da.
+// This is longer than a tab that's in view takes to finish its last move and a Ta-da.
 const other_tabs_turn = 1500ms
 
 live other_tabs = storage.watch("lessons", on.outside_change: catch_up())
@@ -35,8 +36,12 @@ pub var scene = opening_scene(@lesson)
 var lessons_left = Map<Trick, Lesson>()
 var slates_left = Map<Trick, List<Move>>()
 
-// Whether the lesson's latest step was taken in another tab, with nothing asked of this one since.
-pub var is_following = false
+// A tab is following if the lesson's latest step was taken in another, and leading if something
+// has been asked of it since. Until either, it has only opened the lesson.
+type Role = opened | leading | following
+
+var role = Role.opened
+pub live is_following = @role == :following
 
 // The lesson is in the trick that the address names, and her flag is set to her standard.
 tested claim router.query("trick") == @trick.code()
@@ -71,10 +76,18 @@ fn opening_scene(lesson: Lesson) -> Scene {
   }
 }
 
-fn save() {
-  var diary = copy saved.diary
+fn recorded() -> Diary {
+  var diary = saved.diary
   diary.record(@trick, @lesson, kept_slate: @slate.moves)
-  saved.save(@trick, diary)
+  diary
+}
+
+fn save() { saved.save(@trick, recorded()) }
+
+// The tab that's playing may only be slow, so a finish that wasn't asked for gives way to its saves.
+fn finish_try() {
+  @lesson.finish_attempt()
+  if @role == :leading { save() } else { saved.amend(@trick, recorded()) }
 }
 
 // Returns whether the slate's moves changed.
@@ -97,9 +110,18 @@ fn follow() {
   if saved.diary.slate_for(@trick) is some(written) { @slate.follow(written) }
   if not saved.diary.has_begun(@trick) { return }
   shared = saved.diary.lesson_for(@trick)
-  if shared == @lesson { return }
+  if shared == @lesson or is_own_finish(shared) { return }
   show(shared)
-  @is_following = true
+  @role = :following
+}
+
+// Whether another tab has only finished the try that this one is about to. Nothing was played
+// there, so this one goes on at its own pace.
+fn is_own_finish(shared: Lesson) -> Bool {
+  if @role != :leading or not @lesson.must_finish() { return false }
+  var finished = copy @lesson
+  finished.finish_attempt()
+  shared == finished
 }
 
 // A tab that the browser had frozen may have missed a save, so it looks before it does anything.
@@ -107,7 +129,7 @@ pub fn catch_up() {
   if saved.read_again() { follow() }
 }
 
-pub fn take_lead() { @is_following = false }
+pub fn take_lead() { @role = :leading }
 
 // Moves that were still waiting are never made.
 fn show(take lesson: Lesson) {
@@ -134,8 +156,7 @@ task finish_abandoned_try {
   await sleep(other_tabs_turn)
   catch_up()
   if not @lesson.must_finish() { return }
-  @lesson.finish_attempt()
-  save()
+  finish_try()
   @scene = opening_scene(@lesson)
 }
 
@@ -172,7 +193,7 @@ fn turn_to(next: Trick) {
   @slate = Slate(next.level.move_limit, written)
   kept = if saved.diary.has_begun(next) { none } else { @lessons_left.get(next) }
   show(kept else saved.diary.lesson_for(next))
-  take_lead()
+  @role = :opened
   play_cues()
 }
 
@@ -277,8 +298,7 @@ fn play_finish() {
   if @is_following { return }
   @cues.drop_attempt()
   if not @lesson.current.is_rewarded() { @scene.sighed_at = now() }
-  @lesson.finish_attempt()
-  save()
+  finish_try()
   if @is_over { sound.play_fanfare() }
   @scene.flag.hoist(@lesson.coach.standard, now())
   if @scene.player.to() != 0 {

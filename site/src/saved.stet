@@ -36,6 +36,11 @@ pub fn save(trick: Trick, changed: Diary) {
   if changed != @diary { write(@shelf.put(trick, changed)) }
 }
 
+// The same, but any save of the trick that this tab hasn't heard of stands instead.
+pub fn amend(trick: Trick, changed: Diary) {
+  if changed != @diary { write([@shelf.amend(trick, changed)]) }
+}
+
 fn write(writes: [Write]) {
   // What it has kept since a save failed could erase another tab's work.
   is_behind = @has_failed and read_texts() != @texts

@@ -36,6 +36,8 @@ data Save { label: Label, page: Diary }
 // A key whose text is none is to be removed.
 pub data Write { key: Text, text: Text? }
 
+fn Save.to_write(self) -> Write { Write { key: @label.key(), text: json.encode(@page) } }
+
 pub type Shelf {
   old_diary: Diary,
   // The latest is at the end.
@@ -91,7 +93,7 @@ pub fn Shelf.put(edit self, trick: Trick, diary: Diary) -> List<Write> {
 
   serial = (@saves.map(save => save.label.serial).max() else 0) + 1
   latest = Save { label: Label { serial, trick }, page: diary.page(trick) }
-  var writes: List<Write> = [Write { key: latest.label.key(), text: json.encode(latest.page) }]
+  var writes: List<Write> = [latest.to_write()]
   if @old_diary.keep_within(diary) {
     writes.push(Write { key: old_key, text: json.encode(@old_diary) })
   }
@@ -109,4 +111,20 @@ pub fn Shelf.put(edit self, trick: Trick, diary: Diary) -> List<Write> {
 
   @saves = kept + [latest]
   writes
+}
+
+// Rewrites this trick's latest save where it stands, so that it never comes after a later one.
+pub fn Shelf.amend(edit self, trick: Trick, diary: Diary) -> Write {
+  claim result.key == Label { serial: 0, trick }.key()
+    or any save in old @saves { save.label.trick == trick and result.key == save.label.key() }
+
+  page = diary.page(trick)
+  if @saves.find_last_where(save => save.label.trick == trick) is some(at) {
+    @saves[at].page = page
+    return @saves[at].to_write()
+  }
+
+  // Serials start at one.
+  @saves.insert(0, Save { label: Label { serial: 0, trick }, page })
+  @saves[0].to_write()
 }

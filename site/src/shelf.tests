@@ -138,3 +138,20 @@ test "saves that are already in browsers open in the order of their serials" {
   expect found.unfinished() == tricks[1] and found.slate_for(tricks[2]) == [:bow]
   expect found.lesson_for(tricks[1]).fish() == 2
 }
+
+test "an amended save stands, unless the trick was saved at the same instant" {
+  (is_old, is_raced, trick) = (each(false, true), each(false, true), tricks[0])
+  (played, finish) = (Step { number: 0, deed: :move(:bow) }, Step { number: 0, deed: :finish })
+  var texts = Texts()
+  if is_old { texts[old_key] = json.encode(old_diary(1, [])) }
+  if not is_old { apply(edit texts, played.writes_to(texts)) }
+  apply(edit texts, Step { number: 1, deed: :choose }.writes_to(texts))
+  var shelf = Shelf(texts)
+  var diary = shelf.diary()
+  finish.take_in(edit diary)
+  if is_raced { apply(edit texts, played.writes_to(texts)) }
+  apply(edit texts, [shelf.amend(trick, diary)])
+  found = Shelf(texts).diary()
+  expect found.lesson_for(trick).finished.size == if is_raced { 0 } else { 1 }
+  expect found.unfinished() == if is_raced { trick } else { tricks[1] }
+}
