@@ -94,6 +94,9 @@ async function openTab(sendToBrowser, url, firstScript = "") {
       await tab.waitFor("!document.hidden");
     },
 
+    resize: (width, height) =>
+      send("Emulation.setDeviceMetricsOverride", { width, height, deviceScaleFactor: 1, mobile: false }),
+
     close: () => sendToBrowser("Target.closeTarget", { targetId }),
 
     async reload() {
@@ -112,7 +115,7 @@ async function openTab(sendToBrowser, url, firstScript = "") {
   };
 
   await send("Page.enable");
-  await send("Emulation.setDeviceMetricsOverride", { width: 400, height: 800, deviceScaleFactor: 1, mobile: false });
+  await tab.resize(400, 800);
   await send("Page.addScriptToEvaluateOnNewDocument", { source: firstScript });
   await send("Page.navigate", { url });
   await tab.waitFor(`document.querySelector("canvas")`);
