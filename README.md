@@ -60,6 +60,8 @@ Tabs with the same trick share one lesson, and nothing that you do in one remove
 
 Sound begins with your first click or game key, so an ending that you reopen is quiet until then. If the browser suspends the sound, the next click or game key brings it back, unless it's muted. Sounds that came meanwhile aren't played late.
 
+On any sideways screen from 568 by 320 up, the whole picture, the try in hand and its eight buttons are in view together, with the slate open or closed. A short screen has the buttons beside the picture, or a smaller picture.
+
 For those who ask for less motion, the scenery holds still and there's no confetti. The moves, and what answers them, still play.
 
 ## Going easier
@@ -156,6 +158,7 @@ These hold for every routine, and every sequence of moves and requests to go eas
 - That Go easier and its key ask once, and wait for a Ta-da that's still to come. Also that the request is saved and shared, and makes no sound. Tests ask at random times, race a request against another tab's move, and compare every run of seven tries and requests with a slow model.
 - That the page plays the lesson that the rules give, with keys at random times, so long as each try is ended with Ta-da. After every event of every page test, the lesson has to be in the trick that the address names, and until it ends, the flag has to be set to her standard.
 - All that the page shows. Tests play it in Chromium, and read back the tiles, the notebook, the narration, the ending, the chart and some of the canvas's pixels. They try interrupted moves, typing ahead, reloads and small screens.
+- That a lesson fits a sideways screen. A script measures the picture, the try, the slate and each button's label at about 170 sizes, for a mouse and for touch, in whatever fonts Chromium has.
 - Which sounds are played, that Mute silences them, that a following tab makes none, and that they're heard from the first click or game key. Tests listen in the synthesizer's place.
 - That a move's note and her bark really reach the audio output, and come back after the browser has suspended the sound. A script meters Chromium's output. Nothing checks what they sound like.
 - That the scenery holds still for less motion. Tests watch a line of pixels across each of nine ornaments, in the lesson and after the curtain call, and a patch that confetti falls on. A new ornament needs a row in stage.tests.

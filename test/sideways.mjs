@@ -7,6 +7,7 @@ import { typeMoves } from "./support/playing.mjs";
 // These are on both sides of each size at which the styles change, and in between.
 const widths = [568, 600, 640, 641, 667, 740, 844, 960, 961, 1024, 1280, 1920];
 const heights = [320, 360, 375, 400, 401, 450, 500, 501, 560, 561, 600, 639, 700, 768, 950];
+const sizes = widths.flatMap(width => heights.filter(it => it < width).map(height => [width, height]));
 
 // This runs in the page, and says what's wrong with it.
 function faults() {
@@ -20,8 +21,8 @@ function faults() {
   const arena = document.querySelector(".arena").getBoundingClientRect();
   for (const part of all("canvas, .current li, .desk button, .slate .tile, .hint, .finding")) {
     const box = part.getBoundingClientRect();
-    if (!holds(screen, box, 0) || !holds(arena, box, -0.5)) found.push(`${part.className} is cut off`);
-    if (box.width < 18) found.push(`${part.className} is too small`);
+    if (!holds(screen, box, 0) || !holds(arena, box, -0.5)) found.push(`${part.className || part.localName} is cut off`);
+    if (box.width < 18) found.push(`${part.className || part.localName} is too small`);
   }
 
   // The picture is 960 by 560. Nothing happens in the 100 at each side, or the 80 at the top.
@@ -47,11 +48,14 @@ await withChromium({}, async openTab => {
   const tab = await openTab("/?trick=gala-1");
   const found = [];
   async function tryEverySize(state) {
-    for (const width of widths) {
-      for (const height of heights.filter(height => height < width)) {
+    // A touch screen has larger text and buttons.
+    for (const pointer of ["a finger", "a mouse"]) {
+      await tab.setTouchScreen(pointer == "a finger");
+      await tab.waitFor(`matchMedia("(pointer: coarse)").matches == ${pointer == "a finger"}`);
+      for (const [width, height] of sizes) {
         await tab.resize(width, height);
         const wrong = await tab.evaluate(`scrollTo(0, 0); (${faults})()`);
-        if (wrong.length > 0) found.push(`${state}, at ${width} by ${height}: ${wrong.join(", ")}`);
+        if (wrong.length > 0) found.push(`${state}, at ${width} by ${height} with ${pointer}: ${wrong}`);
       }
     }
   }
@@ -67,5 +71,11 @@ await withChromium({}, async openTab => {
   await tryEverySize("with a hunch");
   await typeMoves(tab, "RRRRR");
   await tryEverySize("with a full slate");
+  await tab.click(`[aria-label="Give up"]`);
+  await tab.waitFor(`document.querySelector("dialog[open]")`);
+  await tab.evaluate(`[...document.querySelectorAll("dialog button")]
+    .find(button => button.textContent == "Show me").click()`);
+  await tab.waitFor(`document.querySelector(".comparison")`);
+  await tryEverySize("at the ending");
   assert.equal(found.length, 0, `${found.length} screens are wrong:\n${found.join("\n")}`);
 });

@@ -58,7 +58,7 @@
   color: var(--ink);
   background: var(--fill);
   box-shadow: 0 4px 0 var(--edge);
-  font-size: min(1em, 1.9cqw);
+  font-size: min(1em, 1.8cqw);
   font-weight: 700;
   touch-action: manipulation;
 }

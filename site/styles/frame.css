@@ -64,9 +64,13 @@ html {
 }
 
 .arena canvas {
-  --picture: calc(100cqw * 560 / 960);
+  --full-height: calc(100cqw * 560 / 960);
   --sky: min(48px, 8cqw);
+  /* What the bar and the buttons leave. If that's less, the picture gets narrower too. */
+  --room: calc(100svh - 272px);
+  --picture: min(var(--full-height), max(var(--room), 190px));
   display: block;
-  width: 100%;
+  width: min(100%, var(--picture) * 960 / 560);
   height: var(--picture);
+  margin-inline: auto;
 }

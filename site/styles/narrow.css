@@ -13,7 +13,14 @@
   }
 }
 
-@media (max-width: 640px), (max-width: 960px) and (max-height: 500px) {
+/* A touch screen's larger text would run off the end of the bar. */
+@media (max-width: 739px) and (pointer: coarse) {
+  .masthead button span {
+    display: none;
+  }
+}
+
+@media (max-width: 640px), (max-height: 500px) {
   .page {
     padding: 0 8px 8px;
   }
@@ -53,7 +60,8 @@
   }
 
   .arena canvas {
-    --picture: 75cqw;
+    --full-height: 75cqw;
+    --room: calc(100svh - 316px);
     --sky: min(72px, 20cqw);
   }
 
@@ -134,17 +142,89 @@
   }
 }
 
-/* A phone on its side has the buttons beside the picture. */
-@media (min-width: 641px) and (max-width: 960px) and (max-height: 500px) {
+/* A phone on its side, or any screen as short, has the buttons beside the picture. */
+@media (orientation: landscape) and ((max-width: 640px) or (max-height: 500px)) {
+  .page {
+    max-width: 1400px;
+  }
+
+  .masthead {
+    min-height: 44px;
+  }
+
+  .fish {
+    top: 52px;
+  }
+
   .arena {
     display: grid;
-    grid-template-columns: repeat(2, minmax(0, 1fr));
+    grid-template-columns: minmax(0, 1fr) max(300px, 50%);
     align-items: center;
   }
 
   .arena canvas {
-    --picture: 37.5cqw;
+    --full-height: calc(min(100cqw - 300px, 50cqw) * 3 / 4);
+    --room: calc(100svh - 56px);
     --sky: 0px;
+  }
+
+  /* The ending's rows can be taller than the screen. */
+  .arena:has(.comparison) {
+    align-items: start;
+  }
+
+  .controls {
+    --side: 8px;
+    --foot: 10px;
+    gap: 6px;
+    padding-top: 8px;
+  }
+
+  .narration {
+    font-size: clamp(0.8rem, 2cqw, 1rem);
+  }
+
+  .desk {
+    gap: 6px;
+  }
+
+  .desk.open {
+    padding-top: 2px;
+  }
+
+  .pad {
+    grid-template-columns: 1.5fr 1.5fr 1.3fr 1.1fr;
+    gap: 8px 5px;
+  }
+
+  .pad button {
+    height: clamp(50px, 50svh - 116px, 64px);
+    padding-inline: 3px;
+    font-size: clamp(11px, 1.85cqw, min(1em, 3.7svh));
+    line-height: 1.1;
+    white-space: normal;
+  }
+
+  .pad button > svg {
+    width: clamp(20px, 6.5svh, 28px);
+    height: auto;
+  }
+
+  .pad .easier > svg {
+    width: clamp(12px, 20svh - 52px, 20px);
+    height: auto;
+  }
+
+  .slate {
+    gap: 0 6px;
+  }
+
+  .slate .hint {
+    line-height: 18px;
+  }
+
+  .finding {
+    font-size: clamp(0.8rem, 2cqw, 1rem);
   }
 }
 

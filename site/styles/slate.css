@@ -51,6 +51,7 @@
 /* The picture gives up some sky, so that the buttons stay about where they were. */
 .arena:has(.slate) canvas {
   height: calc(var(--picture) - var(--sky));
+  max-width: calc((var(--picture) - var(--sky)) * 2);
 }
 
 .slate {

@@ -97,6 +97,8 @@ async function openTab(sendToBrowser, url, firstScript = "") {
     resize: (width, height) =>
       send("Emulation.setDeviceMetricsOverride", { width, height, deviceScaleFactor: 1, mobile: false }),
 
+    setTouchScreen: enabled => send("Emulation.setTouchEmulationEnabled", { enabled }),
+
     close: () => sendToBrowser("Target.closeTarget", { targetId }),
 
     async reload() {
