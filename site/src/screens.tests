@@ -1,6 +1,12 @@
 // What's on the screen of a phone, and when the page scrolls. test/sideways.mjs tries more sizes.
 import test_tabs { BrowserTab, becomes_true, css, wait }
-import ./playing { current_tiles, current_title, fish, flag, is_on_screen, play, write }
+import ./diary { Diary }
+import ./helpers { lesson_after }
+import ./playing {
+  current_tiles, current_title, fish, flag, give_up, is_on_screen, open_game, play, write,
+}
+import ./storing { save_elsewhere }
+import ./trick { Trick }
 
 with test_tabs
 
@@ -26,10 +32,15 @@ test "a small phone on its side shows the picture, the try and the buttons, and 
 
 fn scrolled(tab: BrowserTab) -> F64 { -tab.bounding_box(css(".masthead")).y }
 
-fn scroll_to_foot(tab: BrowserTab) {
-  tab.scroll_by(css(".masthead"), 0.0, 5000.0)
-  wait(1s)
+// Scrolls to this far from the top.
+fn scroll_down(tab: BrowserTab, pixels: F64) {
+  for distance in [-5000.0, pixels] {
+    tab.scroll_by(css(".masthead"), 0.0, distance)
+    wait(100ms)
+  }
 }
+
+fn scroll_to_foot(tab: BrowserTab) { scroll_down(tab, 5000.0) }
 
 test "Watch again shows the picture, and a new trick the top of the page, but Not now stays put" {
   set_time_limit(120s)
@@ -67,4 +78,69 @@ test "Repeat shows the picture, the try and Ta-da before she barks, and moves no
   wait(2s)
   expect current_title(tab) == "Try 7" and current_tiles(tab) == ["Header, bark"]
   expect (tab.bounding_box("Repeat try 1") == before) == (width == 1280)
+}
+
+// Opens matinee-12 with a long notebook, and a slate that has a move on it.
+fn open_long_lesson(tab: BrowserTab, is_over: Bool) {
+  matinee = Trick { level: :matinee, number: 12 }
+  var diary = Diary(), lesson = lesson_after("SLBH", List.filled(12, "R"))
+  diary.record_slate(matinee, [:spin], lesson)
+  if is_over { lesson.give_up() }
+  diary.record(matinee, lesson)
+  save_elsewhere(tab, matinee, diary)
+  tab.visit("/?trick=matinee-12")
+}
+
+// Each way of asking to see something. `opener` is pressed first, if it has one.
+table Wish    | opener: Str | button: Str    | sights: Str {
+  repeat      | ""          | "Repeat try 1" | "canvas, .current, .ta-da"
+  repeat_open | "Slate"     | "Repeat try 1" | "canvas, .current, .ta-da"
+  perform     | "Slate"     | "Perform"      | "canvas, .current, .ta-da"
+  show_me     | "Give up"   | "Show me"      | "canvas"
+  watch_again | ""          | "Watch again"  | "canvas"
+  new_trick   | "New trick" | "Gala"         | ".masthead, canvas, .current, .move"
+}
+
+test "whatever is asked for is in view before it counts, and the page moves only if it has to" {
+  set_time_limit(120s)
+  (wish, (width, height)) = (each(Wish.all), each((360, 640), (568, 320), (800, 600)))
+  tab = open_phone("matinee-12", width, height)
+  for (pixels, is_calm) in [(30.0, false), (110.0, true), (5000.0, false)] {
+    open_long_lesson(tab, wish == :watch_again)
+    tab.set_reduced_motion(is_calm)
+    if wish.opener != "" { tab.click(wish.opener) }
+    scroll_down(tab, pixels)
+    (before, was_in_view) = (scrolled(tab), is_on_screen(tab, wish.sights, width, height))
+    expect was_in_view == (pixels == 30.0 and wish != :new_trick)
+
+    // A click would first scroll to the button.
+    tab.fire_event(wish.button, "click")
+    if was_in_view {
+      wait(500ms)
+      expect scrolled(tab) == before
+    } else if not is_calm {
+      expect becomes_true(500ms, () => is_on_screen(tab, wish.sights, width, height))
+      expect tab.count(css(".current .tile:not(.ahead), .playing")) == 0
+    }
+
+    expect is_on_screen(tab, wish.sights, width, height)
+  }
+}
+
+test "nothing that's done in another tab scrolls the page" {
+  set_time_limit(120s)
+  (tab, other) = (open_phone("matinee-12", 568, 320), open_game())
+  open_long_lesson(tab, false)
+  scroll_down(tab, 150.0)
+  other.click("Repeat try 1")
+  wait(1s)
+  other.click("Copy to slate, try 1")
+  other.click("Slate")
+  play(other, "T")
+  if each(false, true) { give_up(other) } else { play(other, "SLBHTSLBH") }
+  wait(1s)
+  other.click("Watch again")
+  playing.new_trick(other, "Gala")
+  wait(1s)
+  expect tab.is_visible("Her trick") and scrolled(tab) == 150.0
 }
