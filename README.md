@@ -60,6 +60,11 @@ Tabs with the same trick share one lesson, and nothing that you do in one remove
 
 Sound begins with your first click or game key, so an ending that you reopen is quiet until then. If the browser suspends the sound, the next click or game key brings it back, unless it's muted. Sounds that came meanwhile aren't played late.
 
+When you ask to see something performed, the page brings it into view. It doesn't move if that's in view already, and it jumps there for those who ask for less motion. Nothing done in another tab scrolls it.
+- Repeat and Perform show the picture, the try in hand and Ta-da, and their first move waits for that.
+- Watch again and giving up show the whole picture before she starts.
+- Choosing a level shows the top of the page. Not now leaves it where it was.
+
 On any sideways screen from 568 by 320 up, the whole picture, the try in hand and its eight buttons are in view together, with the slate open or closed. A short screen has the buttons beside the picture, or a smaller picture.
 
 For those who ask for less motion, the scenery holds still and there's no confetti. The moves, and what answers them, still play.
@@ -158,6 +163,7 @@ These hold for every routine, and every sequence of moves and requests to go eas
 - That Go easier and its key ask once, and wait for a Ta-da that's still to come. Also that the request is saved and shared, and makes no sound. Tests ask at random times, race a request against another tab's move, and compare every run of seven tries and requests with a slow model.
 - That the page plays the lesson that the rules give, with keys at random times, so long as each try is ended with Ta-da. After every event of every page test, the lesson has to be in the trick that the address names, and until it ends, the flag has to be set to her standard.
 - All that the page shows. Tests play it in Chromium, and read back the tiles, the notebook, the narration, the ending, the chart and some of the canvas's pixels. They try interrupted moves, typing ahead, reloads and small screens.
+- That what you ask to see comes into view. Tests press each such button from three places on three screens, and play in a second tab.
 - That a lesson fits a sideways screen. A script measures the picture, the try, the slate and each button's label at about 170 sizes, for a mouse and for touch, in whatever fonts Chromium has.
 - Which sounds are played, that Mute silences them, that a following tab makes none, and that they're heard from the first click or game key. Tests listen in the synthesizer's place.
 - That a move's note and her bark really reach the audio output, and come back after the browser has suspended the sound. A script meters Chromium's output. Nothing checks what they sound like.
@@ -175,7 +181,7 @@ It's in site/src, with each file's tests beside it. The scripts in test/ drive t
 | The rules, with no vars or views | moves, trick, progress, attempt, coach, lesson, flourishes, superstitions, slate, hunches |
 | Her standard as the claims define it | standard |
 | Other plain functions | cues, diary, shelf, narration, motion, layout |
-| State and timing | game, saved, writing, curtain_call, sound |
+| State and timing | game, saved, writing, curtain_call, scrolling, sound |
 | Views | app, menu, stage, controls, chalkboard, tiles, notebook, ending, chart |
 | The canvas's drawings, and the sounds | art/, synth |
 | Lemmas for the claims in flourishes and superstitions | proofs/ |

@@ -4,6 +4,7 @@ import ./flourishes { mark_counted }
 import ./game
 import ./motion { Act }
 import ./moves { Move }
+import ./scrolling
 import ./sound
 
 const act_seconds = 0.8
@@ -24,6 +25,7 @@ fn opening() -> Finale {
 pub fn replay() {
   game.take_lead()
   @replays += 1
+  scrolling.show(:picture)
 }
 
 // The move that this performer is making now, if it's their turn.

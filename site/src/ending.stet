@@ -1,4 +1,5 @@
 // What the page shows once the lesson is over: her trick, the player's version, and their beliefs.
+import browser
 import widgets/tabs
 import ./chart { LearningCurve }
 import ./curtain_call
@@ -32,7 +33,8 @@ fn nickname(superstition: Superstition) -> Text {
 
 pub view Comparison() {
   <div class="comparison">
-    <h2 tabindex="-1" autofocus>"Her trick"</h2>
+    // An ending that comes from another tab takes the focus without scrolling the page.
+    <h2 tabindex="-1" on.mount={element.focus(prevent_scroll: game.is_following)}>"Her trick"</h2>
     <ol class="tiles hers">
       for at, move in game.lesson.routine key at {
         <Tile move={move} is_playing={curtain_call.position_of(:seal) == at}/>

@@ -12,6 +12,7 @@ import ./motion { Act, Motion }
 import ./moves { Move }
 import ./progress { progress }
 import ./saved
+import ./scrolling
 import ./slate { Edit, Slate }
 import ./sound
 import ./trick { Level, Trick, from_code }
@@ -181,6 +182,7 @@ pub fn start_new(level: Level) {
   turn_to(random_trick(level))
   router.step("?trick={@trick.code()}")
   save()
+  scrolling.show(:top_of_page)
 }
 
 // Even a trick that's drawn by chance may have been played, and then its lesson goes on.
@@ -212,6 +214,7 @@ pub fn cue_move(move: Move) {
 pub fn cue_again(moves: [Move]) {
   catch_up()
   if not @can_repeat { return }
+  scrolling.show(:try_in_hand)
   for move in moves { cue_move(move) }
 }
 
@@ -247,13 +250,16 @@ pub fn give_up() {
   @lesson.give_up()
   save()
   begin(:walk_back, easy_pace)
+  scrolling.show(:picture)
 }
 
 action play_cues() {
   skip if running
 
   while not @is_over and not @is_following {
-    if @lesson.must_finish() or @cues.next() is some(:finish) {
+    if scrolling.is_moving {
+      await until not scrolling.is_moving
+    } else if @lesson.must_finish() or @cues.next() is some(:finish) {
       await play_finish()
     } else if @cues.next() is some(:move(move)) {
       await play_move(move)

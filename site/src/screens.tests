@@ -108,12 +108,13 @@ test "whatever is asked for is in view before it counts, and the page moves only
   for (pixels, is_calm) in [(30.0, false), (110.0, true), (5000.0, false)] {
     open_long_lesson(tab, wish == :watch_again)
     tab.set_reduced_motion(is_calm)
-    if wish.opener != "" { tab.click(wish.opener) }
+    if wish.opener == "Slate" { tab.click("Slate") }
     scroll_down(tab, pixels)
-    (before, was_in_view) = (scrolled(tab), is_on_screen(tab, wish.sights, width, height))
-    expect was_in_view == (pixels == 30.0 and wish != :new_trick)
 
     // A click would first scroll to the button.
+    if wish.opener is "Give up" | "New trick" { tab.fire_event(wish.opener, "click") }
+    (before, was_in_view) = (scrolled(tab), is_on_screen(tab, wish.sights, width, height))
+    expect was_in_view == (pixels == 30.0 and wish != :new_trick)
     tab.fire_event(wish.button, "click")
     if was_in_view {
       wait(500ms)
@@ -127,10 +128,22 @@ test "whatever is asked for is in view before it counts, and the page moves only
   }
 }
 
+test "a Repeat that's unavailable doesn't scroll the page" {
+  tab = open_phone("matinee-12", 360, 640)
+  open_long_lesson(tab, false)
+  play(tab, "B")
+  scroll_to_foot(tab)
+  before = scrolled(tab)
+  tab.tap("Repeat try 1")
+  wait(1s)
+  expect scrolled(tab) == before and current_tiles(tab).size == 1
+}
+
 test "nothing that's done in another tab scrolls the page" {
   set_time_limit(120s)
   (tab, other) = (open_phone("matinee-12", 568, 320), open_game())
   open_long_lesson(tab, false)
+  tab.focus("Spin")
   scroll_down(tab, 150.0)
   other.click("Repeat try 1")
   wait(1s)
@@ -139,8 +152,9 @@ test "nothing that's done in another tab scrolls the page" {
   play(other, "T")
   if each(false, true) { give_up(other) } else { play(other, "SLBHTSLBH") }
   wait(1s)
+  for either in [tab, other] { expect either.is_focused(css("h2", text: "Her trick")) }
   other.click("Watch again")
   playing.new_trick(other, "Gala")
   wait(1s)
-  expect tab.is_visible("Her trick") and scrolled(tab) == 150.0
+  expect scrolled(tab) == 150.0
 }

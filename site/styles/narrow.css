@@ -166,11 +166,8 @@
     --full-height: calc(min(100cqw - 300px, 50cqw) * 3 / 4);
     --room: calc(100svh - 56px);
     --sky: 0px;
-  }
-
-  /* The ending's rows can be taller than the screen. */
-  .arena:has(.comparison) {
-    align-items: start;
+    /* The ending's rows can be taller than the screen. */
+    align-self: start;
   }
 
   .controls {
