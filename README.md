@@ -143,7 +143,7 @@ These hold for every routine, and every sequence of moves and requests to go eas
 - Saving a lesson never removes or changes that trick's finished tries or its slate, or changes its lesson once that has ended. That it doesn't save over an unfinished try, or a request since the last finished one, is only tested.
 - An edit to the slate is saved unless the lesson has ended, and changes none of that lesson's saved moves, barks or standards.
 - The twelve lessons that you played last are kept, and saving a thirteenth drops the oldest. One move on a slate is enough to count as playing, so an edit can drop a lesson too.
-- A save goes under a new key that no other trick can have. It removes only saves that its tab has read, and of those only its own trick's, ones that have been replaced, and ones whose trick the diary no longer keeps. That the saves add up to the diary again, and what's dropped from an older version's, are only tested.
+- A trick is saved under a key that no other trick can have. Saving it removes only saves that the tab has read, and of those only its own, ones that have been replaced, and ones whose trick is no longer kept. That the separate saves read back as the same twelve lessons is only tested, and so is which are dropped from an older version's text.
 
 **Where the proofs stop.** They cover the rules, and not the page around them. What a key does, what's drawn, and what's written to the browser's storage are only tested. Three small things are proved of the page itself, assuming that Stet's experimental model of pages is right:
 - It asks for her bark at each move that earns one as it's played, and at no other time. That each sound is the right one is only tested. (game.stet, app.stet)

@@ -85,7 +85,7 @@ fn recorded() -> Diary {
 
 fn save() { saved.save(@trick, recorded()) }
 
-// The tab that's playing may only be slow, so a finish that wasn't asked for gives way to its saves.
+// The tab that's playing may only be slow, so any other's finish gives way to its saves.
 fn finish_try() {
   @lesson.finish_attempt()
   if @role == :leading { save() } else { saved.amend(@trick, recorded()) }

@@ -8,7 +8,7 @@ import ./diary { Diary }
 import ./trick { Trick, code_reads_back, from_code }
 
 // Earlier versions kept the whole diary under this key. Its lessons open until they're saved anew,
-// and nothing is ever added to it.
+// and it's only ever written to drop one.
 pub const old_key = "lessons"
 
 data Label { serial: Int, trick: Trick }
