@@ -22,7 +22,7 @@ await withChromium({ "/other.html": "<canvas></canvas>" }, async openTab => {
   await gala.switchTo();
   await typeMoves(gala, "BTBTBT");
   await other.switchTo();
-  await sleep(15_000);
+  await sleep(20_000);
 
   for (const [tab, count, flag] of [[matinee, 4, "2 of 4"], [gala, 3, "2 of 6"]]) {
     const notebook = tries.slice(0, count).reverse();
