@@ -2,6 +2,7 @@
 // Listens to what the built page really sends to the audio output.
 import assert from "node:assert/strict";
 import { withChromium } from "./support/chromium.mjs";
+import { giveUp, mute } from "./support/playing.mjs";
 
 // This runs on the audio thread, so it misses no sample however busy the machine is.
 const meter = `registerProcessor("meter", class extends AudioWorkletProcessor {
@@ -60,7 +61,6 @@ await withChromium({ "/meter.js": meter }, async openTab => {
   assert(left > 3 * note, `her bark is heard after a suspension, but got ${left / note} notes`);
 
   // Whatever is touched next brings the sound back, with its own note and nothing saved up.
-  const mute = `[aria-label="Mute"]`;
   async function expectBack(how, notes, steps) {
     const heard = await energyOf(steps) / note;
     assert.equal(Math.round(heard), notes, `${how} brought back ${heard} notes`);
@@ -71,13 +71,13 @@ await withChromium({ "/meter.js": meter }, async openTab => {
   await suspend();
   await expectBack("a move's button", 1, () => tab.click(`[aria-label="Step right"]`));
 
-  await tab.click(mute);
+  await mute(tab);
   await suspend();
   await tab.press("ArrowRight");
   await tab.click("h1");
   await moveMade();
   assert.equal(await tab.evaluate("audio.state"), "suspended", "it stays off while it's muted");
-  await expectBack("unmuting", 0, () => tab.click(mute));
+  await expectBack("unmuting", 0, () => mute(tab));
 
   // Her bark at this bow comes while the sound is off, and mustn't come out late.
   await tab.evaluate(`addEventListener("keydown", () => audio.suspend(), { once: true })`);
@@ -85,11 +85,7 @@ await withChromium({ "/meter.js": meter }, async openTab => {
   await moveMade();
   assert(await energyOf(() => tab.click("h1")) < 2 * note, "a bark that was missed isn't saved up");
 
-  await tab.click(`[aria-label="Give up"]`);
-  await tab.waitFor(`document.querySelector("dialog[open]")`);
-  await tab.evaluate(`[...document.querySelectorAll("dialog button")]
-    .find(button => button.textContent == "Show me").click()`);
-  await tab.waitFor(`document.querySelector(".comparison")`);
+  await giveUp(tab);
   await suspend();
   await tab.press("ArrowRight");
   await tab.waitFor(`audio.state == "running"`);

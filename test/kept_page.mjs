@@ -3,6 +3,7 @@
 // kept frozen. The tabs of the page tests load it again instead.
 import assert from "node:assert/strict";
 import { withChromium } from "./support/chromium.mjs";
+import { askToGiveUp } from "./support/playing.mjs";
 
 await withChromium({}, async openTab => {
   const tab = await openTab("/?trick=gala-1");
@@ -14,8 +15,7 @@ await withChromium({}, async openTab => {
 
   await goTo("gala-2", `location.assign("?trick=gala-2")`);
   for (let moves = 0; moves < 9; moves++) await tab.press("s");
-  await tab.click(`[aria-label="Give up"]`);
-  await tab.waitFor(`document.querySelector("dialog[open]")`);
+  await askToGiveUp(tab);
   await goTo("gala-1", "history.back()");
   await goTo("gala-2", "history.forward()");
   assert.equal(await count("dialog[open]"), 0, "the question about giving up has closed");

@@ -2,7 +2,7 @@
 // On any sideways screen from 568 by 320 up, a lesson can be watched and played without scrolling.
 import assert from "node:assert/strict";
 import { withChromium } from "./support/chromium.mjs";
-import { typeMoves } from "./support/playing.mjs";
+import { giveUp, typeMoves } from "./support/playing.mjs";
 
 // These are on both sides of each size at which the styles change, and in between.
 const widths = [568, 600, 640, 641, 667, 740, 844, 960, 961, 1024, 1280, 1920];
@@ -71,11 +71,7 @@ await withChromium({}, async openTab => {
   await tryEverySize("with a hunch");
   await typeMoves(tab, "RRRRR");
   await tryEverySize("with a full slate");
-  await tab.click(`[aria-label="Give up"]`);
-  await tab.waitFor(`document.querySelector("dialog[open]")`);
-  await tab.evaluate(`[...document.querySelectorAll("dialog button")]
-    .find(button => button.textContent == "Show me").click()`);
-  await tab.waitFor(`document.querySelector(".comparison")`);
+  await giveUp(tab);
   await tryEverySize("at the ending");
   assert.equal(found.length, 0, `${found.length} screens are wrong:\n${found.join("\n")}`);
 });

@@ -61,6 +61,20 @@ test "while the flag says one, she can be asked ahead only after Ta-da on the wh
   expect notebook(tab).size == 1 and flag(tab) == if is_heeded { "1 of 4" } else { "2 of 4" }
 }
 
+test "with two tries typed ahead, it's the one in hand that has to have the whole trick" {
+  set_time_limit(120s)
+  (keys, is_heeded) = each(("SLBHTRTE", true), ("RTSLBHTE", false))
+  tab = open_game()
+  play(tab, keys)
+  expect fish(tab) == "4 fish" and flag(tab) == if is_heeded { "1 of 4" } else { "2 of 4" }
+  expect notebook(tab)
+    == if is_heeded {
+      ["Try 2 · wanted 2 · silence", "Try 1 · wanted 1 · the whole trick!"]
+    } else {
+      ["Try 2 · wanted 1 · the whole trick!", "Try 1 · wanted 1 · silence"]
+    }
+}
+
 fn hold_down(tab: BrowserTab, key: Str) {
   tab.key_down(key)
   for _ in 0..3 { tab.key_repeat(key) }

@@ -58,6 +58,29 @@ test "giving up shows the best try, and no move that was still waiting" {
   expect tab.is_visible("2 of her 4 moves, and 1 flourish")
 }
 
+test "giving up as the winning try ends still wins" {
+  tab = open_game()
+  play(tab, "SLBHT")
+  type_moves(tab, "SLBH")
+  tab.click("Give up")
+  expect test_tabs.becomes_true(3s, () => playing.fish(tab) == "7 fish")
+  expect playing.current_title(tab) == "Try 2"
+  tab.click("Show me")
+  for _ in 0..2 {
+    expect tab.is_visible("Trained in 2 tries!") and playing.fish(tab) == "7 fish"
+    tab.reload()
+  }
+}
+
+test "twelve silent tries leave no fish and no superstition, and the chart numbers every other one" {
+  set_time_limit(120s)
+  tab = ending_after("matinee-12", List.filled(12, "R"))
+  expect tab.is_visible("Untamed after 12 tries") and playing.fish(tab) == "0 fish"
+  expect tab.has_text(css(".summary"), "No superstitions") and tab.count(css(".belief")) == 0
+  expect tab.texts(css(".curve rect + text")) == ["2", "4", "6", "8", "10", "12"]
+  expect tab.texts(css(".yours + p")) == ["0 of her 4 moves, and 1 flourish"]
+}
+
 test "giving up before any move shows just her trick" {
   tab = open_game()
   give_up(tab)
@@ -121,6 +144,13 @@ fn expect_lucky_sidestep(tab: BrowserTab) {
 
 test "where either of two moves would have done, the later is the superstition" {
   expect_lucky_sidestep(ending_after("gala-3", ["BRS", "BRS"]))
+}
+
+test "a needed move goes by its kind, so a flourish before either of her headers is one belief" {
+  tab = ending_after("gala-1", ["LHSR", "HSRLBLH"])
+  expect playing.fish(tab) == "8 fish" and tab.texts(css(".belief h3")) == ["The Hopeful Shuffle"]
+  expect tab.texts(css(".belief p"))
+    == ["An extra left step before the header, in tries 1, 2. Believed to the end."]
 }
 
 test "a lesson that was saved earlier is marked by the same rule" {

@@ -72,6 +72,21 @@ test "saved text that can't be read doesn't stop the game" {
   expect current_tiles(tab) == ["Spin, bark"]
 }
 
+test "one trick's damaged save costs no other trick its lesson" {
+  set_time_limit(120s)
+  (matinee, gala) = (open_game(), open_trick("gala-1"))
+  play(matinee, "RSBT")
+  play(gala, "HST")
+  [key] = gala.stored_keys(:local).filter(it => it.ends_with("/gala-1")) else panic("not one save")
+  text = gala.stored(:local, key) else ""
+  gala.store(:local, key, text[..text.size - 5])
+  for tab in [matinee, gala] { tab.reload() }
+  expect current_title(gala) == "Try 1" and current_tiles(gala) == []
+  expect playing.fish(gala) == "0 fish" and playing.flag(gala) == "1 of 6"
+  expect playing.notebook(matinee) == ["Try 1 · wanted 1 · 2 barks"]
+  expect playing.fish(matinee) == "2 fish" and playing.flag(matinee) == "2 of 4"
+}
+
 test "the game goes on when nothing can be saved" {
   tab = open_game()
   tab.set_storage_full(true)

@@ -164,3 +164,10 @@ test "muting lasts through a reload, and a bark can still be seen" {
   play(tab, "S")
   expect current_tiles(tab) == ["Spin, bark"]
 }
+
+test "Mute is pressed in every tab at once, whatever its trick" {
+  (first, second) = (open_game(), open_trick("gala-1"))
+  expect second.attribute("Mute", "aria-pressed") == "false"
+  first.click("Mute")
+  expect second.attribute("Mute", "aria-pressed") == "true"
+}

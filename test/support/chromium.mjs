@@ -99,6 +99,8 @@ async function openTab(sendToBrowser, url, firstScript = "") {
 
     setTouchScreen: enabled => send("Emulation.setTouchEmulationEnabled", { enabled }),
 
+    deny: name => sendToBrowser("Browser.setPermission", { permission: { name }, setting: "denied" }),
+
     close: () => sendToBrowser("Target.closeTarget", { targetId }),
 
     async reload() {

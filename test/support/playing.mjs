@@ -1,4 +1,4 @@
-// Steps that the scripts with several tabs share.
+// Steps that the scripts share.
 const keys = {
   L: "ArrowLeft", R: "ArrowRight", S: "s", B: "ArrowDown", H: "ArrowUp", T: "t", E: "e",
 };
@@ -10,6 +10,18 @@ export async function typeMoves(tab, initials) {
 
 // A browser doesn't slow a hidden tab that's making a sound.
 export const mute = tab => tab.click(`[aria-label="Mute"]`);
+
+export async function askToGiveUp(tab) {
+  await tab.click(`[aria-label="Give up"]`);
+  await tab.waitFor(`document.querySelector("dialog[open]")`);
+}
+
+export async function giveUp(tab) {
+  await askToGiveUp(tab);
+  await tab.evaluate(`[...document.querySelectorAll("dialog button")]
+    .find(button => button.textContent == "Show me").click()`);
+  await tab.waitFor(`document.querySelector(".comparison")`);
+}
 
 export const shown = tab => tab.evaluate(`({
   notebook: [...document.querySelectorAll(".entry p")].map(line => line.textContent),
