@@ -1,4 +1,4 @@
-import ./helpers { spell }
+import ./test_helpers/lessons { spell }
 
 // Writes "!" for each move that she barks at, and "." for the others.
 fn barks(routine: Str, standard: Int, moves: Str) -> Text {

@@ -1,5 +1,5 @@
 import ./cues { Cue }
-import ./helpers { initials_of, spell }
+import ./test_helpers/lessons { initials_of, spell }
 
 fn played(trick: Trick, cues: [Cue]) -> Lesson {
   var lesson = Diary().lesson_for(trick)

@@ -1,4 +1,4 @@
-import ./helpers { spell }
+import ./test_helpers/lessons { spell }
 
 // Writes "x" for each move that counted, and "." for each flourish.
 fn marks(routine: Str, moves: Str) -> Text {

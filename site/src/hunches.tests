@@ -1,4 +1,4 @@
-import ./helpers { lesson_after, spell }
+import ./test_helpers/lessons { lesson_after, spell }
 
 // What the slate says, and then each mark as its try, its move and its words.
 fn read_out(slate: Str, lesson: Lesson) -> List<Text> {

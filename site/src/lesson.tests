@@ -1,5 +1,5 @@
 import random
-import ./helpers { lesson_after, spell }
+import ./test_helpers/lessons { lesson_after, spell }
 import ./trick { Level, Trick }
 
 test "each try keeps the standard that it began with" {

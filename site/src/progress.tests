@@ -1,4 +1,4 @@
-import ./helpers { spell }
+import ./test_helpers/lessons { spell }
 
 fn score(routine: Str, moves: Str) -> Int { progress(spell(routine), spell(moves)) }
 

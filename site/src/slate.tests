@@ -1,4 +1,4 @@
-import ./helpers { initials_of, spell }
+import ./test_helpers/lessons { initials_of, spell }
 
 // A slate of up to four moves, from its initials, with a bar for the cursor.
 fn slate_of(text: Str) -> Slate {

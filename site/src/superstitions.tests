@@ -1,4 +1,4 @@
-import ./helpers { initials_of, lesson_after }
+import ./test_helpers/lessons { initials_of, lesson_after }
 
 // The routine is a spin, a bow, a header and a spin.
 fn beliefs(tries: List<Text>) -> List<Text> {

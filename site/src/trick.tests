@@ -1,6 +1,6 @@
 import codec
 import sha256
-import ./helpers { initials_of }
+import ./test_helpers/lessons { initials_of }
 
 // Shared links and saved lessons hold only a code, so these answers can never change. If one of the
 // next three tests fails, put the deal back as it was. A new way to deal needs new codes.

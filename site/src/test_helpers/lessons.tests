@@ -1,5 +1,6 @@
-import ./lesson { Lesson }
-import ./moves { Move }
+// Builds moves and lessons from their initials.
+import ../lesson { Lesson }
+import ../moves { Move }
 
 // Reads moves from their initials, so that "LSB" is a left step, a spin and a bow.
 pub fn spell(initials: Str) -> List<Move> {

@@ -1,8 +1,8 @@
 // Steps that read the browser's storage, or write to it as another tab would.
 import test_tabs { BrowserTab, open_tab }
-import ./diary { Diary }
-import ./shelf { Shelf, is_diary_key }
-import ./trick { Trick }
+import ../diary { Diary }
+import ../shelf { Shelf, is_diary_key }
+import ../trick { Trick }
 
 pub fn stored_in(tab: BrowserTab) -> Map<Text, Text> {
   Map.of(tab.stored_keys(:local), key => (key, tab.stored(:local, key) else ""))

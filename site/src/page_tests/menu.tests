@@ -1,5 +1,5 @@
 import test_tabs { BrowserTab, css, role, wait }
-import ./playing {
+import ../test_helpers/playing {
   current_tiles, current_title, give_up, new_trick, open_game, open_trick, play, type_moves,
 }
 

@@ -1,9 +1,11 @@
 // Watching from another tab never changes what happens in a lesson.
 import test_tabs { BrowserTab, becomes_true, css, wait }
-import ./helpers { lesson_after }
-import ./playing { current_tiles, new_trick, notebook, open_game, play, type_moves, write }
-import ./storing { diary_in, hear_each_other, open_apart, stored_in }
-import ./trick { Trick }
+import ../test_helpers/lessons { lesson_after }
+import ../test_helpers/playing {
+  current_tiles, fish, new_trick, notebook, open_game, open_trick, play, type_moves, write,
+}
+import ../test_helpers/storing { diary_in, hear_each_other, open_apart, stored_in }
+import ../trick { Trick }
 
 with test_tabs
 
@@ -26,7 +28,7 @@ fn expect_all_played(tabs: [BrowserTab], typed: Typed) {
   expected = lesson_after("SLBH", typed.tries)
   expect diary_in(tabs[0]).lesson_for(matinee) == expected
   for tab in tabs {
-    expect playing.fish(tab) == "{expected.fish()} fish" and tab.count(css(".ahead")) == 0
+    expect fish(tab) == "{expected.fish()} fish" and tab.count(css(".ahead")) == 0
     expect tab.is_visible("Trained in 2 tries!") or notebook(tab).size == expected.finished.size
   }
 }
@@ -36,7 +38,7 @@ type Arrival = opened | reloaded | back
 test "however a tab comes to the lesson as a try is ending, all that was typed is played" {
   set_time_limit(120s)
   (typed, arrival) = (each(Typed.all), each(Arrival.all))
-  (player, watcher) = (open_game(), playing.open_trick("gala-1"))
+  (player, watcher) = (open_game(), open_trick("gala-1"))
   if arrival != :opened { watcher.visit("/?trick=matinee-12") }
   if arrival == :back { new_trick(watcher, "Gala") }
   type_moves(player, typed.keys)

@@ -1,7 +1,7 @@
 // These read the canvas's own pixels.
 import test_tabs { BrowserTab, TestColor, css, wait }
-import ./layout { mix }
-import ./playing { give_up, open_game, play, type_moves }
+import ../layout { mix }
+import ../test_helpers/playing { give_up, open_game, play, type_moves }
 
 with test_tabs
 

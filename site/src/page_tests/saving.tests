@@ -1,6 +1,9 @@
 import test_tabs { css, wait }
-import ./playing { current_tiles, current_title, open_game, open_trick, play, type_moves }
-import ./storing { spoil_saves }
+import ../test_helpers/playing {
+  current_tiles, current_title, fish, flag, give_up, notebook, open_game, open_trick, play,
+  type_moves,
+}
+import ../test_helpers/storing { spoil_saves }
 
 with test_tabs
 
@@ -13,7 +16,7 @@ test "an address names the same routine in the browser, up to the largest number
     ("gala-4294967295", "Step left, Bow, Spin, Step right, Spin, Header"),
   ] {
     tab = open_trick(code)
-    playing.give_up(tab)
+    give_up(tab)
     expect tab.address() == "/?trick={code}" and tab.texts(css(".comparison p")) == [routine]
     tab.close()
   }
@@ -44,7 +47,7 @@ test "coming back resumes an unfinished lesson, and deals a new trick after a fi
   play(tab, "ST")
   tab.visit("/")
   expect tab.address() == "/?trick=matinee-12" and current_title(tab) == "Try 2"
-  playing.give_up(tab)
+  give_up(tab)
   tab.reload()
   expect tab.is_visible("Untamed after 1 try")
   tab.visit("/")
@@ -82,9 +85,9 @@ test "one trick's damaged save costs no other trick its lesson" {
   gala.store(:local, key, text[..text.size - 5])
   for tab in [matinee, gala] { tab.reload() }
   expect current_title(gala) == "Try 1" and current_tiles(gala) == []
-  expect playing.fish(gala) == "0 fish" and playing.flag(gala) == "1 of 6"
-  expect playing.notebook(matinee) == ["Try 1 · wanted 1 · 2 barks"]
-  expect playing.fish(matinee) == "2 fish" and playing.flag(matinee) == "2 of 4"
+  expect fish(gala) == "0 fish" and flag(gala) == "1 of 6"
+  expect notebook(matinee) == ["Try 1 · wanted 1 · 2 barks"]
+  expect fish(matinee) == "2 fish" and flag(matinee) == "2 of 4"
 }
 
 test "the game goes on when nothing can be saved" {
@@ -92,5 +95,5 @@ test "the game goes on when nothing can be saved" {
   tab.set_storage_full(true)
   play(tab, "SLTSL")
   expect current_title(tab) == "Try 2" and current_tiles(tab) == ["Spin", "Step left, bark"]
-  expect playing.notebook(tab) == ["Try 1 · wanted 1 · 2 barks"] and playing.fish(tab) == "3 fish"
+  expect notebook(tab) == ["Try 1 · wanted 1 · 2 barks"] and fish(tab) == "3 fish"
 }

@@ -1,17 +1,18 @@
 // What's on the screen of a phone, and when the page scrolls. test/sideways.mjs tries more sizes.
-import test_tabs { BrowserTab, becomes_true, css, wait }
-import ./diary { Diary }
-import ./helpers { lesson_after }
-import ./playing {
-  current_tiles, current_title, fish, flag, give_up, is_on_screen, open_game, play, write,
+import test_tabs { BrowserTab, becomes_true, css, open_blank_tab, wait }
+import ../diary { Diary }
+import ../test_helpers/lessons { lesson_after }
+import ../test_helpers/playing {
+  current_tiles, current_title, fish, flag, give_up, is_on_screen, new_trick, open_game, play,
+  write,
 }
-import ./storing { save_elsewhere }
-import ./trick { Trick }
+import ../test_helpers/storing { save_elsewhere }
+import ../trick { Trick }
 
 with test_tabs
 
 fn open_phone(code: Str, width: Int, height: Int) -> BrowserTab {
-  tab = test_tabs.open_blank_tab()
+  tab = open_blank_tab()
   tab.add_touch_screen()
   tab.resize(width, height)
   tab.visit("/?trick={code}")
@@ -154,7 +155,7 @@ test "nothing that's done in another tab scrolls the page" {
   wait(1s)
   for either in [tab, other] { expect either.is_focused(css("h2", text: "Her trick")) }
   other.click("Watch again")
-  playing.new_trick(other, "Gala")
+  new_trick(other, "Gala")
   wait(1s)
   expect scrolled(tab) == 150.0
 }

@@ -1,10 +1,10 @@
 // Nothing that's done in one trick undoes anything in another, even at the same instant.
 import random
 import test_tabs { BrowserTab, css }
-import ./playing {
+import ../test_helpers/playing {
   current_tiles, fish, flag, give_up, is_slate_open, new_trick, notebook, play, slate, write,
 }
-import ./storing { hear_each_other, open_apart, stored_in }
+import ../test_helpers/storing { hear_each_other, open_apart, stored_in }
 
 with test_tabs
 

@@ -1,10 +1,11 @@
 // The browser's Back and Forward go between lessons.
 import random
 import test_tabs { BrowserTab, css, wait }
-import ./playing {
-  current_tiles, current_title, fish, flag, new_trick, give_up, open_trick, play, type_moves,
+import ../test_helpers/playing {
+  current_tiles, current_title, fish, flag, give_up, new_trick, notebook, open_trick, play,
+  type_moves,
 }
-import ./storing { spoil_saves }
+import ../test_helpers/storing { spoil_saves }
 
 with test_tabs
 
@@ -60,7 +61,7 @@ test "a try that was ending when it was left still ends on Back" {
   expect current_title(tab) == "Try 1" and current_tiles(tab) == []
   tab.back()
   wait(1s)
-  expect playing.notebook(tab) == ["Try 1 · wanted 1 · the whole trick!"]
+  expect notebook(tab) == ["Try 1 · wanted 1 · the whole trick!"]
 }
 
 test "Back finds what another tab has done with the lesson meanwhile" {

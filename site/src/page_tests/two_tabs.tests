@@ -1,15 +1,16 @@
 // Tabs with the same trick share one lesson.
 import random
 import test_tabs { BrowserTab, wait }
-import ./diary { Diary }
-import ./helpers { initials_of, lesson_after }
-import ./lesson { Lesson }
-import ./moves { Move }
-import ./playing {
-  current_tiles, current_title, fish, flag, notebook, open_game, open_trick, play, type_moves,
+import ../diary { Diary }
+import ../lesson { Lesson }
+import ../moves { Move }
+import ../test_helpers/lessons { initials_of, lesson_after }
+import ../test_helpers/playing {
+  current_tiles, current_title, fish, flag, give_up, new_trick, notebook, open_game, open_trick,
+  play, type_moves,
 }
-import ./storing { diary_in, save_elsewhere, spoil_saves, stored_in }
-import ./trick { Trick }
+import ../test_helpers/storing { diary_in, save_elsewhere, spoil_saves, stored_in }
+import ../trick { Trick }
 
 with test_tabs
 
@@ -29,7 +30,7 @@ test "a key in a forgotten tab doesn't erase a win" {
 test "giving up in a forgotten tab keeps the tries that another has made" {
   (first, forgotten) = (open_game(), open_game())
   play(first, "SLTS")
-  playing.give_up(forgotten)
+  give_up(forgotten)
   wait(1s)
   for tab in [first, forgotten] {
     tab.reload()
@@ -235,7 +236,7 @@ test "a tab that couldn't save says so until it has, and then all of its tricks 
   play(tab, "S")
   tab.set_storage_full(true)
   play(tab, "LT")
-  playing.new_trick(tab, "Gala")
+  new_trick(tab, "Gala")
   wait(1m)
   expect tab.is_visible(save_notice)
   tab.set_storage_full(false)
@@ -274,7 +275,7 @@ test "whichever tab each step is taken in, both show the one lesson that the rul
     if rng.below(8) == 0 { tab.reload() }
     if step == 10 {
       lesson.give_up()
-      playing.give_up(tab)
+      give_up(tab)
       wait(1s)
     } else if rng.below(5) == 0 {
       lesson.finish_attempt()

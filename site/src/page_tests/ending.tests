@@ -1,6 +1,7 @@
-import test_tabs { BrowserTab, css, wait }
-import ./playing {
-  current_tiles, give_up, open_game, open_trick, play, type_moves, win_superstitiously,
+import test_tabs { BoundingBox, BrowserTab, becomes_true, css, wait }
+import ../test_helpers/playing {
+  current_tiles, current_title, fish, give_up, open_game, open_trick, play, type_moves,
+  win_superstitiously, write,
 }
 
 with test_tabs
@@ -63,11 +64,11 @@ test "giving up as the winning try ends still wins" {
   play(tab, "SLBHT")
   type_moves(tab, "SLBH")
   tab.click("Give up")
-  expect test_tabs.becomes_true(3s, () => playing.fish(tab) == "7 fish")
-  expect playing.current_title(tab) == "Try 2"
+  expect becomes_true(3s, () => fish(tab) == "7 fish")
+  expect current_title(tab) == "Try 2"
   tab.click("Show me")
   for _ in 0..2 {
-    expect tab.is_visible("Trained in 2 tries!") and playing.fish(tab) == "7 fish"
+    expect tab.is_visible("Trained in 2 tries!") and fish(tab) == "7 fish"
     tab.reload()
   }
 }
@@ -75,7 +76,7 @@ test "giving up as the winning try ends still wins" {
 test "twelve silent tries leave no fish and no superstition, and the chart numbers every other one" {
   set_time_limit(120s)
   tab = ending_after("matinee-12", List.filled(12, "R"))
-  expect tab.is_visible("Untamed after 12 tries") and playing.fish(tab) == "0 fish"
+  expect tab.is_visible("Untamed after 12 tries") and fish(tab) == "0 fish"
   expect tab.has_text(css(".summary"), "No superstitions") and tab.count(css(".belief")) == 0
   expect tab.texts(css(".curve rect + text")) == ["2", "4", "6", "8", "10", "12"]
   expect tab.texts(css(".yours + p")) == ["0 of her 4 moves, and 1 flourish"]
@@ -148,7 +149,7 @@ test "where either of two moves would have done, the later is the superstition" 
 
 test "a needed move goes by its kind, so a flourish before either of her headers is one belief" {
   tab = ending_after("gala-1", ["LHSR", "HSRLBLH"])
-  expect playing.fish(tab) == "8 fish" and tab.texts(css(".belief h3")) == ["The Hopeful Shuffle"]
+  expect fish(tab) == "8 fish" and tab.texts(css(".belief h3")) == ["The Hopeful Shuffle"]
   expect tab.texts(css(".belief p"))
     == ["An extra left step before the header, in tries 1, 2. Believed to the end."]
 }
@@ -196,12 +197,12 @@ test "a move that she barked at is a flourish if the full progress can't be reac
 test "the slate is shown with its flourishes, and is no try and no superstition" {
   (tab, written) = (open_game(), each("RSHLB", ""))
   play(tab, "RST")
-  playing.write(tab, written)
+  write(tab, written)
   give_up(tab)
   type_moves(tab, "H")
   tab.press("backspace")
   for _ in 0..2 {
-    expect tab.is_visible("Untamed after 1 try") and playing.fish(tab) == "1 fish"
+    expect tab.is_visible("Untamed after 1 try") and fish(tab) == "1 fish"
     expect tab.has_text(css(".summary"), "No superstitions") and tab.count(css(".desk")) == 0
     if written.is_empty() {
       expect tab.texts(css(".comparison h2")) == ["Her trick", "Your version"]
@@ -218,26 +219,26 @@ test "the slate is shown with its flourishes, and is no try and no superstition"
 
 test "a slate is shown though no try was made, with the moves past her whole trick" {
   tab = open_game()
-  playing.write(tab, "SLBHH")
+  write(tab, "SLBHH")
   give_up(tab)
   expect tab.texts(css(".comparison h2")) == ["Her trick", "Your slate"]
   expect tab.texts(css(".last-slate .tile"))
     == ["Spin", "Step left", "Bow", "Header", "Header, flourish"]
-  expect tab.is_visible("4 of her 4 moves, and 1 flourish") and playing.fish(tab) == "0 fish"
+  expect tab.is_visible("4 of her 4 moves, and 1 flourish") and fish(tab) == "0 fish"
 }
 
 test "the fish under Your version keep clear of the words above" {
   set_time_limit(120s)
   tab = open_trick("gala-1")
   play(tab, "HST")
-  playing.write(tab, each("", "LRSBHLRSBH"))
+  write(tab, each("", "LRSBHLRSBH"))
   give_up(tab)
   for (width, height) in [(1280, 720), (390, 760), (844, 390)] {
     tab.resize(width, height)
     for words in tab.bounding_boxes(css(".hers + p, h2:has(+ .yours)")) {
       // A tile rises by 5 pixels while it's played.
       expect tab.bounding_boxes(css(".yours .bark-badge")).all(badge => {
-        not badge.overlaps(test_tabs.BoundingBox { ..words, height: words.height + 6.0 })
+        not badge.overlaps(BoundingBox { ..words, height: words.height + 6.0 })
       })
     }
 

@@ -1,5 +1,5 @@
 import test_tabs { css, role, wait }
-import ./playing {
+import ../test_helpers/playing {
   current_tiles, current_title, fish, is_slate_open, notebook, open_game, open_trick, play, slate,
   type_moves, write,
 }

@@ -1,16 +1,16 @@
 // The slate is saved with its lesson, and tabs share it.
 import random
 import test_tabs { BrowserTab, wait }
-import ./diary { Diary }
-import ./helpers { initials_of, lesson_after, spell }
-import ./lesson { Lesson }
-import ./moves { Move }
-import ./playing {
+import ../diary { Diary }
+import ../lesson { Lesson }
+import ../moves { Move }
+import ../test_helpers/lessons { initials_of, lesson_after, spell }
+import ../test_helpers/playing {
   current_tiles, finding, is_slate_open, new_trick, notebook, open_game, open_trick, play, slate,
   type_moves, write,
 }
-import ./storing { diary_in, save_elsewhere, spoil_saves }
-import ./trick { Trick }
+import ../test_helpers/storing { diary_in, save_elsewhere, spoil_saves }
+import ../trick { Trick }
 
 with test_tabs
 

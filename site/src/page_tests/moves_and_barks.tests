@@ -1,11 +1,13 @@
 import random
 import test_tabs { BrowserTab, css, wait }
-import ./helpers { initials_of }
-import ./lesson { Lesson }
-import ./moves { Move }
-import ./playing { current_tiles, current_title, give_up, open_game, open_trick, play, type_moves }
-import ./storing { diary_in }
-import ./trick { Trick }
+import ../lesson { Lesson }
+import ../moves { Move }
+import ../test_helpers/lessons { initials_of }
+import ../test_helpers/playing {
+  current_tiles, current_title, give_up, open_game, open_trick, play, type_moves,
+}
+import ../test_helpers/storing { diary_in }
+import ../trick { Trick }
 
 with test_tabs
 

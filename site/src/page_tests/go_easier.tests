@@ -1,14 +1,14 @@
 // Go easier, which asks her to lower her standard.
 import random
 import test_tabs { BrowserTab, css, wait }
-import ./helpers { spell }
-import ./lesson { Lesson }
-import ./playing {
+import ../lesson { Lesson }
+import ../test_helpers/lessons { spell }
+import ../test_helpers/playing {
   current_tiles, current_title, finding, fish, flag, give_up, is_on_screen, notebook, open_game,
   open_trick, play, slate, type_moves, write,
 }
-import ./storing { diary_in, stored_in }
-import ./trick { Trick }
+import ../test_helpers/storing { diary_in, stored_in }
+import ../trick { Trick }
 
 with test_tabs
 

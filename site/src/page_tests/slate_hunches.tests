@@ -1,6 +1,6 @@
 // What the open slate says, and what it marks in the notebook.
-import test_tabs { BrowserTab, css, wait }
-import ./playing {
+import test_tabs { BrowserTab, css, open_blank_tab, wait }
+import ../test_helpers/playing {
   current_tiles, current_title, finding, fish, is_on_screen, is_slate_open, open_game, open_trick,
   play, rewrite, slate, type_moves, write,
 }
@@ -130,7 +130,7 @@ test "a full slate shows with all its buttons, on a phone and on short screens" 
 
 test "a touch puts the cursor at each of the eleven places" {
   set_time_limit(120s)
-  (tab, moves) = (test_tabs.open_blank_tab(), "LRSBHLRSBH")
+  (tab, moves) = (open_blank_tab(), "LRSBHLRSBH")
   tab.add_touch_screen()
   tab.resize(390, 760)
   tab.visit("/?trick=gala-1")

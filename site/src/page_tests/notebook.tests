@@ -1,5 +1,5 @@
 import test_tabs { css, wait }
-import ./playing { current_tiles, open_game, play }
+import ../test_helpers/playing { current_tiles, open_game, play }
 
 with test_tabs
 

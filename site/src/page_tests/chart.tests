@@ -1,5 +1,5 @@
 import test_tabs { css }
-import ./playing { give_up, open_game, play }
+import ../test_helpers/playing { give_up, open_game, play }
 
 with test_tabs
 

@@ -1,6 +1,6 @@
 // What the page says of the link that it was opened by.
 import test_tabs { wait }
-import ./playing { current_title, open_trick }
+import ../test_helpers/playing { current_title, open_trick, play }
 
 with test_tabs
 
@@ -17,7 +17,7 @@ test "a damaged link opens a new Matinee and says so, until a reload" {
 
 test "a damaged link resumes an unfinished lesson, and says so too" {
   tab = open_trick("gala-1")
-  playing.play(tab, "HT")
+  play(tab, "HT")
   tab.visit("/?trick=gala-3.")
   expect tab.is_visible(notice)
   expect tab.address() == "/?trick=gala-1" and current_title(tab) == "Try 2"

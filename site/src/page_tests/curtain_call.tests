@@ -1,7 +1,10 @@
 import test_tabs { BrowserTab, css, wait }
-import ./playing { give_up, open_game, open_trick, play }
+import ../test_helpers/playing { give_up, open_game, open_trick, play }
 
 with test_tabs
+
+// Each caption of the curtain call stays for this long.
+const beat = 1100ms
 
 // The next captions on the canvas, each with the tile that's lit beside it.
 fn watch(tab: BrowserTab, beats: Int) -> List<Text> {
