@@ -1,5 +1,5 @@
 import ./cues { Cue }
-import ./test_helpers/lessons { initials_of, spell }
+import ./test_helpers/lessons { initials_of, matinee, spell }
 
 fn played(trick: Trick, cues: [Cue]) -> Lesson {
   var lesson = Diary().lesson_for(trick)
@@ -135,14 +135,11 @@ test "a lesson is saved over one that it goes on from, and never over a later on
 }
 
 test "of two lessons that went different ways, the one that was saved first stays" {
-  trick = Trick { level: :matinee, number: 12 }
-  (first, second) = (played(trick, [:move(:bow)]), played(trick, [:move(:spin), :finish]))
+  (first, second) = (played(matinee, [:move(:bow)]), played(matinee, [:move(:spin), :finish]))
   var diary = Diary()
-  for lesson in [first, second] { diary.record(trick, lesson) }
-  expect diary.lesson_for(trick) == first
+  for lesson in [first, second] { diary.record(matinee, lesson) }
+  expect diary.lesson_for(matinee) == first
 }
-
-const matinee = Trick { level: :matinee, number: 12 }
 
 test "a slate comes back with its lesson, and no move or giving up changes it" (cues: List<Cue>) {
   var diary = Diary(), lesson = played(matinee, cues)

@@ -1,8 +1,9 @@
 import test_tabs { BoundingBox, BrowserTab, becomes_true, css, wait }
 import ../test_helpers/playing {
-  current_tiles, current_title, fish, give_up, open_game, open_trick, play, type_moves,
+  current_tiles, current_title, fish, give_up, notebook, open_game, open_trick, play, type_moves,
   win_superstitiously, write,
 }
+import ../test_helpers/storing { old_entry, store_old_diary }
 
 with test_tabs
 
@@ -37,7 +38,7 @@ test "the review gives each try's exact progress, even where she was silent" {
   tab = open_game()
   win_superstitiously(tab)
   tab.click("Every try")
-  expect tab.texts(css(".entry p")) == [
+  expect notebook(tab) == [
     "Try 1 · wanted 1 · got 1",
     "Try 2 · wanted 1 · got 2",
     "Try 3 · wanted 2 · got 1",
@@ -136,7 +137,7 @@ fn expect_lucky_sidestep(tab: BrowserTab) {
   expect tab.texts(css(".belief h3")) == ["The Lucky Sidestep"]
   expect tab.texts(css(".belief p"))
     == ["An extra right step before the spin, in tries 1, 2. Believed to the end."]
-  expect tab.texts(css(".fish")) == ["3 fish"]
+  expect fish(tab) == "3 fish"
   expect review(tab) == [
     ["Bow, bark", "Step right, flourish", "Spin, bark"],
     ["Bow", "Step right, flourish", "Spin, bark"],
@@ -156,9 +157,7 @@ test "a needed move goes by its kind, so a flourish before either of her headers
 
 test "a lesson that was saved earlier is marked by the same rule" {
   tab = open_trick("gala-3")
-  tries = `[["bow","right","spin"],["bow","right","spin"]]`
-  entry = `{"trick_code":"gala-3","finished":` + tries + `,"current":[],"is_given_up":true}`
-  tab.store(:local, "lessons", `{"entries":[` + entry + "]}")
+  store_old_diary(tab, [old_entry("gala-3", finished: ["BRS", "BRS"], is_given_up: true)])
   tab.reload()
   expect_lucky_sidestep(tab)
 }
@@ -170,21 +169,21 @@ test "two tries that begin alike can have different flourishes, and so no supers
     ["Bow, bark", "Step right, flourish", "Spin, bark"],
     ["Bow, flourish", "Step right", "Spin, bark", "Bow, bark", "Spin, bark"],
   ]
-  expect tab.texts(css(".entry p")) == ["Try 1 · wanted 1 · got 2", "Try 2 · wanted 2 · got 4"]
+  expect notebook(tab) == ["Try 1 · wanted 1 · got 2", "Try 2 · wanted 2 · got 4"]
 }
 
 test "an early move counts even where it stands for a late one of hers" {
   tab = ending_after("matinee-7", ["SLH"])
   expect tab.texts(css(".hers .tile")) == ["Step left", "Header", "Spin", "Header"]
   expect review(tab) == [["Spin, bark", "Step left, flourish", "Header, bark"]]
-  expect tab.texts(css(".entry p")) == ["Try 1 · wanted 1 · got 2"]
+  expect notebook(tab) == ["Try 1 · wanted 1 · got 2"]
 }
 
 test "a move that she barked at is a flourish if an earlier one does as well" {
   tab = ending_after("gala-2", ["SHBS"])
   expect tab.texts(css(".hers .tile")) == ["Header", "Bow", "Spin", "Bow", "Spin", "Header"]
   expect review(tab) == [["Spin, bark", "Header, bark, flourish", "Bow", "Spin, bark"]]
-  expect tab.texts(css(".entry p")) == ["Try 1 · wanted 1 · got 3"]
+  expect notebook(tab) == ["Try 1 · wanted 1 · got 3"]
 }
 
 test "a move that she barked at is a flourish if the full progress can't be reached with it" {

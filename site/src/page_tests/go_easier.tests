@@ -4,8 +4,8 @@ import test_tabs { BrowserTab, css, wait }
 import ../lesson { Lesson }
 import ../test_helpers/lessons { spell }
 import ../test_helpers/playing {
-  current_tiles, current_title, finding, fish, flag, give_up, is_on_screen, notebook, open_game,
-  open_trick, play, slate, type_moves, write,
+  current_tiles, current_title, finding, fish, flag, give_up, hold_down, is_on_screen, narration,
+  notebook, open_game, open_trick, pause_at_random, play, slate, type_moves, write,
 }
 import ../test_helpers/storing { diary_in, stored_in }
 import ../trick { Trick }
@@ -13,8 +13,6 @@ import ../trick { Trick }
 with test_tabs
 
 const asked_for_one = "You asked nicely, so she lowers her standard. Any one of her moves will do."
-
-fn line(tab: BrowserTab) -> Text { tab.texts(css(".narration")).join("") }
 
 fn looks_available(tab: BrowserTab) -> Bool {
   tab.attribute("Go easier", "aria-disabled") == "false"
@@ -25,15 +23,15 @@ test "asking lowers her standard, and costs no fish and no try" {
   play(tab, "RSBT")
   expect flag(tab) == "2 of 4" and looks_available(tab)
   tab.click("Go easier")
-  expect flag(tab) == "1 of 4" and line(tab) == asked_for_one and not looks_available(tab)
+  expect flag(tab) == "1 of 4" and narration(tab) == asked_for_one and not looks_available(tab)
   expect notebook(tab) == ["Try 1 · wanted 1 · 2 barks"] and fish(tab) == "2 fish"
   play(tab, "T")
-  expect line(tab) == asked_for_one and current_title(tab) == "Try 2"
+  expect narration(tab) == asked_for_one and current_title(tab) == "Try 2"
   play(tab, "H")
-  expect line(tab) == "Arf! That move got you closer."
+  expect narration(tab) == "Arf! That move got you closer."
   play(tab, "T")
   expect notebook(tab)[0] == "Try 2 · wanted 1 · 1 bark" and flag(tab) == "1 of 4"
-  expect line(tab).starts_with("She liked that.")
+  expect narration(tab).starts_with("She liked that.")
   play(tab, "HT")
   expect flag(tab) == "2 of 4"
 }
@@ -75,12 +73,6 @@ test "with two tries typed ahead, it's the one in hand that has to have the whol
     }
 }
 
-fn hold_down(tab: BrowserTab, key: Str) {
-  tab.key_down(key)
-  for _ in 0..3 { tab.key_repeat(key) }
-  tab.key_up(key)
-}
-
 test "a held key asks once, and the lesson comes back from reloads with its standards" {
   set_time_limit(120s)
   tab = open_trick("gala-1")
@@ -91,7 +83,7 @@ test "a held key asks once, and the lesson comes back from reloads with its stan
   tab.press("e")
   expect flag(tab) == "2 of 6"
   tab.reload()
-  expect flag(tab) == "2 of 6" and line(tab).starts_with("You asked nicely")
+  expect flag(tab) == "2 of 6" and narration(tab).starts_with("You asked nicely")
   play(tab, "HSRT")
   expect tab.texts(css(".entry:first-child .tile")) == ["Header", "Spin, bark", "Step right, bark"]
   expect notebook(tab)[0] == "Try 4 · wanted 2 · 2 barks" and flag(tab) == "3 of 6"
@@ -123,7 +115,7 @@ test "her count of silences starts again" {
   play(tab, "RTRT")
   expect flag(tab) == "2 of 4"
   play(tab, "RT")
-  expect flag(tab) == "1 of 4" and line(tab).starts_with("She takes pity")
+  expect flag(tab) == "1 of 4" and narration(tab).starts_with("She takes pity")
 }
 
 test "her count of hits starts again" {
@@ -131,7 +123,7 @@ test "her count of hits starts again" {
   tab = open_game()
   play(tab, "SLBTSLBTSLBT")
   tab.click("Go easier")
-  expect line(tab)
+  expect narration(tab)
     == "You asked nicely, so she lowers her standard. She wants 2 of her moves in order."
   play(tab, "SLT")
   expect flag(tab) == "2 of 4"
@@ -217,9 +209,6 @@ test "the buttons stay put when she's asked" {
   }
 }
 
-// These land before, at and after the height of a move, and in a Ta-da or the walk back.
-const pauses: List<Duration> = [0ms, 0ms, 300ms, 650ms, 1400ms]
-
 test "however requests are timed, the page plays and saves the lesson that the rules give" {
   set_time_limit(120s)
   trick = Trick { level: :gala, number: 1 }
@@ -234,7 +223,7 @@ test "however requests are timed, the page plays and saves the lesson that the r
     }
 
     type_moves(tab, key)
-    wait(pauses[rng.below(pauses.size)])
+    pause_at_random(edit rng)
   }
 
   wait(15s)

@@ -1,6 +1,7 @@
 import test_tabs { BrowserTab, css, role, wait }
 import ../test_helpers/playing {
-  current_tiles, current_title, give_up, new_trick, open_game, open_trick, play, type_moves,
+  current_tiles, current_title, fish, flag, give_up, new_trick, open_game, open_trick, play,
+  type_moves,
 }
 
 with test_tabs
@@ -14,8 +15,8 @@ test "a new trick starts afresh, even in the middle of a move" {
   expect current_title(tab) == "Try 1"
     and current_tiles(tab) == []
     and tab.count(css(".slot")) == 10
-  expect tab.texts(css(".fish")) == ["0 fish"]
-  expect (tab.attribute(css("canvas"), "aria-label") else "").ends_with("wants 1 of 6 moves.")
+  expect fish(tab) == "0 fish"
+  expect flag(tab) == "1 of 6"
   expect tab.address().starts_with("/?trick=gala-")
   play(tab, "RT")
   expect current_title(tab) == "Try 2"

@@ -4,7 +4,8 @@ import ../lesson { Lesson }
 import ../moves { Move }
 import ../test_helpers/lessons { initials_of }
 import ../test_helpers/playing {
-  current_tiles, current_title, give_up, open_game, open_trick, play, type_moves,
+  current_tiles, current_title, fish, give_up, hold_down, narration, open_game, open_trick,
+  pause_at_random, play, type_moves,
 }
 import ../test_helpers/storing { diary_in }
 import ../trick { Trick }
@@ -68,10 +69,10 @@ test "the narration follows her barks and her standard" {
     ("SLBH", "That had her whole trick in it! Do it again, to show it was no fluke."),
   ] {
     play(tab, moves)
-    expect tab.texts(css(".narration")) == [words]
+    expect narration(tab) == words
   }
 
-  expect tab.texts(css(".fish")) == ["6 fish"]
+  expect fish(tab) == "6 fish"
 }
 
 test "a try that's full isn't invited to add more" {
@@ -80,7 +81,7 @@ test "a try that's full isn't invited to add more" {
   type_moves(tab, "R")
   wait(400ms)
   expect tab.attribute("Spin", "aria-disabled") == "true"
-  expect tab.texts(css(".narration")) == ["That's all the moves that a try can hold."]
+  expect narration(tab) == "That's all the moves that a try can hold."
 }
 
 test "the longest try and its ending fit a small phone" {
@@ -114,15 +115,10 @@ test "random clicks and reloads break nothing" {
 
 test "a key that's held down makes one move" {
   tab = open_game()
-  tab.key_down("right")
-  for _ in 0..3 { tab.key_repeat("right") }
-  tab.key_up("right")
+  hold_down(tab, "right")
   wait(3s)
   expect current_tiles(tab) == ["Step right"]
 }
-
-// These land before, at and after the height of a move, and in a Ta-da or the walk back.
-const pauses: List<Duration> = [0ms, 0ms, 150ms, 300ms, 650ms, 1400ms]
 
 // Presses keys at random times, and returns the lesson that the rules give for them. `skill` in
 // every eight are the next move of her routine, so that the better players master it.
@@ -135,14 +131,14 @@ fn play_at_random(tab: BrowserTab, trick: Trick, skill: Int) -> Lesson {
       move = if rng.below(8) < skill { hers } else { Move.all[rng.below(Move.all.size)] }
       _ = lesson.perform(move)
       type_moves(tab, initials_of([move]))
-      wait(pauses[rng.below(pauses.size)])
+      pause_at_random(edit rng)
     }
 
     // A try that ends by itself gets a Ta-da too, since keys before that would be dropped with it.
     if is_ta_da or lesson.must_finish() {
       lesson.finish_attempt()
       type_moves(tab, "T")
-      wait(pauses[rng.below(pauses.size)])
+      pause_at_random(edit rng)
     }
   }
 
@@ -156,6 +152,6 @@ test "however the keys are timed, the page plays and saves the lesson that the r
   tab = open_trick(trick.code())
   expected = play_at_random(tab, trick, skill)
   expect diary_in(tab).lesson_for(trick) == expected
-  expect tab.texts(css(".fish")) == ["{expected.fish()} fish"]
+  expect fish(tab) == "{expected.fish()} fish"
   expect tab.is_visible("Her trick") == (expected.status == :mastered)
 }

@@ -1,5 +1,5 @@
 import test_tabs { css, wait }
-import ../test_helpers/playing { current_tiles, open_game, play }
+import ../test_helpers/playing { current_tiles, notebook, open_game, play }
 
 with test_tabs
 
@@ -13,7 +13,7 @@ test "the notebook explains the game until it has a try to show" {
 test "the notebook lists each try with its standard and its barks, newest first" {
   tab = open_game()
   play(tab, "RSBTSTLRHTSLBH")
-  expect tab.texts(css(".entry p")) == [
+  expect notebook(tab) == [
     "Try 4 · wanted 2 · the whole trick!",
     "Try 3 · wanted 2 · 1 bark",
     "Try 2 · wanted 2 · silence",

@@ -26,9 +26,9 @@ test "a reload keeps the notebook, the standard and the try in hand" {
   tab = open_game()
   play(tab, "SLTRSB")
   tab.reload()
-  expect tab.texts(css(".entry p")) == ["Try 1 · wanted 1 · 2 barks"]
+  expect notebook(tab) == ["Try 1 · wanted 1 · 2 barks"]
   expect current_tiles(tab) == ["Step right", "Spin", "Bow, bark"]
-  expect (tab.attribute(css("canvas"), "aria-label") else "").ends_with("wants 2 of 4 moves.")
+  expect flag(tab) == "2 of 4"
 }
 
 test "a try that was ending at the reload still ends" {
@@ -39,7 +39,7 @@ test "a try that was ending at the reload still ends" {
   tab.reload()
   expect current_tiles(tab).size == 4
   wait(2s)
-  expect tab.texts(css(".entry p")) == ["Try 1 · wanted 1 · the whole trick!"]
+  expect notebook(tab) == ["Try 1 · wanted 1 · the whole trick!"]
 }
 
 test "coming back resumes an unfinished lesson, and deals a new trick after a finished one" {
@@ -77,17 +77,18 @@ test "saved text that can't be read doesn't stop the game" {
 
 test "one trick's damaged save costs no other trick its lesson" {
   set_time_limit(120s)
-  (matinee, gala) = (open_game(), open_trick("gala-1"))
-  play(matinee, "RSBT")
-  play(gala, "HST")
-  [key] = gala.stored_keys(:local).filter(it => it.ends_with("/gala-1")) else panic("not one save")
-  text = gala.stored(:local, key) else ""
-  gala.store(:local, key, text[..text.size - 5])
-  for tab in [matinee, gala] { tab.reload() }
-  expect current_title(gala) == "Try 1" and current_tiles(gala) == []
-  expect fish(gala) == "0 fish" and flag(gala) == "1 of 6"
-  expect notebook(matinee) == ["Try 1 · wanted 1 · 2 barks"]
-  expect fish(matinee) == "2 fish" and flag(matinee) == "2 of 4"
+  (other, damaged) = (open_game(), open_trick("gala-1"))
+  play(other, "RSBT")
+  play(damaged, "HST")
+  [key] =
+    damaged.stored_keys(:local).filter(it => it.ends_with("/gala-1")) else panic("not one save")
+  text = damaged.stored(:local, key) else ""
+  damaged.store(:local, key, text[..text.size - 5])
+  for tab in [other, damaged] { tab.reload() }
+  expect current_title(damaged) == "Try 1" and current_tiles(damaged) == []
+  expect fish(damaged) == "0 fish" and flag(damaged) == "1 of 6"
+  expect notebook(other) == ["Try 1 · wanted 1 · 2 barks"]
+  expect fish(other) == "2 fish" and flag(other) == "2 of 4"
 }
 
 test "the game goes on when nothing can be saved" {

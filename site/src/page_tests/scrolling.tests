@@ -1,28 +1,18 @@
 // What's on the screen of a phone, and when the page scrolls. test/sideways.mjs tries more sizes.
-import test_tabs { BrowserTab, becomes_true, css, open_blank_tab, wait }
+import test_tabs { BrowserTab, becomes_true, css, wait }
 import ../diary { Diary }
-import ../test_helpers/lessons { lesson_after }
+import ../test_helpers/lessons { lesson_after, matinee }
 import ../test_helpers/playing {
-  current_tiles, current_title, fish, flag, give_up, is_on_screen, new_trick, open_game, play,
-  write,
+  current_tiles, current_title, fish, flag, give_up, is_on_screen, new_trick, open_game, open_trick,
+  play, write,
 }
 import ../test_helpers/storing { save_elsewhere }
-import ../trick { Trick }
 
 with test_tabs
 
-fn open_phone(code: Str, width: Int, height: Int) -> BrowserTab {
-  tab = open_blank_tab()
-  tab.add_touch_screen()
-  tab.resize(width, height)
-  tab.visit("/?trick={code}")
-  tab.set_frame_rate(2)
-  tab
-}
-
 test "a small phone on its side shows the picture, the try and the buttons, and a full slate" {
   (width, height) = each((640, 360), (568, 320))
-  tab = open_phone("gala-1", width, height)
+  tab = open_trick("gala-1", phone: (width, height))
   expect tab.count(css(".current .slot")) == 10 and tab.count(css(".pad button")) == 8
   expect is_on_screen(tab, "canvas, .current li, .pad button", width, height)
   write(tab, "LRSBHLRSBH")
@@ -46,7 +36,7 @@ fn scroll_to_foot(tab: BrowserTab) { scroll_down(tab, 5000.0) }
 test "Watch again shows the picture, and a new trick the top of the page, but Not now stays put" {
   set_time_limit(120s)
   (width, height) = each((390, 760), (360, 640), (844, 390))
-  tab = open_phone("matinee-12", width, height)
+  tab = open_game(phone: (width, height))
   play(tab, "RSLBHTRSLBHT")
   scroll_to_foot(tab)
   expect not is_on_screen(tab, "canvas", width, height)
@@ -67,7 +57,7 @@ test "Watch again shows the picture, and a new trick the top of the page, but No
 test "Repeat shows the picture, the try and Ta-da before she barks, and moves nothing on a laptop" {
   set_time_limit(120s)
   (width, height) = each((390, 760), (1280, 800))
-  tab = open_phone("matinee-12", width, height)
+  tab = open_game(phone: (width, height))
   play(tab, "HTBTSTLTRTHT")
   wait(2s)
   tab.focus("Repeat try 1")
@@ -83,7 +73,6 @@ test "Repeat shows the picture, the try and Ta-da before she barks, and moves no
 
 // Opens matinee-12 with a long notebook, and a slate that has a move on it.
 fn open_long_lesson(tab: BrowserTab, is_over: Bool) {
-  matinee = Trick { level: :matinee, number: 12 }
   var diary = Diary(), lesson = lesson_after("SLBH", List.filled(12, "R"))
   diary.record_slate(matinee, [:spin], lesson)
   if is_over { lesson.give_up() }
@@ -105,7 +94,7 @@ table Wish    | opener: Str | button: Str    | sights: Str {
 test "whatever is asked for is in view before it counts, and the page moves only if it has to" {
   set_time_limit(120s)
   (wish, (width, height)) = (each(Wish.all), each((360, 640), (568, 320), (800, 600)))
-  tab = open_phone("matinee-12", width, height)
+  tab = open_game(phone: (width, height))
   for (pixels, is_calm) in [(30.0, false), (110.0, true), (5000.0, false)] {
     open_long_lesson(tab, wish == :watch_again)
     tab.set_reduced_motion(is_calm)
@@ -130,7 +119,7 @@ test "whatever is asked for is in view before it counts, and the page moves only
 }
 
 test "a Repeat that's unavailable doesn't scroll the page" {
-  tab = open_phone("matinee-12", 360, 640)
+  tab = open_game(phone: (360, 640))
   open_long_lesson(tab, false)
   play(tab, "B")
   scroll_to_foot(tab)
@@ -142,7 +131,7 @@ test "a Repeat that's unavailable doesn't scroll the page" {
 
 test "nothing that's done in another tab scrolls the page" {
   set_time_limit(120s)
-  (tab, other) = (open_phone("matinee-12", 568, 320), open_game())
+  (tab, other) = (open_game(phone: (568, 320)), open_game())
   open_long_lesson(tab, false)
   tab.focus("Spin")
   scroll_down(tab, 150.0)

@@ -1,7 +1,7 @@
 import test_tabs { css, role, wait }
 import ../test_helpers/playing {
-  current_tiles, current_title, fish, is_slate_open, notebook, open_game, open_trick, play, slate,
-  type_moves, write,
+  current_tiles, current_title, fish, hold_down, is_slate_open, notebook, open_game, open_trick,
+  play, slate, type_moves, write,
 }
 
 with test_tabs
@@ -62,11 +62,9 @@ test "the buttons do the same, and Clear empties the slate" {
 
 test "a move's key that's held down writes once, and Backspace goes on removing" {
   tab = open_game()
-  write(tab, "SBH")
-  for (key, expected) in [("right", "SBHR|"), ("backspace", "S|")] {
-    tab.key_down(key)
-    for _ in 0..2 { tab.key_repeat(key) }
-    tab.key_up(key)
+  write(tab, "SBHL")
+  for (key, expected) in [("right", "SBHLR|"), ("backspace", "S|")] {
+    hold_down(tab, key)
     expect slate(tab) == expected
   }
 }

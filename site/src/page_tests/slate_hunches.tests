@@ -1,9 +1,10 @@
 // What the open slate says, and what it marks in the notebook.
-import test_tabs { BrowserTab, css, open_blank_tab, wait }
+import test_tabs { BrowserTab, css, wait }
 import ../test_helpers/playing {
   current_tiles, current_title, finding, fish, is_on_screen, is_slate_open, open_game, open_trick,
   play, rewrite, slate, type_moves, write,
 }
+import ../test_helpers/storing { old_entry, store_old_diary }
 
 with test_tabs
 
@@ -130,11 +131,7 @@ test "a full slate shows with all its buttons, on a phone and on short screens" 
 
 test "a touch puts the cursor at each of the eleven places" {
   set_time_limit(120s)
-  (tab, moves) = (open_blank_tab(), "LRSBHLRSBH")
-  tab.add_touch_screen()
-  tab.resize(390, 760)
-  tab.visit("/?trick=gala-1")
-  tab.set_frame_rate(2)
+  (tab, moves) = (open_trick("gala-1", phone: (390, 760)), "LRSBHLRSBH")
   write(tab, moves)
   tiles = tab.bounding_boxes(css(".slate .tile"))
   for place in 0..=10 {
@@ -151,9 +148,7 @@ test "Copy to slate, far down the notebook, brings the slate into view" {
   set_time_limit(120s)
   (tab, is_open) = (open_trick("gala-1"), each(false, true))
   tab.resize(390, 760)
-  tries = List.filled(20, `["right"]`).join(",")
-  entry = `{"trick_code":"gala-1","finished":[` + tries + `],"current":[],"is_given_up":false}`
-  tab.store(:local, "lessons", `{"entries":[` + entry + "]}")
+  store_old_diary(tab, [old_entry("gala-1", finished: List.filled(20, "R"))])
   if is_open { tab.click("Slate") }
   tab.focus("Copy to slate, try 1")
   expect not is_on_screen(tab, ".pad", 390, 760)

@@ -1,27 +1,18 @@
 // The slate is saved with its lesson, and tabs share it.
 import random
-import test_tabs { BrowserTab, wait }
+import test_tabs { wait }
 import ../diary { Diary }
 import ../lesson { Lesson }
 import ../moves { Move }
-import ../test_helpers/lessons { initials_of, lesson_after, spell }
+import ../test_helpers/lessons { initials_of, lesson_after, matinee, spell }
 import ../test_helpers/playing {
-  current_tiles, finding, is_slate_open, new_trick, notebook, open_game, open_trick, play, slate,
+  current_tiles, finding, new_trick, notebook, open_game, pause_at_random, play, reopened, slate,
   type_moves, write,
 }
-import ../test_helpers/storing { diary_in, save_elsewhere, spoil_saves }
+import ../test_helpers/storing { diary_in, old_entry, save_elsewhere, spoil_saves, store_old_diary }
 import ../trick { Trick }
 
 with test_tabs
-
-const matinee = Trick { level: :matinee, number: 12 }
-
-// Opens the slate, which has to have been closed, and reads it.
-fn reopened(tab: BrowserTab) -> Text {
-  expect not is_slate_open(tab)
-  tab.click("Slate")
-  slate(tab)
-}
 
 test "the slate survives a reload, Back and Forward, which close it" {
   tab = open_game()
@@ -41,8 +32,7 @@ test "the slate survives a reload, Back and Forward, which close it" {
 
 test "a lesson that was saved before there was a slate opens with its tries and an empty one" {
   tab = open_game()
-  entry = `{"trick_code":"matinee-12","finished":[["spin"]],"current":[],"is_given_up":false}`
-  tab.store(:local, "lessons", `{"entries":[` + entry + "]}", is_heard: false)
+  store_old_diary(tab, [old_entry("matinee-12", finished: ["S"])], is_heard: false)
   tab.reload()
   expect notebook(tab) == ["Try 1 · wanted 1 · 1 bark"] and reopened(tab) == "|"
 }
@@ -149,12 +139,9 @@ test "an edit that couldn't be saved is kept, and is saved with a later move" {
   expect reopened(tab) == "SB|" and current_tiles(tab).size == 2
 }
 
-// These land before, at and after the height of a move, and in a Ta-da or the walk back.
-const pauses: List<Duration> = [0ms, 100ms, 200ms, 300ms, 650ms]
-
 test "while one tab plays and another writes, no move and no edit is lost" {
   set_time_limit(120s)
-  (player, writer) = (open_trick(matinee.code()), open_trick(matinee.code()))
+  (player, writer) = (open_game(), open_game())
   var rng = random.new(each(0..3)), lesson = Lesson(matinee.routine(), 8), written = List<Move>()
   writer.click("Slate")
   for _ in 0..3 {
@@ -163,7 +150,7 @@ test "while one tab plays and another writes, no move and no edit is lost" {
     lesson.finish_attempt()
     type_moves(player, "{initials_of(moves)}T")
     for move in moves {
-      wait(pauses[rng.below(pauses.size)])
+      pause_at_random(edit rng)
       if rng.below(4) == 0 {
         writer.press("backspace")
         _ = written.pop()

@@ -1,7 +1,7 @@
 // These read the canvas's own pixels.
 import test_tabs { BrowserTab, TestColor, css, wait }
 import ../layout { mix }
-import ../test_helpers/playing { give_up, open_game, play, type_moves }
+import ../test_helpers/playing { flag, give_up, open_game, play, type_moves }
 
 with test_tabs
 
@@ -47,8 +47,7 @@ test "her flag goes up and down with her standard, and only between tries" {
   expect flag_notch(tab) == 3
   play(tab, "BTBTBT")
   expect flag_notch(tab) == 2
-  label = tab.attribute(css("canvas"), "aria-label") else ""
-  expect label.ends_with("she wants 2 of 4 moves.")
+  expect flag(tab) == "2 of 4"
 }
 
 test "her flag slides down when she's asked, and doesn't jump when she's asked again at once" {

@@ -4,17 +4,15 @@ import test_tabs { BrowserTab, wait }
 import ../diary { Diary }
 import ../lesson { Lesson }
 import ../moves { Move }
-import ../test_helpers/lessons { initials_of, lesson_after }
+import ../test_helpers/lessons { initials_of, lesson_after, matinee }
 import ../test_helpers/playing {
   current_tiles, current_title, fish, flag, give_up, new_trick, notebook, open_game, open_trick,
   play, type_moves,
 }
-import ../test_helpers/storing { diary_in, save_elsewhere, spoil_saves, stored_in }
+import ../test_helpers/storing { diary_in, save_elsewhere, saved_after, spoil_saves, stored_in }
 import ../trick { Trick }
 
 with test_tabs
-
-const matinee = Trick { level: :matinee, number: 12 }
 
 test "a key in a forgotten tab doesn't erase a win" {
   (first, forgotten) = (open_game(), open_game())
@@ -106,13 +104,6 @@ test "of two moves at the same instant one is kept, and the tabs agree" {
   wait(2s)
   expect current_tiles(first) == current_tiles(second)
   expect current_tiles(first) == ["Spin, bark"] or current_tiles(first) == ["Header, bark"]
-}
-
-// What another tab would save after these tries at the trick that `open_game` opens.
-fn saved_after(tries: List<Text>) -> Diary {
-  var diary = Diary()
-  diary.record(matinee, lesson_after("SLBH", tries))
-  diary
 }
 
 test "a tab whose move was saved over at the same instant goes by what's saved" {

@@ -2,9 +2,10 @@
 import random
 import test_tabs { BrowserTab, css }
 import ../test_helpers/playing {
-  current_tiles, fish, flag, give_up, is_slate_open, new_trick, notebook, play, slate, write,
+  current_tiles, fish, flag, give_up, is_slate_open, new_trick, notebook, open_trick, play, slate,
+  write,
 }
-import ../test_helpers/storing { hear_each_other, open_apart, stored_in }
+import ../test_helpers/storing { hear_each_other, old_entry, store_old_diary, stored_in }
 
 with test_tabs
 
@@ -44,7 +45,10 @@ type Start = nothing_saved | only_chosen | oldest_of_twelve
 test "whatever two tabs do in different tricks at the same instant, each keeps all of it" {
   set_time_limit(120s)
   (start, seed) = (each(Start.all), each(0..2))
-  tabs = [open_apart("matinee-12", "first"), open_apart("gala-1", "second")]
+  tabs = [
+    open_trick("matinee-12", browser: "first", frame_rate: 1),
+    open_trick("gala-1", browser: "second", frame_rate: 1),
+  ]
   match start {
     :nothing_saved => {}
     :only_chosen => new_trick(tabs[0], "Matinee")
@@ -76,21 +80,17 @@ test "whatever two tabs do in different tricks at the same instant, each keeps a
   }
 }
 
-// As the page saved them when it kept them all under one key, from the oldest.
-const twelve_saved = [
-  `"gala-2","finished":[],"current":["bow"],"is_given_up":false,"slate":[],"asks":[0]`,
-  `"matinee-12","finished":[["spin","left","bow","header"],["spin","left","bow","header"]],`
-    + `"current":[],"is_given_up":false,"slate":[],"asks":[0,0,0]`,
-  `"gala-1","finished":[["header","spin"]],"current":[],"is_given_up":false,"slate":[],"asks":[0,1]`,
-  `"gala-3","finished":[],"current":[],"is_given_up":false,"slate":["spin","bow"],"asks":[0]`,
-]
-
 test "twelve lessons from before open as they were, and a thirteenth drops only the oldest" {
   set_time_limit(120s)
-  tab = open_apart("gala-13", "first")
-  more = List.filled_by(8, at => twelve_saved[0].replace("gala-2", "gala-{at + 4}"))
-  entries = (twelve_saved.list() + more).map(entry => `{"trick_code":` + entry + "}")
-  tab.store(:local, "lessons", `{"entries":[` + entries.join(",") + `],"cleared":[]}`)
+  tab = open_trick("gala-13", frame_rate: 1)
+  var entries: List<Text> = [
+    old_entry("gala-2", current: "B", slate_and_asks: ("", "[0]")),
+    old_entry("matinee-12", finished: ["SLBH", "SLBH"], slate_and_asks: ("", "[0,0,0]")),
+    old_entry("gala-1", finished: ["HS"], slate_and_asks: ("", "[0,1]")),
+    old_entry("gala-3", slate_and_asks: ("SB", "[0]")),
+  ]
+  for number in 4..=11 { entries.push(entries[0].replace("gala-2", "gala-{number}")) }
+  store_old_diary(tab, entries, has_cleared: true)
   for is_full in [false, true] {
     tab.visit("/?trick=gala-13")
     if is_full { play(tab, "R") }

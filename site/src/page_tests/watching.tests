@@ -1,15 +1,12 @@
 // Watching from another tab never changes what happens in a lesson.
 import test_tabs { BrowserTab, becomes_true, css, wait }
-import ../test_helpers/lessons { lesson_after }
+import ../test_helpers/lessons { lesson_after, matinee }
 import ../test_helpers/playing {
   current_tiles, fish, new_trick, notebook, open_game, open_trick, play, type_moves, write,
 }
-import ../test_helpers/storing { diary_in, hear_each_other, open_apart, stored_in }
-import ../trick { Trick }
+import ../test_helpers/storing { diary_in, hear_each_other, stored_in }
 
 with test_tabs
-
-const matinee = Trick { level: :matinee, number: 12 }
 
 // Each try ends by itself, which is when another tab may think that it has to finish it.
 table Typed | keys: Str      | tries: List<Text> {
@@ -56,14 +53,15 @@ test "however a tab comes to the lesson as a try is ending, all that was typed i
 test "however late a watcher and the player hear of each other, all that was typed is played" {
   set_time_limit(120s)
   (typed, delay) = (each(Typed.all), each(1600ms, 6s))
-  (player, watcher) = (open_apart(matinee.code(), "first"), open_apart(matinee.code(), "second"))
+  player = open_trick(matinee.code(), browser: "first", frame_rate: 1)
+  watcher = open_trick(matinee.code(), browser: "second", frame_rate: 1)
   type_moves(player, typed.keys)
   wait_for_ending(player, typed)
   hear_each_other(player, watcher, Map())
   agreed = stored_in(player)
 
   // The watcher does hear of another trick's saves meanwhile.
-  write(open_apart("gala-1", "second"), "LRSBHLRSBH")
+  write(open_trick("gala-1", browser: "second", frame_rate: 1), "LRSBHLRSBH")
   wait(delay)
   hear_each_other(player, watcher, agreed)
   wait(6s)

@@ -1,6 +1,10 @@
 // Builds moves and lessons from their initials.
 import ../lesson { Lesson }
 import ../moves { Move }
+import ../trick { Trick }
+
+// The routine of this trick is a spin, a left step, a bow and a header, or "SLBH".
+pub const matinee = Trick { level: :matinee, number: 12 }
 
 // Reads moves from their initials, so that "LSB" is a left step, a spin and a bow.
 pub fn spell(initials: Str) -> List<Move> {

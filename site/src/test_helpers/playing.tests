@@ -1,11 +1,30 @@
-// Steps that the page tests share.
-import test_tabs { BrowserTab, css, open_tab, wait }
+// Steps that open the page, play it and read it.
+import random
+import test_tabs { BrowserTab, css, open_blank_tab, wait }
+import ./lessons { matinee }
 
-// Opens the trick with this code. Few frames are drawn, which keeps a long game quick.
-pub fn open_trick(code: Str) -> BrowserTab {
-  tab = open_tab("/?trick={code}")
-  tab.set_frame_rate(2)
+// Opens the trick with this code. `phone` is the size of a touch screen, and tabs share storage if
+// they're in the same `browser`. Few frames are drawn, which keeps a long game quick.
+pub fn open_trick(
+  code: Str,
+  phone: (Int, Int)? = none,
+  browser: Str = "tab",
+  frame_rate: Int = 2,
+) -> BrowserTab {
+  tab = open_blank_tab(browser: browser)
+  if phone is some((width, height)) {
+    tab.add_touch_screen()
+    tab.resize(width, height)
+  }
+
+  tab.visit("/?trick={code}")
+  tab.set_frame_rate(frame_rate)
   tab
+}
+
+// Most tests play this trick, whose routine is "SLBH".
+pub fn open_game(phone: (Int, Int)? = none) -> BrowserTab {
+  open_trick(matinee.code(), phone: phone)
 }
 
 // Presses a key for each initial, where T is for Ta-da and E for Go easier, and doesn't wait.
@@ -22,10 +41,18 @@ pub fn play(tab: BrowserTab, initials: Str) {
   wait(600ms * (initials.size + 2))
 }
 
-pub fn current_tiles(tab: BrowserTab) -> List<Text> { tab.texts(css(".current .tile")) }
+pub fn hold_down(tab: BrowserTab, key: Str) {
+  tab.key_down(key)
+  for _ in 0..3 { tab.key_repeat(key) }
+  tab.key_up(key)
+}
 
-// The routine of this trick is a spin, a left step, a bow and a header, or "SLBH".
-pub fn open_game() -> BrowserTab { open_trick("matinee-12") }
+// These land before, at and after the height of a move, and in a Ta-da or the walk back.
+const pauses: List<Duration> = [0ms, 0ms, 100ms, 150ms, 200ms, 300ms, 650ms, 1400ms]
+
+pub fn pause_at_random(edit rng: random.Rng) { wait(pauses[rng.below(pauses.size)]) }
+
+pub fn current_tiles(tab: BrowserTab) -> List<Text> { tab.texts(css(".current .tile")) }
 
 pub fn give_up(tab: BrowserTab) {
   tab.click("Give up")
@@ -50,6 +77,10 @@ pub fn flag(tab: BrowserTab) -> Text {
   label.replace("The seal's pool. Her flag says that she wants ", "").replace(" moves.", "")
 }
 
+// The line under the picture.
+pub fn narration(tab: BrowserTab) -> Text { tab.texts(css(".narration")).join("") }
+
+// The line above each try, in the notebook or under "Every try".
 pub fn notebook(tab: BrowserTab) -> List<Text> { tab.texts(css(".entry p")) }
 
 // The notebook names tries too, so this reads just the heading of the one in hand.
@@ -70,6 +101,13 @@ pub fn slate(tab: BrowserTab) -> Text {
   label = tab.attribute(css(".places [aria-current=true]"), "aria-label") else ""
   cursor = label.replace(",", "").words().list().filter_map(word => word.to_int()).first() else 0
   "{initials[..cursor].join("")}|{initials[cursor..].join("")}"
+}
+
+// Opens the slate, which has to have been closed, and reads it.
+pub fn reopened(tab: BrowserTab) -> Text {
+  expect not is_slate_open(tab)
+  tab.click("Slate")
+  slate(tab)
 }
 
 // Opens the slate, and writes these moves at its end.
