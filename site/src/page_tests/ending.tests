@@ -1,4 +1,4 @@
-import test_tabs { BoundingBox, BrowserTab, becomes_true, css, wait }
+import test_tabs { BrowserTab, becomes_true, css, wait }
 import ../test_helpers/playing {
   current_tiles, current_title, fish, give_up, notebook, open_game, open_trick, play, type_moves,
   win_superstitiously, write,
@@ -224,23 +224,4 @@ test "a slate is shown though no try was made, with the moves past her whole tri
   expect tab.texts(css(".last-slate .tile"))
     == ["Spin", "Step left", "Bow", "Header", "Header, flourish"]
   expect tab.is_visible("4 of her 4 moves, and 1 flourish") and fish(tab) == "0 fish"
-}
-
-test "the fish under Your version keep clear of the words above" {
-  set_time_limit(120s)
-  tab = open_trick("gala-1")
-  play(tab, "HST")
-  write(tab, each("", "LRSBHLRSBH"))
-  give_up(tab)
-  for (width, height) in [(1280, 720), (390, 760), (844, 390)] {
-    tab.resize(width, height)
-    for words in tab.bounding_boxes(css(".hers + p, h2:has(+ .yours)")) {
-      // A tile rises by 5 pixels while it's played.
-      expect tab.bounding_boxes(css(".yours .bark-badge")).all(badge => {
-        not badge.overlaps(BoundingBox { ..words, height: words.height + 6.0 })
-      })
-    }
-
-    expect not tab.overflows_horizontally(css(".arena"))
-  }
 }

@@ -4,8 +4,8 @@ import test_tabs { BrowserTab, css, wait }
 import ../lesson { Lesson }
 import ../test_helpers/lessons { spell }
 import ../test_helpers/playing {
-  current_tiles, current_title, finding, fish, flag, give_up, hold_down, is_on_screen, narration,
-  notebook, open_game, open_trick, pause_at_random, play, slate, type_moves, write,
+  current_tiles, current_title, finding, fish, flag, give_up, hold_down, narration, notebook,
+  open_game, open_trick, pause_at_random, play, slate, type_moves, write,
 }
 import ../test_helpers/storing { diary_in, stored_in }
 import ../trick { Trick }
@@ -181,32 +181,6 @@ test "a request that's waiting is dropped at a reload, or if its try masters the
   expect flag(tab) == "2 of 4"
   play(tab, "SLBHTE")
   expect tab.is_visible("Trained in 2 tries!") and fish(tab) == "7 fish"
-}
-
-test "in a Gala, the button shows with the picture, the moves and the open slate, and can be read" {
-  set_time_limit(120s)
-  (tab, is_open) = (open_trick("gala-1"), each(false, true))
-  play(tab, "HST")
-  if is_open { write(tab, "LRSBHLRSBH") }
-  for (width, height) in [(390, 760), (340, 640), (844, 390), (961, 600), (1366, 650)] {
-    tab.resize(width, height)
-    expect is_on_screen(tab, "canvas, .desk, .desk button", width, height)
-    expect tab.has_text(css(".easier"), "Go easier")
-    for button in 1..=tab.count(css(".pad button")) {
-      expect not tab.overflows_horizontally(css(".pad button:nth-child({button})"))
-    }
-  }
-}
-
-test "the buttons stay put when she's asked" {
-  (tab, (width, height)) = (open_game(), each((390, 760), (1366, 650)))
-  tab.resize(width, height)
-  play(tab, "SLBTSLBT")
-  before = tab.bounding_box("Go easier").y
-  for _ in 0..2 {
-    tab.click("Go easier")
-    expect tab.bounding_box("Go easier").y == before
-  }
 }
 
 test "however requests are timed, the page plays and saves the lesson that the rules give" {

@@ -5,7 +5,6 @@ import ../test_helpers/playing {
   current_tiles, current_title, fish, flag, give_up, new_trick, notebook, open_trick, play,
   type_moves,
 }
-import ../test_helpers/storing { spoil_saves }
 
 with test_tabs
 
@@ -72,16 +71,6 @@ test "Back finds what another tab has done with the lesson meanwhile" {
   expect current_title(first) == "Try 1" and current_tiles(first) == []
   first.back()
   expect current_title(first) == "Try 2" and fish(first) == "2 fish"
-}
-
-test "Back returns to a lesson that couldn't be saved, or that the diary has lost" {
-  (tab, is_full) = (open_trick("gala-1"), each(true, false))
-  tab.set_storage_full(is_full)
-  play(tab, "HSTH")
-  new_trick(tab, "Matinee")
-  if not is_full { spoil_saves(tab, `{"entries": []}`) }
-  tab.back()
-  expect current_title(tab) == "Try 2" and current_tiles(tab) == ["Header"]
 }
 
 data Visit { address: Text, shown: List<Text> }

@@ -1,6 +1,6 @@
-// What the page says of the link that it was opened by.
-import test_tabs { wait }
-import ../test_helpers/playing { current_title, open_trick, play }
+// Which trick a link opens, and what the page says of one that's damaged.
+import test_tabs { css, wait }
+import ../test_helpers/playing { current_title, give_up, open_trick, play }
 
 with test_tabs
 
@@ -40,5 +40,25 @@ test "an address that gives no trick gets no notice" {
   for address in ["/", "/?from=friend"] {
     tab.visit(address)
     expect not tab.is_visible(notice)
+  }
+}
+
+test "an address that names no trick gets a new one" {
+  tab = open_trick("opera-x")
+  expect tab.address().starts_with("/?trick=matinee-") and current_title(tab) == "Try 1"
+}
+
+// trick.tests pins the deal as native code, and the page deals in JavaScript.
+test "an address names the same routine in the browser, up to the largest number" {
+  for (code, routine) in [
+    ("rehearsal-0", "Step right, Header, Spin"),
+    ("matinee-999999", "Bow, Step right, Spin, Bow"),
+    ("gala-2147483648", "Header, Step left, Bow, Spin, Header, Bow"),
+    ("gala-4294967295", "Step left, Bow, Spin, Step right, Spin, Header"),
+  ] {
+    tab = open_trick(code)
+    give_up(tab)
+    expect tab.address() == "/?trick={code}" and tab.texts(css(".comparison p")) == [routine]
+    tab.close()
   }
 }

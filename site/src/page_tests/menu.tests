@@ -1,4 +1,5 @@
-import test_tabs { BrowserTab, css, role, wait }
+// The bar along the top, and its dialogs.
+import test_tabs { BrowserTab, css, wait }
 import ../test_helpers/playing {
   current_tiles, current_title, fish, flag, give_up, new_trick, open_game, open_trick, play,
   type_moves,
@@ -66,11 +67,6 @@ test "the ending offers a link to the same trick, and another lesson" {
   expect current_tiles(tab).size == 1 and tab.count(css(".slot")) == 5
 }
 
-test "an address that names no trick gets a new one" {
-  tab = open_trick("opera-x")
-  expect tab.address().starts_with("/?trick=matinee-") and current_title(tab) == "Try 1"
-}
-
 const question = "Give up on this trick?"
 
 test "the question about giving up closes when the moves that were waiting win" {
@@ -132,28 +128,6 @@ test "the help can be read again in the middle of a lesson" {
   tab.press("escape")
   play(tab, "R")
   expect tab.count(css(".how li")) == 0 and current_tiles(tab) == ["Step right"]
-}
-
-test "the help opens at its first rule on a phone that's on its side" {
-  tab = open_game()
-  tab.resize(844, 390)
-  tab.click("Help")
-  wait(1s)
-  expect tab.bounding_box(css("dialog .how li:first-child")).y >= tab.bounding_box(role(:dialog)).y
-}
-
-test "every dialog opens with its title in view, on short screens too" {
-  set_time_limit(120s)
-  button = each("Help", "New trick", "Give up")
-  tab = open_trick("gala-1")
-  play(tab, "RT")
-  for (width, height) in [(1366, 650), (340, 480), (844, 390), (568, 320)] {
-    tab.resize(width, height)
-    tab.click(button)
-    wait(1s)
-    expect tab.bounding_box(css("dialog h2")).y >= tab.bounding_box(css("dialog")).y
-    tab.press("escape")
-  }
 }
 
 test "muting lasts through a reload, and a bark can still be seen" {

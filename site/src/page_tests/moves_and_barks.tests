@@ -1,11 +1,12 @@
+// The keys and buttons that make a try, and how she answers them.
 import random
-import test_tabs { BrowserTab, css, wait }
+import test_tabs { BrowserTab, wait }
 import ../lesson { Lesson }
 import ../moves { Move }
 import ../test_helpers/lessons { initials_of }
 import ../test_helpers/playing {
-  current_tiles, current_title, fish, give_up, hold_down, narration, open_game, open_trick,
-  pause_at_random, play, type_moves,
+  current_tiles, current_title, fish, hold_down, narration, open_game, open_trick, pause_at_random,
+  play, type_moves,
 }
 import ../test_helpers/storing { diary_in }
 import ../trick { Trick }
@@ -82,35 +83,6 @@ test "a try that's full isn't invited to add more" {
   wait(400ms)
   expect tab.attribute("Spin", "aria-disabled") == "true"
   expect narration(tab) == "That's all the moves that a try can hold."
-}
-
-test "the longest try and its ending fit a small phone" {
-  tab = open_trick("gala-1")
-  tab.resize(340, 640)
-  play(tab, "RRRRRRRRRRTHS")
-  expect not tab.overflows_horizontally(css("html"))
-    and not tab.overflows_horizontally(css(".arena"))
-  button = tab.bounding_box("Ta-da!")
-  expect button.y + button.height <= 640.0
-  give_up(tab)
-  expect not tab.overflows_horizontally(css("html"))
-    and not tab.overflows_horizontally(css(".panel"))
-}
-
-test "the buttons stay in view on a short laptop screen, and on a phone that's on its side" {
-  tab = open_game()
-  for (width, height) in [(1366, 650), (844, 390)] {
-    tab.resize(width, height)
-    button = tab.bounding_box("Ta-da!")
-    expect button.y + button.height <= F64(height)
-    expect not tab.overflows_horizontally("New trick")
-  }
-}
-
-test "random clicks and reloads break nothing" {
-  set_time_limit(120s)
-  tab = open_game()
-  tab.run_random_steps(60)
 }
 
 test "a key that's held down makes one move" {

@@ -1,26 +1,12 @@
-import test_tabs { css, wait }
+// What comes back after a reload or a later visit. failed_saves.tests has what can go wrong.
+import test_tabs { wait }
 import ../test_helpers/playing {
-  current_tiles, current_title, fish, flag, give_up, notebook, open_game, open_trick, play,
+  current_tiles, current_title, fish, flag, give_up, notebook, open_game, open_trick, play, slate,
   type_moves,
 }
-import ../test_helpers/storing { spoil_saves }
+import ../test_helpers/storing { old_entry, store_old_diary }
 
 with test_tabs
-
-// trick.tests pins the deal as native code, and the page deals in JavaScript.
-test "an address names the same routine in the browser, up to the largest number" {
-  for (code, routine) in [
-    ("rehearsal-0", "Step right, Header, Spin"),
-    ("matinee-999999", "Bow, Step right, Spin, Bow"),
-    ("gala-2147483648", "Header, Step left, Bow, Spin, Header, Bow"),
-    ("gala-4294967295", "Step left, Bow, Spin, Step right, Spin, Header"),
-  ] {
-    tab = open_trick(code)
-    give_up(tab)
-    expect tab.address() == "/?trick={code}" and tab.texts(css(".comparison p")) == [routine]
-    tab.close()
-  }
-}
 
 test "a reload keeps the notebook, the standard and the try in hand" {
   tab = open_game()
@@ -54,47 +40,30 @@ test "coming back resumes an unfinished lesson, and deals a new trick after a fi
   expect tab.address() != "/?trick=matinee-12" and current_title(tab) == "Try 1"
 }
 
-test "two tabs can each work on a trick at once" {
-  (first, second) = (open_game(), open_trick("gala-1"))
-  type_moves(first, "RS")
-  type_moves(second, "HH")
-  wait(2s)
-  first.reload()
-  second.reload()
-  expect current_tiles(first) == ["Step right", "Spin, bark"]
-  expect current_tiles(second) == ["Header, bark", "Header, bark"]
-}
-
-test "saved text that can't be read doesn't stop the game" {
-  tab = open_game()
-  play(tab, "R")
-  tab.store(:local, "lessons", `{"entries": 7}`)
-  spoil_saves(tab, `{"entries": 7}`)
-  tab.reload()
-  play(tab, "S")
-  expect current_tiles(tab) == ["Spin, bark"]
-}
-
-test "one trick's damaged save costs no other trick its lesson" {
+test "twelve lessons from before open as they were, and a thirteenth drops only the oldest" {
   set_time_limit(120s)
-  (other, damaged) = (open_game(), open_trick("gala-1"))
-  play(other, "RSBT")
-  play(damaged, "HST")
-  [key] =
-    damaged.stored_keys(:local).filter(it => it.ends_with("/gala-1")) else panic("not one save")
-  text = damaged.stored(:local, key) else ""
-  damaged.store(:local, key, text[..text.size - 5])
-  for tab in [other, damaged] { tab.reload() }
-  expect current_title(damaged) == "Try 1" and current_tiles(damaged) == []
-  expect fish(damaged) == "0 fish" and flag(damaged) == "1 of 6"
-  expect notebook(other) == ["Try 1 · wanted 1 · 2 barks"]
-  expect fish(other) == "2 fish" and flag(other) == "2 of 4"
-}
-
-test "the game goes on when nothing can be saved" {
-  tab = open_game()
-  tab.set_storage_full(true)
-  play(tab, "SLTSL")
-  expect current_title(tab) == "Try 2" and current_tiles(tab) == ["Spin", "Step left, bark"]
-  expect notebook(tab) == ["Try 1 · wanted 1 · 2 barks"] and fish(tab) == "3 fish"
+  tab = open_trick("gala-13", frame_rate: 1)
+  var entries: List<Text> = [
+    old_entry("gala-2", current: "B", slate_and_asks: ("", "[0]")),
+    old_entry("matinee-12", finished: ["SLBH", "SLBH"], slate_and_asks: ("", "[0,0,0]")),
+    old_entry("gala-1", finished: ["HS"], slate_and_asks: ("", "[0,1]")),
+    old_entry("gala-3", slate_and_asks: ("SB", "[0]")),
+  ]
+  for number in 4..=11 { entries.push(entries[0].replace("gala-2", "gala-{number}")) }
+  store_old_diary(tab, entries, has_cleared: true)
+  for is_full in [false, true] {
+    tab.visit("/?trick=gala-13")
+    if is_full { play(tab, "R") }
+    tab.visit("/?trick=matinee-12")
+    expect tab.is_visible("Trained in 2 tries!") and fish(tab) == "7 fish"
+    tab.visit("/?trick=gala-1")
+    expect notebook(tab) == ["Try 1 · wanted 1 · 2 barks"] and flag(tab) == "1 of 6"
+    tab.visit("/?trick=gala-3")
+    tab.click("Slate")
+    expect slate(tab) == "SB|"
+    for number in [2, 4, 11] {
+      tab.visit("/?trick=gala-{number}")
+      expect current_tiles(tab).size == if is_full and number == 2 { 0 } else { 1 }
+    }
+  }
 }

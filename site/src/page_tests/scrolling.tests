@@ -1,25 +1,14 @@
-// What's on the screen of a phone, and when the page scrolls. test/sideways.mjs tries more sizes.
+// When the page scrolls, and when it doesn't.
 import test_tabs { BrowserTab, becomes_true, css, wait }
 import ../diary { Diary }
 import ../test_helpers/lessons { lesson_after, matinee }
 import ../test_helpers/playing {
   current_tiles, current_title, fish, flag, give_up, is_on_screen, new_trick, open_game, open_trick,
-  play, write,
+  play, slate, slate_parts,
 }
-import ../test_helpers/storing { save_elsewhere }
+import ../test_helpers/storing { old_entry, save_elsewhere, store_old_diary }
 
 with test_tabs
-
-test "a small phone on its side shows the picture, the try and the buttons, and a full slate" {
-  (width, height) = each((640, 360), (568, 320))
-  tab = open_trick("gala-1", phone: (width, height))
-  expect tab.count(css(".current .slot")) == 10 and tab.count(css(".pad button")) == 8
-  expect is_on_screen(tab, "canvas, .current li, .pad button", width, height)
-  write(tab, "LRSBHLRSBH")
-  expect tab.count(css(".slate .tile")) == 10 and tab.is_visible("Perform")
-  expect is_on_screen(tab, "canvas, .slate .tile, .desk button", width, height)
-  expect not tab.overflows_horizontally(css("html"))
-}
 
 fn scrolled(tab: BrowserTab) -> F64 { -tab.bounding_box(css(".masthead")).y }
 
@@ -147,4 +136,17 @@ test "nothing that's done in another tab scrolls the page" {
   new_trick(other, "Gala")
   wait(1s)
   expect scrolled(tab) == 150.0
+}
+
+test "Copy to slate, far down the notebook, brings the slate into view" {
+  set_time_limit(120s)
+  (tab, is_open) = (open_trick("gala-1"), each(false, true))
+  tab.resize(390, 760)
+  store_old_diary(tab, [old_entry("gala-1", finished: List.filled(20, "R"))])
+  if is_open { tab.click("Slate") }
+  tab.focus("Copy to slate, try 1")
+  expect not is_on_screen(tab, ".pad", 390, 760)
+  tab.click("Copy to slate, try 1")
+  wait(1s)
+  expect slate(tab) == "R|" and is_on_screen(tab, slate_parts, 390, 760)
 }

@@ -1,3 +1,4 @@
+// Writing on the slate, and performing it.
 import test_tabs { css, role, wait }
 import ../test_helpers/playing {
   current_tiles, current_title, fish, hold_down, is_slate_open, notebook, open_game, open_trick,
@@ -133,4 +134,33 @@ test "Repeat still performs while the slate is open" {
   tab.click("Repeat try 1")
   wait(1s)
   expect current_tiles(tab) == ["Step right"] and slate(tab) == "B|"
+}
+
+test "Copy to slate replaces the slate and opens it, with the cursor at the end" {
+  (tab, stays_open) = (open_game(), each(false, true))
+  play(tab, "RSTHT")
+  write(tab, "BBB")
+  tab.press("home")
+  if not stays_open { tab.click("Slate") }
+  tab.click("Copy to slate, try 1")
+  expect is_slate_open(tab) and slate(tab) == "RS|" and tab.is_focused(css(".slate"))
+  tab.press("home")
+  tab.click("Copy to slate, try 1")
+  wait(2s)
+  expect slate(tab) == "RS|" and current_tiles(tab) == []
+}
+
+test "a touch puts the cursor at each of the eleven places" {
+  set_time_limit(120s)
+  (tab, moves) = (open_trick("gala-1", phone: (390, 760)), "LRSBHLRSBH")
+  write(tab, moves)
+  tiles = tab.bounding_boxes(css(".slate .tile"))
+  for place in 0..=10 {
+    target = css(".places button:nth-child({place + 1})")
+    box = tab.bounding_box(target)
+    gap = if place < 10 { tiles[place].x } else { tiles[9].x + tiles[9].width }
+    expect box.x + 12.0 < gap < box.x + box.width - 12.0 and box.height >= 44.0
+    tab.tap(target)
+    expect slate(tab) == "{moves[..place]}|{moves[place..]}"
+  }
 }

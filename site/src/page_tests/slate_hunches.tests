@@ -1,10 +1,9 @@
 // What the open slate says, and what it marks in the notebook.
 import test_tabs { BrowserTab, css, wait }
 import ../test_helpers/playing {
-  current_tiles, current_title, finding, fish, is_on_screen, is_slate_open, open_game, open_trick,
-  play, rewrite, slate, type_moves, write,
+  current_tiles, current_title, finding, fish, open_game, open_trick, play, rewrite, slate,
+  type_moves, write,
 }
-import ../test_helpers/storing { old_entry, store_old_diary }
 
 with test_tabs
 
@@ -99,60 +98,4 @@ test "a try counts only once it's finished, and a performed slate is played as i
   expect tab.texts(css(".entry:first-child .tile"))
     == ["Bow, bark", "Header, bark", "Step left, bark"]
   expect fish(tab) == "3 fish" and current_title(tab) == "Try 3" and current_tiles(tab) == []
-}
-
-test "Copy to slate replaces the slate and opens it, with the cursor at the end" {
-  (tab, stays_open) = (open_game(), each(false, true))
-  play(tab, "RSTHT")
-  write(tab, "BBB")
-  tab.press("home")
-  if not stays_open { tab.click("Slate") }
-  tab.click("Copy to slate, try 1")
-  expect is_slate_open(tab) and slate(tab) == "RS|" and tab.is_focused(css(".slate"))
-  tab.press("home")
-  tab.click("Copy to slate, try 1")
-  wait(2s)
-  expect slate(tab) == "RS|" and current_tiles(tab) == []
-}
-
-const slate_parts = ".slate .tile, .hint, .finding, .desk button"
-
-test "a full slate shows with all its buttons, on a phone and on short screens" {
-  set_time_limit(120s)
-  tab = open_trick("gala-1")
-  write(tab, "LRSBHLRSBHL")
-  for (width, height) in [(390, 760), (340, 640), (844, 390), (961, 600), (1366, 650)] {
-    tab.resize(width, height)
-    expect is_on_screen(tab, slate_parts, width, height)
-    expect not tab.overflows_horizontally(css("html"))
-      and not tab.overflows_horizontally(css(".arena"))
-  }
-}
-
-test "a touch puts the cursor at each of the eleven places" {
-  set_time_limit(120s)
-  (tab, moves) = (open_trick("gala-1", phone: (390, 760)), "LRSBHLRSBH")
-  write(tab, moves)
-  tiles = tab.bounding_boxes(css(".slate .tile"))
-  for place in 0..=10 {
-    target = css(".places button:nth-child({place + 1})")
-    box = tab.bounding_box(target)
-    gap = if place < 10 { tiles[place].x } else { tiles[9].x + tiles[9].width }
-    expect box.x + 12.0 < gap < box.x + box.width - 12.0 and box.height >= 44.0
-    tab.tap(target)
-    expect slate(tab) == "{moves[..place]}|{moves[place..]}"
-  }
-}
-
-test "Copy to slate, far down the notebook, brings the slate into view" {
-  set_time_limit(120s)
-  (tab, is_open) = (open_trick("gala-1"), each(false, true))
-  tab.resize(390, 760)
-  store_old_diary(tab, [old_entry("gala-1", finished: List.filled(20, "R"))])
-  if is_open { tab.click("Slate") }
-  tab.focus("Copy to slate, try 1")
-  expect not is_on_screen(tab, ".pad", 390, 760)
-  tab.click("Copy to slate, try 1")
-  wait(1s)
-  expect slate(tab) == "R|" and is_on_screen(tab, slate_parts, 390, 760)
 }

@@ -9,7 +9,7 @@ import ../test_helpers/playing {
   current_tiles, finding, new_trick, notebook, open_game, pause_at_random, play, reopened, slate,
   type_moves, write,
 }
-import ../test_helpers/storing { diary_in, old_entry, save_elsewhere, spoil_saves, store_old_diary }
+import ../test_helpers/storing { diary_in, old_entry, save_elsewhere, store_old_diary }
 import ../trick { Trick }
 
 with test_tabs
@@ -92,51 +92,6 @@ test "a slate that another tab cleared doesn't come back, though its blank lesso
   if has_left { tab.back() }
   play(tab, "R")
   expect reopened(tab) == "|"
-}
-
-test "a tab keeps a slate that's no longer saved, and saves it with the lesson at its next step" {
-  set_time_limit(120s)
-  (tab, saved, edits) = (open_game(), each(`{"entries": 7}`, `{"entries": []}`), each(false, true))
-  play(tab, "ST")
-  write(tab, "BH")
-  new_trick(tab, "Gala")
-  spoil_saves(tab, saved)
-  tab.back()
-  if edits { write(tab, "L") } else { play(tab, "L") }
-  tab.reload()
-  expect notebook(tab) == ["Try 1 · wanted 1 · 1 bark"]
-  expect reopened(tab) == if edits { "BHL|" } else { "BH|" }
-}
-
-test "writing in a fresh tab doesn't take a lost lesson from the tab that kept it" {
-  first = open_game()
-  play(first, "ST")
-  spoil_saves(first, none)
-  second = open_game()
-  second.click("Slate")
-  type_moves(first, "SL")
-  type_moves(second, "B")
-  wait(2s)
-  for tab in [first, second] {
-    expect notebook(tab) == ["Try 1 · wanted 1 · 1 bark"] and current_tiles(tab).size == 2
-  }
-
-  expect reopened(first) == "B|"
-}
-
-test "an edit that couldn't be saved is kept, and is saved with a later move" {
-  tab = open_game()
-  write(tab, "S")
-  tab.set_storage_full(true)
-  type_moves(tab, "B")
-  tab.click("Slate")
-  play(tab, "R")
-  expect reopened(tab) == "SB|"
-  tab.click("Slate")
-  tab.set_storage_full(false)
-  play(tab, "R")
-  tab.reload()
-  expect reopened(tab) == "SB|" and current_tiles(tab).size == 2
 }
 
 test "while one tab plays and another writes, no move and no edit is lost" {

@@ -6,10 +6,10 @@ import ../lesson { Lesson }
 import ../moves { Move }
 import ../test_helpers/lessons { initials_of, lesson_after, matinee }
 import ../test_helpers/playing {
-  current_tiles, current_title, fish, flag, give_up, new_trick, notebook, open_game, open_trick,
-  play, type_moves,
+  current_tiles, current_title, fish, flag, give_up, notebook, open_game, open_trick, play,
+  type_moves,
 }
-import ../test_helpers/storing { diary_in, save_elsewhere, saved_after, spoil_saves, stored_in }
+import ../test_helpers/storing { save_elsewhere, saved_after, stored_in }
 import ../trick { Trick }
 
 with test_tabs
@@ -175,69 +175,6 @@ test "a tab that missed a win can't spoil it, even in the middle of a step" {
   if step == "give up" { tab.click("Show me") }
   wait(2s)
   expect tab.is_visible("Trained in 2 tries!") and stored_in(tab) == before
-}
-
-fn save_twelve_others(tab: BrowserTab) {
-  var diary = diary_in(tab)
-  for number in 0..12 {
-    trick = Trick { level: :gala, number: u32(number) }
-    var lesson = diary.lesson_for(trick)
-    lesson.give_up()
-    diary.record(trick, lesson)
-    save_elsewhere(tab, trick, diary)
-  }
-
-  expect not diary_in(tab).knows(matinee)
-}
-
-test "a tab keeps a lesson that's no longer saved, and saves it at its next move" {
-  set_time_limit(120s)
-  (tab, loss) = (open_game(), each("removed", "unreadable", "dropped", "chosen afresh"))
-  play(tab, "SLT")
-  type_moves(tab, "S")
-  match loss {
-    "removed" => spoil_saves(tab, none)
-    "unreadable" => spoil_saves(tab, `{"entries": 7}`)
-    "dropped" => save_twelve_others(tab)
-    else => save_elsewhere(tab, matinee, saved_after([]))
-  }
-
-  expect notebook(tab) == ["Try 1 · wanted 1 · 2 barks"]
-  wait(1s)
-  tab.reload()
-  expect notebook(tab) == ["Try 1 · wanted 1 · 2 barks"] and current_tiles(tab) == ["Spin"]
-}
-
-test "a tab that couldn't save keeps what it has, and doesn't save over another's tries" {
-  tab = open_game()
-  tab.set_storage_full(true)
-  play(tab, "SLT")
-  tab.set_storage_full(false)
-  save_elsewhere(tab, matinee, saved_after(["B"]))
-  play(tab, "S")
-  expect notebook(tab) == ["Try 1 · wanted 1 · 2 barks"] and current_tiles(tab) == ["Spin"]
-  expect diary_in(tab) == saved_after(["B"]) and tab.is_visible(save_notice)
-}
-
-const save_notice = "Your changes couldn't be saved on this device."
-
-test "a tab that couldn't save says so until it has, and then all of its tricks are saved" {
-  set_time_limit(120s)
-  (tab, has_other_saved) = (open_game(), each(false, true))
-  play(tab, "S")
-  tab.set_storage_full(true)
-  play(tab, "LT")
-  new_trick(tab, "Gala")
-  wait(1m)
-  expect tab.is_visible(save_notice)
-  tab.set_storage_full(false)
-  if has_other_saved { play(open_trick("gala-1"), "H") }
-  play(tab, "R")
-  expect tab.is_visible(save_notice) == has_other_saved
-  tab.reload()
-  expect current_tiles(tab).size == if has_other_saved { 0 } else { 1 }
-  tab.back()
-  expect current_title(tab) == if has_other_saved { "Try 1" } else { "Try 2" }
 }
 
 fn expect_shown(tab: BrowserTab, lesson: Lesson) {

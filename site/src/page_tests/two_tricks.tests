@@ -1,11 +1,11 @@
 // Nothing that's done in one trick undoes anything in another, even at the same instant.
 import random
-import test_tabs { BrowserTab, css }
+import test_tabs { BrowserTab, css, wait }
 import ../test_helpers/playing {
-  current_tiles, fish, flag, give_up, is_slate_open, new_trick, notebook, open_trick, play, slate,
+  current_tiles, give_up, is_slate_open, new_trick, open_game, open_trick, play, slate, type_moves,
   write,
 }
-import ../test_helpers/storing { hear_each_other, old_entry, store_old_diary, stored_in }
+import ../test_helpers/storing { hear_each_other, stored_in }
 
 with test_tabs
 
@@ -80,30 +80,13 @@ test "whatever two tabs do in different tricks at the same instant, each keeps a
   }
 }
 
-test "twelve lessons from before open as they were, and a thirteenth drops only the oldest" {
-  set_time_limit(120s)
-  tab = open_trick("gala-13", frame_rate: 1)
-  var entries: List<Text> = [
-    old_entry("gala-2", current: "B", slate_and_asks: ("", "[0]")),
-    old_entry("matinee-12", finished: ["SLBH", "SLBH"], slate_and_asks: ("", "[0,0,0]")),
-    old_entry("gala-1", finished: ["HS"], slate_and_asks: ("", "[0,1]")),
-    old_entry("gala-3", slate_and_asks: ("SB", "[0]")),
-  ]
-  for number in 4..=11 { entries.push(entries[0].replace("gala-2", "gala-{number}")) }
-  store_old_diary(tab, entries, has_cleared: true)
-  for is_full in [false, true] {
-    tab.visit("/?trick=gala-13")
-    if is_full { play(tab, "R") }
-    tab.visit("/?trick=matinee-12")
-    expect tab.is_visible("Trained in 2 tries!") and fish(tab) == "7 fish"
-    tab.visit("/?trick=gala-1")
-    expect notebook(tab) == ["Try 1 · wanted 1 · 2 barks"] and flag(tab) == "1 of 6"
-    tab.visit("/?trick=gala-3")
-    tab.click("Slate")
-    expect slate(tab) == "SB|"
-    for number in [2, 4, 11] {
-      tab.visit("/?trick=gala-{number}")
-      expect current_tiles(tab).size == if is_full and number == 2 { 0 } else { 1 }
-    }
-  }
+test "two tabs can each work on a trick at once" {
+  (first, second) = (open_game(), open_trick("gala-1"))
+  type_moves(first, "RS")
+  type_moves(second, "HH")
+  wait(2s)
+  first.reload()
+  second.reload()
+  expect current_tiles(first) == ["Step right", "Spin, bark"]
+  expect current_tiles(second) == ["Header, bark", "Header, bark"]
 }

@@ -92,6 +92,8 @@ pub fn is_on_screen(tab: BrowserTab, selector: Str, width: Int, height: Int) -> 
   })
 }
 
+pub const slate_parts = ".slate .tile, .hint, .finding, .desk button"
+
 pub fn is_slate_open(tab: BrowserTab) -> Bool { tab.count(css(".slate")) == 1 }
 
 // The initials of the moves on the open slate, with a bar for the cursor.
