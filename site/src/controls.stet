@@ -78,7 +78,7 @@ view Pad() {
         class="move move-{move.name}"
         aria-label={move.label}
         aria-describedby={if is_writing { some("slate-hint") } else { none }}
-        aria-disabled={if is_writing { game.slate.is_full() } else { not game.can_move }}
+        aria-disabled={if is_writing { game.slate.is_full() } else { not game.can_cue(:move(move)) }}
         on.click={choose(:move(move))}
       >
         <MoveIcon move={move}/>
@@ -90,7 +90,7 @@ view Pad() {
     <button
       class="ta-da"
       aria-label={finish_label}
-      aria-disabled={not if is_writing { writing.can_perform } else { game.can_finish }}
+      aria-disabled={not if is_writing { writing.can_perform } else { game.can_cue(:finish) }}
       on.click={choose(:finish)}
     >
       if is_writing { <Icon name={icons.play}/> } else { <Icon name={icons.sparkles}/> }
@@ -100,7 +100,7 @@ view Pad() {
     <button
       class="easier"
       aria-label="Go easier"
-      aria-disabled={not game.can_ask}
+      aria-disabled={not game.can_cue(:ask)}
       on.click={choose(:ask)}
     >
       <Icon name={icons.flag}/>

@@ -1,5 +1,7 @@
 // What the player has asked for and not yet done. Keys can be pressed faster than moves are made.
+import ./lesson { Lesson }
 import ./moves { Move }
+import ./progress { progress }
 
 pub type Cue = move(Move) | finish | ask
 
@@ -26,7 +28,7 @@ pub fn Cues.moves_ahead(self) -> List<Move> {
 }
 
 // The size of the try that a new cue would join, if the one in hand has had `performed` moves.
-pub fn Cues.open_size(self, performed: Int) -> Int {
+fn Cues.open_size(self, performed: Int) -> Int {
   last_finish = @waiting.find_last(:finish) else return performed + count_moves(@waiting)
   count_moves(@waiting[last_finish..])
 }
@@ -40,4 +42,32 @@ pub fn Cues.drop_attempt(edit self) {
   } else {
     @waiting.clear()
   }
+}
+
+// Whether this can be asked for now, behind all that's waiting.
+pub fn Cues.can_add(self, cue: Cue, lesson: Lesson) -> Bool {
+  size = @open_size(lesson.current.moves.size)
+  match cue {
+    :move(_) => @has_open_attempt(lesson) and size < lesson.move_limit
+    :finish => lesson.status == :learning and size > 0
+    :ask => @is_between_attempts(lesson) and @has_standard_to_lower(lesson)
+  }
+}
+
+// Whether a new move would be the first of its try.
+pub fn Cues.is_between_attempts(self, lesson: Lesson) -> Bool {
+  @open_size(lesson.current.moves.size) == 0 and @has_open_attempt(lesson)
+}
+
+// While a try ends by itself with no Ta-da, there's no telling which try a key was meant for.
+fn Cues.has_open_attempt(self, lesson: Lesson) -> Bool {
+  lesson.status == :learning and (@has_finish() or not lesson.must_finish())
+}
+
+// A standard of one can't be lowered, but the whole trick is sure to raise it first. Some lesser
+// tries do too, but if they qualified, the button would tell how near a guess had come before she
+// barked. Only the try in hand counts, since it's the one that she judges next.
+fn Cues.has_standard_to_lower(self, lesson: Lesson) -> Bool {
+  lesson.coach.standard > 1
+    or progress(lesson.routine, lesson.current.moves + @moves_ahead()) == lesson.routine.size
 }

@@ -5,12 +5,11 @@ import storage
 import widgets/toasts
 import ./art/flag { Flag }
 import ./art/scene { Scene }
-import ./cues { Cues }
+import ./cues { Cue, Cues }
 import ./diary { Diary }
 import ./lesson { Lesson }
 import ./motion { Act, Motion }
 import ./moves { Move }
-import ./progress { progress }
 import ./saved
 import ./scrolling
 import ./slate { Edit, Slate }
@@ -52,16 +51,9 @@ tested claim @is_over or @scene.flag.standard == @lesson.coach.standard
 
 pub live is_over = @lesson.status != :learning
 
-live open_size = @cues.open_size(@lesson.current.moves.size)
-live is_open = not @is_over and (@cues.has_finish() or not @lesson.must_finish())
-pub live can_move = @is_open and @open_size < @lesson.move_limit
-pub live can_finish = not @is_over and @open_size > 0
-pub live can_repeat = @is_open and @open_size == 0
-pub live can_ask = @can_repeat and (@lesson.coach.standard > 1 or @is_whole_ahead)
+pub live can_repeat = @cues.is_between_attempts(@lesson)
 
-// A try that has the whole trick is sure to raise a standard of one.
-live is_whole_ahead =
-  progress(@lesson.routine, @lesson.current.moves + @cues.moves_ahead()) == @lesson.routine.size
+pub fn can_cue(cue: Cue) -> Bool { @cues.can_add(cue, @lesson) }
 
 fn named_trick() -> Trick? { from_code(try router.query("trick")) }
 
@@ -204,7 +196,7 @@ pub fn now() -> F64 { F64(Clock.monotonic_micros()) / 1_000_000.0 }
 
 pub fn cue_move(move: Move) {
   catch_up()
-  if not @can_move { return }
+  if not can_cue(:move(move)) { return }
   take_lead()
   @cues.add(:move(move))
   play_cues()
@@ -220,7 +212,7 @@ pub fn cue_again(moves: [Move]) {
 
 pub fn cue_finish() {
   catch_up()
-  if not @can_finish { return }
+  if not can_cue(:finish) { return }
   take_lead()
   @cues.add(:finish)
   play_cues()
@@ -229,7 +221,7 @@ pub fn cue_finish() {
 // Her standard changes only between tries, so a request waits for a Ta-da that's still to come.
 pub fn cue_ask() {
   catch_up()
-  if not @can_ask { return }
+  if not can_cue(:ask) { return }
   take_lead()
   if @cues.has_finish() { @cues.add(:ask) } else { ask() }
 }
