@@ -1,8 +1,7 @@
 // The lesson in hand, and the timing that plays it out. The rules are all in lesson.stet.
 import browser
-import router
 import storage
-import widgets/toasts
+import ./address
 import ./art/flag { Flag }
 import ./art/scene { Scene }
 import ./cues { Cue, Cues }
@@ -14,7 +13,7 @@ import ./saved
 import ./scrolling
 import ./slate { Edit, Slate }
 import ./sound
-import ./trick { Level, Trick, from_code }
+import ./trick { Trick }
 
 // The player hurries when more cues are waiting.
 const easy_pace = 600ms
@@ -25,16 +24,17 @@ const other_tabs_turn = 1500ms
 
 live other_tabs = storage.watch("lessons", on.outside_change: catch_up())
 
-pub var trick = named_trick() else saved.diary.unfinished() else random_trick(:matinee)
+pub var trick = address.opening_trick()
 
 pub var lesson = saved.diary.lesson_for(@trick)
 pub var slate = Slate(@trick.level.move_limit, saved.diary.slate_for(@trick) else [])
 pub var cues = Cues()
 pub var scene = opening_scene(@lesson)
 
-// Back returns to these if the diary has lost them meanwhile.
-var lessons_left = Map<Trick, Lesson>()
-var slates_left = Map<Trick, List<Move>>()
+// What this tab had of each trick that it has left. Back returns to that if the diary has lost it.
+data Left { lesson: Lesson, slate: List<Move> }
+
+var left = Map<Trick, Left>()
 
 // A tab is following if the lesson's latest step was taken in another, and leading if something
 // has been asked of it since. Until either, it has only opened the lesson.
@@ -43,8 +43,7 @@ type Role = opened | leading | following
 var role = Role.opened
 pub live is_following = @role == :following
 
-// The lesson is in the trick that the address names, and her flag is set to her standard.
-tested claim router.query("trick") == @trick.code()
+// The lesson is in its trick, and her flag is set to her standard.
 tested claim @lesson.routine == @trick.routine() and @lesson.move_limit == @trick.level.move_limit
 tested claim @slate.move_limit == @lesson.move_limit
 tested claim @is_over or @scene.flag.standard == @lesson.coach.standard
@@ -54,10 +53,6 @@ pub live is_over = @lesson.status != :learning
 pub live can_repeat = @cues.is_between_attempts(@lesson)
 
 pub fn can_cue(cue: Cue) -> Bool { @cues.can_add(cue, @lesson) }
-
-fn named_trick() -> Trick? { from_code(try router.query("trick")) }
-
-fn random_trick(level: Level) -> Trick { Trick { level, number: u32(Random.below(1_000_000)) } }
 
 fn opening_scene(lesson: Lesson) -> Scene {
   (standard, moves) = (lesson.coach.standard, lesson.current.moves)
@@ -75,7 +70,7 @@ fn recorded() -> Diary {
   diary
 }
 
-fn save() { saved.save(@trick, recorded()) }
+pub fn save() { saved.save(@trick, recorded()) }
 
 // The tab that's playing may only be slow, so any other's finish gives way to its saves.
 fn finish_try() {
@@ -153,40 +148,14 @@ task finish_abandoned_try {
   @scene = opening_scene(@lesson)
 }
 
-// The address names the trick, so that it can be shared. Opening the page adds no step for Back.
-task show_address {
-  if router.query("trick") is not none and named_trick() is none {
-    // It stays until it's dismissed, since a link may be opened in the background.
-    notice = "That link is damaged, so this isn't the trick that you were sent."
-    toasts.show(notice, kind: :warning, duration: 0s)
-  }
-
-  router.replace("?trick={@trick.code()}")
-}
-
-task follow_address {
-  restart on named_trick()
-
-  if named_trick() is some(named) and named != @trick { turn_to(named) }
-}
-
-pub fn start_new(level: Level) {
-  turn_to(random_trick(level))
-  router.step("?trick={@trick.code()}")
-  save()
-  scrolling.show(:top_of_page)
-}
-
 // Even a trick that's drawn by chance may have been played, and then its lesson goes on.
-fn turn_to(next: Trick) {
+pub fn turn_to(next: Trick) {
   catch_up()
-  @lessons_left[@trick] = @lesson
-  @slates_left[@trick] = @slate.moves
+  @left[@trick] = Left { lesson: @lesson, slate: @slate.moves }
+  kept = @left.get(next) else Left { lesson: Lesson(next.routine(), next.level.move_limit), slate: [] }
   @trick = next
-  written = saved.diary.slate_for(next) else @slates_left.get(next) else []
-  @slate = Slate(next.level.move_limit, written)
-  kept = if saved.diary.has_begun(next) { none } else { @lessons_left.get(next) }
-  show(kept else saved.diary.lesson_for(next))
+  @slate = Slate(next.level.move_limit, saved.diary.slate_for(next) else kept.slate)
+  show(if saved.diary.has_begun(next) { saved.diary.lesson_for(next) } else { kept.lesson })
   @role = :opened
   play_cues()
 }

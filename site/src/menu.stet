@@ -3,6 +3,7 @@ import browser
 import icons { Icon }
 import widgets/dialog
 import widgets/toasts
+import ./address
 import ./game
 import ./notebook { HowToPlay }
 import ./sound
@@ -98,7 +99,7 @@ view Levels() {
         aria-label={level.title}
         autofocus={level == game.trick.level}
         on.click={
-          game.start_new(level)
+          address.start_new(level)
           close()
         }
       >
