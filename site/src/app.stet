@@ -10,16 +10,17 @@ import ./notebook { Notebook }
 import ./sound { Speakers }
 import ./stage { Stage }
 import ./synth { Synth }
+import ./timing
 
 const config = site.Config { base: "./" }
 
 with Speakers = Synth {}
 
 // Nothing else on the page makes her bark.
-claim never uses sound.play_bark except [game.count_move]
+claim never uses sound.play_bark except [timing.count_move]
 
 // A move is made only where she's heard to answer it, or to bring back a saved lesson.
-claim never uses Lesson.perform except [game.count_move, Diary.lesson_for]
+claim never uses Lesson.perform except [timing.count_move, Diary.lesson_for]
 
 // Every sound goes through the check for Mute, and for a tab that's only following.
 claim never uses Speakers.play except [sound.play]

@@ -8,6 +8,7 @@ import ./moves { Move }
 import ./narration { narrate }
 import ./sound
 import ./tiles { MoveIcon, Tile }
+import ./timing
 import ./writing
 
 const finish_key = "t"
@@ -49,9 +50,17 @@ pub fn press(event: KeyEvent) {
 
 fn choose(cue: Cue) {
   match cue {
-    :move(move) => if writing.is_open { writing.apply(:write(move)) } else { game.cue_move(move) }
-    :finish => if writing.is_open { writing.perform() } else { game.cue_finish() }
-    :ask => game.cue_ask()
+    :move(move) if writing.is_open => writing.apply(:write(move))
+    :finish if writing.is_open => writing.perform()
+    else => timing.accept(:cue(cue))
+  }
+}
+
+fn can_choose(cue: Cue) -> Bool {
+  match cue {
+    :move(_) if writing.is_open => not game.slate.is_full()
+    :finish if writing.is_open => writing.can_perform
+    else => timing.allows(:cue(cue))
   }
 }
 
@@ -78,7 +87,7 @@ view Pad() {
         class="move move-{move.name}"
         aria-label={move.label}
         aria-describedby={if is_writing { some("slate-hint") } else { none }}
-        aria-disabled={if is_writing { game.slate.is_full() } else { not game.can_cue(:move(move)) }}
+        aria-disabled={not can_choose(:move(move))}
         on.click={choose(:move(move))}
       >
         <MoveIcon move={move}/>
@@ -90,7 +99,7 @@ view Pad() {
     <button
       class="ta-da"
       aria-label={finish_label}
-      aria-disabled={not if is_writing { writing.can_perform } else { game.can_cue(:finish) }}
+      aria-disabled={not can_choose(:finish)}
       on.click={choose(:finish)}
     >
       if is_writing { <Icon name={icons.play}/> } else { <Icon name={icons.sparkles}/> }
@@ -100,7 +109,7 @@ view Pad() {
     <button
       class="easier"
       aria-label="Go easier"
-      aria-disabled={not game.can_cue(:ask)}
+      aria-disabled={not can_choose(:ask)}
       on.click={choose(:ask)}
     >
       <Icon name={icons.flag}/>
@@ -116,7 +125,7 @@ view Pad() {
 
 view CurrentAttempt() {
   attempt = game.lesson.current
-  ahead = game.cues.moves_ahead()
+  ahead = timing.cues.moves_ahead()
 
   <div class="current">
     <h2>"Try {game.lesson.finished.size + 1}"</h2>

@@ -4,8 +4,10 @@ import ./flourishes { mark_counted }
 import ./game
 import ./motion { Act }
 import ./moves { Move }
+import ./roles
 import ./scrolling
 import ./sound
+import ./timing
 
 const act_seconds = 0.8
 const beat = 1100ms
@@ -16,14 +18,14 @@ var replays = 0
 
 fn opening() -> Finale {
   Finale {
-    began_at: game.now(),
+    began_at: timing.now(),
     is_won: game.lesson.status == :mastered,
-    player: game.scene.player,
+    player: timing.scene.player,
   }
 }
 
 pub fn replay() {
-  game.take_lead()
+  roles.take_lead()
   @replays += 1
   scrolling.show(:picture)
 }
@@ -69,8 +71,8 @@ fn take_turn(star: Performer, title: Str, moves: [Move], is_counted: [Bool]) {
 
 fn act_out(star: Performer, act: Act) {
   match star {
-    :seal => @finale.seal = @finale.seal.then(act, game.now(), act_seconds)
-    :player => @finale.player = @finale.player.then(act, game.now(), act_seconds)
+    :seal => @finale.seal = @finale.seal.then(act, timing.now(), act_seconds)
+    :player => @finale.player = @finale.player.then(act, timing.now(), act_seconds)
   }
 
   await sleep(beat)

@@ -3,11 +3,12 @@ import browser
 import widgets/tabs
 import ./chart { LearningCurve }
 import ./curtain_call
+import ./flourishes { mark_counted }
 import ./game
 import ./menu
-import ./flourishes { mark_counted }
 import ./moves { Move }
 import ./progress { progress }
+import ./roles
 import ./superstitions { Superstition }
 import ./tiles { MarkedTiles, Tile }
 
@@ -34,7 +35,7 @@ fn nickname(superstition: Superstition) -> Text {
 pub view Comparison() {
   <div class="comparison">
     // An ending that comes from another tab takes the focus without scrolling the page.
-    <h2 tabindex="-1" on.mount={element.focus(prevent_scroll: game.is_following)}>"Her trick"</h2>
+    <h2 tabindex="-1" on.mount={element.focus(prevent_scroll: roles.is_following)}>"Her trick"</h2>
     <ol class="tiles hers">
       for at, move in game.lesson.routine key at {
         <Tile move={move} is_playing={curtain_call.position_of(:seal) == at}/>

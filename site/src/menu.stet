@@ -3,10 +3,11 @@ import browser
 import icons { Icon }
 import widgets/dialog
 import widgets/toasts
-import ./address
 import ./game
+import ./history
 import ./notebook { HowToPlay }
 import ./sound
+import ./timing
 import ./trick { Level }
 
 type Opened = nothing | levels | help
@@ -26,7 +27,7 @@ action offer_to_give_up() {
     accept: "Show me",
     decline: "Keep trying",
   )
-  if is_sure { game.give_up() }
+  if is_sure { timing.accept(:give_up) }
 }
 
 // The question is about one lesson, so it goes when that ends or is left.
@@ -99,7 +100,7 @@ view Levels() {
         aria-label={level.title}
         autofocus={level == game.trick.level}
         on.click={
-          address.start_new(level)
+          history.start_new(level)
           close()
         }
       >

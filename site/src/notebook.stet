@@ -4,6 +4,7 @@ import ./attempt { Attempt }
 import ./game
 import ./hunches { Clash }
 import ./tiles { Tile }
+import ./timing
 import ./writing
 
 pub view Notebook() {
@@ -46,8 +47,8 @@ view Entry(attempt: Attempt, number: Int, clash: Clash?) {
       class="repeat icon ghost small"
       aria-label="Repeat try {number}"
       data-tip="Do these moves again"
-      aria-disabled={not game.can_repeat}
-      on.click={game.cue_again(attempt.moves)}
+      aria-disabled={not timing.can_repeat}
+      on.click={timing.accept(:repeat(attempt.moves))}
     >
       <Icon name={icons.repeat}/>
     </button>

@@ -1,8 +1,8 @@
 // When the page may be heard. The sounds themselves are made in synth.stet.
 import browser
 import storage
-import ./game
 import ./moves { Move }
+import ./roles
 
 pub type Sound = note(Move) | ta_da | fanfare | bark
 
@@ -38,5 +38,5 @@ pub fn play_ta_da() { play(:ta_da) }
 pub fn play_fanfare() { play(:fanfare) }
 
 fn play(sound: Sound) {
-  if @is_awake and not @is_muted and not game.is_following { Speakers.play(sound) }
+  if @is_awake and not @is_muted and not roles.is_following { Speakers.play(sound) }
 }

@@ -5,6 +5,7 @@ import ./art/scene
 import ./curtain_call
 import ./game
 import ./layout
+import ./timing
 
 pub view Stage() {
   <canvas role="img" aria-label={description()} on.mount={await animate(element)}></canvas>
@@ -12,7 +13,7 @@ pub view Stage() {
 
 fn description() -> Text {
   if game.is_over { return "The curtain call. {curtain_call.finale.caption}" }
-  flag = game.scene.flag
+  flag = timing.scene.flag
   "The seal's pool. Her flag says that she wants {flag.standard} of {flag.notches} moves."
 }
 
@@ -26,9 +27,9 @@ fn animate(canvas: HTMLCanvasElement) {
     drift = if is_calm { 0.0 } else { frame_ms / 1000.0 }
     fit(canvas, pen)
     if game.is_over {
-      scene.draw_finale(pen, curtain_call.finale, game.now(), drift, has_confetti: not is_calm)
+      scene.draw_finale(pen, curtain_call.finale, timing.now(), drift, has_confetti: not is_calm)
     } else {
-      scene.draw(pen, game.scene, game.now(), drift)
+      scene.draw(pen, timing.scene, timing.now(), drift)
     }
   }
 }

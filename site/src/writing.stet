@@ -3,14 +3,16 @@ import browser
 import ./game
 import ./hunches
 import ./moves { Move }
+import ./roles
 import ./slate { Edit }
+import ./timing
 
 var is_opened = false
 var was_refused = false
 
 pub live is_open = @is_opened and not game.is_over
 pub live is_refusing = @was_refused and game.slate.is_full()
-pub live can_perform = game.can_repeat and not @written.is_empty()
+pub live can_perform = timing.can_repeat and not @written.is_empty()
 
 // Moving the cursor leaves this as it was, so a long notebook isn't checked again.
 live written = game.slate.moves
@@ -25,7 +27,7 @@ task close_on_leaving {
 }
 
 fn open() {
-  game.catch_up()
+  roles.catch_up()
   @is_opened = true
   place_cursor(@written.size)
   Window.scroll_into_view("desk")
@@ -43,6 +45,7 @@ pub fn place_cursor(place: Int) {
 }
 
 pub fn apply(change: Edit) {
+  roles.catch_up()
   is_made = game.edit_slate(change)
   @was_refused = change is :write(_) and not is_made
 }
@@ -54,8 +57,8 @@ pub fn copy_in(moves: [Move]) {
 }
 
 pub fn perform() {
-  game.catch_up()
+  roles.catch_up()
   if not @can_perform { return }
   close()
-  game.cue_again(@written)
+  timing.accept(:repeat(@written))
 }
