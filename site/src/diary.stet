@@ -1,6 +1,6 @@
-// The lessons that the browser keeps. Only the player's moves and requests are saved, and a lesson
-// comes back by making them again, so saved data can't hold a bark or a standard that the rules
-// wouldn't give.
+// The lessons that the browser keeps. Only what the player did is saved: their moves, requests,
+// giving up and slate. A lesson comes back by doing that again, so saved data can't hold a bark or
+// a standard that the rules wouldn't give.
 import json { Json }
 import ./lesson { Lesson }
 import ./moves { Move }
@@ -19,6 +19,8 @@ data Entry {
 }
 
 Entry is Json
+
+fn Entry.is_for(self, trick: Trick) -> Bool { @trick_code == trick.code() }
 
 // A lesson that was saved before she could be asked has no counts.
 fn Entry.asks_before(self, attempt_index: Int) -> Int { @asks.get(attempt_index) else 0 }
@@ -108,11 +110,14 @@ pub fn Diary.record(edit self, trick: Trick, lesson: Lesson, kept_slate: [Move] 
 pub fn Diary.record_slate(edit self, trick: Trick, slate: [Move], kept_lesson: Lesson) {
   require is_lesson_in(kept_lesson, trick) and slate.size <= trick.level.move_limit
   spec had = (old self).lesson_for(trick)
-  spec has_begun = had.finished.size + had.current.moves.size > 0
+  spec has_own = (old @entries).any(it => {
+    it.trick_code == trick.code() and (it.finished.size + it.current.size > 0 or it.is_given_up)
+  })
+
   claim if had.status == :learning {
     @slate_for(trick) is some(saved)
       and saved == slate
-      and went_last(old @entries, @entries, trick, if has_begun { had } else { kept_lesson })
+      and went_last(old @entries, @entries, trick, if has_own { had } else { kept_lesson })
   } else {
     identical(self, old self)
   }
@@ -120,7 +125,7 @@ pub fn Diary.record_slate(edit self, trick: Trick, slate: [Move], kept_lesson: L
   claim forgets_only_when_full(old @entries, @entries, trick)
 
   // An edit never changes a try, a bark or a standard that's saved.
-  claim if has_begun {
+  claim if had.finished.size + had.current.moves.size > 0 {
     @lesson_for(trick).finished == had.finished
       and @lesson_for(trick).current == had.current
       and @lesson_for(trick).status == had.status
@@ -128,8 +133,7 @@ pub fn Diary.record_slate(edit self, trick: Trick, slate: [Move], kept_lesson: L
 
   lesson = @lesson_for(trick)
   if lesson.status != :learning { return }
-  is_empty = lesson.finished.is_empty() and lesson.current.moves.is_empty()
-  @put_last(trick, if is_empty { kept_lesson } else { lesson }, slate)
+  @put_last(trick, if @has_begun(trick) { lesson } else { kept_lesson }, slate)
   @cleared.retain(code => code != trick.code())
   if slate.is_empty() {
     @cleared = @cleared.last_items(lessons_kept - 1) + [trick.code()]
@@ -146,15 +150,24 @@ fn Diary.put_last(edit self, trick: Trick, lesson: Lesson, take slate: List<Move
     asks: lesson.finished.map(attempt => attempt.asks) + [lesson.current.asks],
   }
 
-  room = if latest.is_blank() { lessons_kept } else { lessons_kept - 1 }
-  @entries.retain(entry => entry.trick_code != trick.code() and not entry.is_blank())
-  @entries = @entries.last_items(room) + [latest]
+  @put_entries(trick, [latest])
+  @trim()
+}
+
+// Puts these last, in place of what it had of the trick.
+fn Diary.put_entries(edit self, trick: Trick, entries: [Entry]) {
+  @entries.retain(entry => not entry.is_for(trick))
+  @entries.extend(entries)
+}
+
+fn Diary.entry_for(self, trick: Trick) -> read Entry? {
+  @entries.last_where(entry => entry.is_for(trick))
 }
 
 // All that it has of one trick, which is saved apart from the rest.
 pub fn Diary.page(self, trick: Trick) -> Diary {
   code = trick.code()
-  entries = @entries.filter(entry => entry.trick_code == code)
+  entries = @entries.filter(entry => entry.is_for(trick))
   is_blank = entries.all(entry => entry.is_blank())
   Diary { entries, cleared: @cleared.filter(it => it == code and is_blank) }
 }
@@ -165,13 +178,12 @@ pub fn Diary.put_page(edit self, trick: Trick, page: Diary) {
     == (old @entries).filter(it => it.trick_code != trick.code())
 
   (code, own) = (trick.code(), page.page(trick))
-  @entries.retain(entry => entry.trick_code != code)
-  @entries.extend(own.entries)
+  @put_entries(trick, own.entries)
   @cleared.retain(it => it != code)
   @cleared.extend(own.cleared)
 }
 
-// Pages that were saved at the same instant can add up to more than a diary keeps.
+// Keeps the twelve lessons that were played last, and a blank one if that's the latest of all.
 pub fn Diary.trim(edit self) {
   claim @entries.filter(was_played) == (old @entries).filter(was_played).last_items(12)
 
@@ -192,14 +204,14 @@ pub fn Diary.knows(self, trick: Trick) -> Bool { @slate_for(trick) is not none }
 
 // Whether it has a move or a giving up for this trick. What's on the slate doesn't count.
 pub fn Diary.has_begun(self, trick: Trick) -> Bool {
-  @entries.any(entry => entry.trick_code == trick.code() and entry.has_begun())
+  @entries.any(entry => entry.is_for(trick) and entry.has_begun())
 }
 
 // This is none if the diary knows nothing of the trick.
 pub fn Diary.slate_for(self, trick: Trick) -> List<Move>? {
   claim if result is some(slate) { slate.size <= trick.level.move_limit }
 
-  if @entries.last_where(it => it.trick_code == trick.code()) is some(entry) {
+  if @entry_for(trick) is some(entry) {
     // Saved text may have been written by hand.
     return some(entry.slate.first_items(trick.level.move_limit))
   }
@@ -226,7 +238,7 @@ pub fn Diary.lesson_for(self, trick: Trick) -> Lesson {
   }
 
   var lesson = Lesson(trick.routine(), trick.level.move_limit)
-  entry = @entries.last_where(it => it.trick_code == trick.code()) else return lesson
+  entry = @entry_for(trick) else return lesson
   for done, moves in entry.finished {
     invariant every saved: Lesson {
       if is_lesson_in(saved, trick) and is_record_of(entry, trick, saved) {

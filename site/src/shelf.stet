@@ -64,6 +64,8 @@ pub fn Shelf.new(texts: Map<Text, Text>) -> Shelf {
 pub fn Shelf.diary(self) -> Diary {
   var diary = @old_diary
   for save in @saves { diary.put_page(save.label.trick, save.page) }
+
+  // Saves that were made at the same instant can add up to more than a diary keeps.
   diary.trim()
   diary
 }
