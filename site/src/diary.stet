@@ -2,6 +2,7 @@
 // giving up and slate. A lesson comes back by doing that again, so saved data can't hold a bark or
 // a standard that the rules wouldn't give.
 import json { Json }
+import ./cleared { ClearedSlates }
 import ./lesson { Lesson }
 import ./moves { Move }
 import ./trick { Trick, from_code }
@@ -53,9 +54,7 @@ fn is_lesson_in(lesson: Lesson, trick: Trick) -> Bool {
 pub type Diary {
   // The lesson that was played or chosen last is at the end.
   entries: List<Entry> = [],
-  // The latest tricks whose slates were emptied. A blank entry is soon dropped, and a tab that had
-  // missed the edit would then take the slate for lost, and bring its moves back.
-  cleared: List<Text> = [],
+  cleared: ClearedSlates = ClearedSlates.empty(),
 }
 
 pub Diary is Json { is_saved = true }
@@ -134,10 +133,7 @@ pub fn Diary.record_slate(edit self, trick: Trick, slate: [Move], kept_lesson: L
   lesson = @lesson_for(trick)
   if lesson.status != :learning { return }
   @put_last(trick, if @has_begun(trick) { lesson } else { kept_lesson }, slate)
-  @cleared.retain(code => code != trick.code())
-  if slate.is_empty() {
-    @cleared = @cleared.last_items(lessons_kept - 1) + [trick.code()]
-  }
+  @cleared.note_edit(trick, slate.is_empty())
 }
 
 fn Diary.put_last(edit self, trick: Trick, lesson: Lesson, take slate: List<Move>) {
@@ -164,25 +160,6 @@ fn Diary.entry_for(self, trick: Trick) -> read Entry? {
   @entries.last_where(entry => entry.is_for(trick))
 }
 
-// All that it has of one trick, which is saved apart from the rest.
-pub fn Diary.page(self, trick: Trick) -> Diary {
-  code = trick.code()
-  entries = @entries.filter(entry => entry.is_for(trick))
-  is_blank = entries.all(entry => entry.is_blank())
-  Diary { entries, cleared: @cleared.filter(it => it == code and is_blank) }
-}
-
-// Puts this page last, in place of what it had of the trick.
-pub fn Diary.put_page(edit self, trick: Trick, page: Diary) {
-  claim @entries.filter(it => it.trick_code != trick.code())
-    == (old @entries).filter(it => it.trick_code != trick.code())
-
-  (code, own) = (trick.code(), page.page(trick))
-  @put_entries(trick, own.entries)
-  @cleared.retain(it => it != code)
-  @cleared.extend(own.cleared)
-}
-
 // Keeps the twelve lessons that were played last, and a blank one if that's the latest of all.
 pub fn Diary.trim(edit self) {
   claim @entries.filter(was_played) == (old @entries).filter(was_played).last_items(12)
@@ -194,10 +171,10 @@ pub fn Diary.trim(edit self) {
 
 // Forgets the tricks that `later` has forgotten, and returns whether there were any.
 pub fn Diary.keep_within(edit self, later: Diary) -> Bool {
-  before = @entries.size + @cleared.size
+  before = @entries.size
   @entries.retain(entry => later.entries.any(it => it.trick_code == entry.trick_code))
-  @cleared.retain(code => later.cleared.has(code))
-  @entries.size + @cleared.size < before
+  has_forgotten_slates = @cleared.keep_within(later.cleared)
+  has_forgotten_slates or @entries.size < before
 }
 
 pub fn Diary.knows(self, trick: Trick) -> Bool { @slate_for(trick) is not none }
@@ -216,7 +193,7 @@ pub fn Diary.slate_for(self, trick: Trick) -> List<Move>? {
     return some(entry.slate.first_items(trick.level.move_limit))
   }
 
-  if @cleared.has(trick.code()) { some([]) } else { none }
+  if @cleared.has(trick) { some([]) } else { none }
 }
 
 // The lesson as it was left, or a new one if this trick hasn't been played.
@@ -263,4 +240,36 @@ pub fn Diary.lesson_for(self, trick: Trick) -> Lesson {
 pub fn Diary.unfinished(self) -> Trick? {
   trick = try from_code((try @entries.last()).trick_code)
   if @lesson_for(trick).status == :learning { trick } else { none }
+}
+
+// All that a diary has of one trick, which is saved apart from the rest.
+pub type Excerpt {
+  trick: Trick,
+  // There's at most one, unless the saved text was written by hand.
+  entries: List<Entry>,
+  // This is only needed, and only saved, while the lesson is blank.
+  is_cleared: Bool,
+}
+  claim every entry in @entries { entry.trick_code == @trick.code() }
+
+pub fn Diary.excerpt(self, trick: Trick) -> Excerpt {
+  entries = @entries.filter(entry => entry.is_for(trick))
+  is_cleared = @cleared.has(trick) and entries.all(entry => entry.is_blank())
+  Excerpt { trick, entries, is_cleared }
+}
+
+// Puts it last, in place of what the diary had of its trick.
+pub fn Diary.put_excerpt(edit self, excerpt: Excerpt) {
+  claim @entries.filter(it => it.trick_code != excerpt.trick.code())
+    == (old @entries).filter(it => it.trick_code != excerpt.trick.code())
+
+  @put_entries(excerpt.trick, excerpt.entries)
+  @cleared.set(excerpt.trick, excerpt.is_cleared)
+}
+
+// An excerpt is stored as a diary with nothing else in it, so every save has the same format.
+pub fn Excerpt.to_json(self) -> Text {
+  var alone = Diary()
+  alone.put_excerpt(self)
+  json.encode(alone)
 }

@@ -3,6 +3,7 @@ import storage
 import ./finishing
 import ./game
 import ./saved
+import ./shelf
 import ./timing
 
 // A tab is following if the lesson's latest step was taken in another, and leading if something
@@ -13,7 +14,7 @@ var role = Role.opened
 pub live is_leading = @role == :leading
 pub live is_following = @role == :following
 
-live other_tabs = storage.watch("lessons", on.outside_change: catch_up())
+live other_tabs = storage.watch(shelf.key_start, on.outside_change: catch_up())
 
 pub fn take_lead() { @role = :leading }
 pub fn reset() { @role = :opened }

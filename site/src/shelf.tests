@@ -155,3 +155,24 @@ test "an amended save stands, unless the trick was saved at the same instant" {
   expect found.lesson_for(trick).finished.size == if is_raced { 0 } else { 1 }
   expect found.unfinished() == if is_raced { trick } else { tricks[1] }
 }
+
+test "the keys and text that are stored stay as they've always been" {
+  var texts = Texts()
+  for step in [
+    Step { number: 1, deed: :move(:header) },
+    Step { number: 1, deed: :finish },
+    Step { number: 1, deed: :write(:bow) },
+    Step { number: 2, deed: :write(:spin) },
+    Step { number: 2, deed: :clear },
+  ] {
+    apply(edit texts, step.writes_to(texts))
+  }
+
+  expect texts.keys() == ["lessons/3/gala-1", "lessons/5/gala-2"]
+  expect texts.values() == [
+    `{"entries":[{"trick_code":"gala-1","finished":[["header"]],"current":[],"is_given_up":false,`
+      + `"slate":["bow"],"asks":[0,0]}],"cleared":[]}`,
+    `{"entries":[{"trick_code":"gala-2","finished":[],"current":[],"is_given_up":false,`
+      + `"slate":[],"asks":[0]}],"cleared":["gala-2"]}`,
+  ]
+}
