@@ -137,6 +137,10 @@ pub fn Diary.record_slate(edit self, trick: Trick, slate: [Move], kept_lesson: L
 }
 
 fn Diary.put_last(edit self, trick: Trick, lesson: Lesson, take slate: List<Move>) {
+  claim went_last(old @entries, @entries, trick, lesson)
+  claim forgets_only_when_full(old @entries, @entries, trick)
+  claim @entries.last() is some(entry) and entry.slate == slate
+
   latest = Entry {
     trick_code: trick.code(),
     finished: lesson.finished.map(attempt => attempt.moves),
@@ -146,14 +150,32 @@ fn Diary.put_last(edit self, trick: Trick, lesson: Lesson, take slate: List<Move
     asks: lesson.finished.map(attempt => attempt.asks) + [lesson.current.asks],
   }
 
+  spec others = @entries.filter(it => it.trick_code != trick.code() and was_played(it))
+  spec last = latest
+  prove is_record_of(last, trick, lesson)
+  spec rest = @entries.filter(it => not it.is_for(trick))
+  proof filters_combine(@entries, trick)
   @put_entries(trick, [latest])
+  prove @entries == rest + [last]
+  prove @entries.filter(was_played) == others + [last].filter(was_played)
+  prove @entries.last_items(1) == [last]
+  prove @entries.filter(was_played) == if was_played(last) { others + [last] } else { others }
   @trim()
+  prove @entries == others.last_items(if was_played(last) { 11 } else { 12 }) + [last]
+}
+
+// Leaving out a trick and then the blank lessons is the same as leaving out both at once.
+proof fn filters_combine(entries: [Entry], trick: Trick) {
+  claim entries.filter(it => not it.is_for(trick)).filter(was_played)
+    == entries.filter(it => it.trick_code != trick.code() and was_played(it))
+
+  if not entries.is_empty() { filters_combine(entries[..entries.size - 1], trick) }
 }
 
 // Puts these last, in place of what it had of the trick.
-fn Diary.put_entries(edit self, trick: Trick, entries: [Entry]) {
+fn Diary.put_entries(edit self, trick: Trick, take entries: List<Entry>) {
   @entries.retain(entry => not entry.is_for(trick))
-  @entries.extend(entries)
+  @entries.append(entries)
 }
 
 fn Diary.entry_for(self, trick: Trick) -> read Entry? {
@@ -163,6 +185,9 @@ fn Diary.entry_for(self, trick: Trick) -> read Entry? {
 // Keeps the twelve lessons that were played last, and a blank one if that's the latest of all.
 pub fn Diary.trim(edit self) {
   claim @entries.filter(was_played) == (old @entries).filter(was_played).last_items(12)
+  claim @entries
+    == (old @entries).filter(was_played).last_items(12)
+      + (old @entries).last_items(1).filter(it => not was_played(it))
 
   chosen = @entries.last_items(1).filter(entry => entry.is_blank())
   @entries.retain(entry => not entry.is_blank())
@@ -214,6 +239,9 @@ pub fn Diary.lesson_for(self, trick: Trick) -> Lesson {
     result.finished.is_empty() and result.current.moves.is_empty() and result.status == :learning
   }
 
+  // It has no move unless something was saved.
+  claim @has_begun(trick) or (result.finished.is_empty() and result.current.moves.is_empty())
+
   var lesson = Lesson(trick.routine(), trick.level.move_limit)
   entry = @entry_for(trick) else return lesson
   for done, moves in entry.finished {
@@ -224,6 +252,7 @@ pub fn Diary.lesson_for(self, trick: Trick) -> Lesson {
     }
 
     invariant lesson.current.moves.is_empty() and lesson.status != :given_up
+    invariant done > 0 or lesson.finished.is_empty()
 
     lesson.ask_again(entry.asks_before(done))
     lesson.replay(moves)

@@ -137,6 +137,7 @@ fn count(cue: Cue, pace: Duration) {
     :move(move) => {
       @cues.drop_next()
       count_move(move)
+      game.save()
       await sleep(pace / 2)
     }
     :finish => {
@@ -163,8 +164,6 @@ fn count_move(move: Move) {
     @scene.barked_at = now()
     sound.play_bark()
   }
-
-  game.save()
 }
 
 fn finish() {
