@@ -152,11 +152,8 @@ fn Diary.put_last(edit self, trick: Trick, lesson: Lesson, take slate: List<Move
 
   spec others = @entries.filter(it => it.trick_code != trick.code() and was_played(it))
   spec last = latest
-  prove is_record_of(last, trick, lesson)
-  spec rest = @entries.filter(it => not it.is_for(trick))
   proof filters_combine(@entries, trick)
   @put_entries(trick, [latest])
-  prove @entries == rest + [last]
   prove @entries.filter(was_played) == others + [last].filter(was_played)
   prove @entries.last_items(1) == [last]
   prove @entries.filter(was_played) == if was_played(last) { others + [last] } else { others }

@@ -29,7 +29,6 @@ pub proof fn key_reads_back(serial: Int, trick: Trick) {
   claim label_of(Label { serial, trick }.key()) == Label { serial, trick }
 
   proof code_reads_back(trick)
-  prove Label { serial, trick }.key().strip_prefix("{key_start}/") == "{serial}/{trick.code()}"
   prove "{serial}/{trick.code()}".cut('/') == ("{serial}", some(trick.code()))
 }
 
