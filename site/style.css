@@ -4,6 +4,7 @@
 @import "./styles/controls.css";
 @import "./styles/slate.css";
 @import "./styles/notebook.css";
+@import "./styles/how_to_play.css";
 @import "./styles/ending.css";
 @import "./styles/dialogs.css";
 @import "./styles/narrow.css";

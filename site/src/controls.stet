@@ -1,7 +1,7 @@
 // The try in hand, and the buttons and keys that add to it.
 import icons { Icon }
 import widgets/shortcuts { Command, Keys }
-import ./chalkboard { Chalkboard }
+import ./slate_view { OpenSlate }
 import ./cues { Cue }
 import ./game
 import ./moves { Move }
@@ -9,7 +9,7 @@ import ./narration { narrate }
 import ./sound
 import ./tiles { MoveIcon, Tile }
 import ./timing
-import ./writing
+import ./slate_state
 
 const finish_key = "t"
 const ask_key = "e"
@@ -39,7 +39,7 @@ pub fn press(event: KeyEvent) {
     return
   }
 
-  if writing.is_open { chalkboard.press(event) }
+  if slate_state.is_open { slate_view.press(event) }
   cue = @listener.press(event, @commands) else return
 
   // A key that's held down makes one move, or asks once.
@@ -50,16 +50,16 @@ pub fn press(event: KeyEvent) {
 
 fn choose(cue: Cue) {
   match cue {
-    :move(move) if writing.is_open => writing.apply(:write(move))
-    :finish if writing.is_open => writing.perform()
+    :move(move) if slate_state.is_open => slate_state.apply(:write(move))
+    :finish if slate_state.is_open => slate_state.perform()
     else => timing.accept(:cue(cue))
   }
 }
 
 fn can_choose(cue: Cue) -> Bool {
   match cue {
-    :move(_) if writing.is_open => not game.slate.is_full()
-    :finish if writing.is_open => writing.can_perform
+    :move(_) if slate_state.is_open => not game.slate.is_full()
+    :finish if slate_state.is_open => slate_state.can_perform
     else => timing.allows(:cue(cue))
   }
 }
@@ -67,10 +67,13 @@ fn can_choose(cue: Cue) -> Bool {
 pub view Controls() {
   // The focus comes here if the slate has it as it closes.
   <div class="controls" tabindex="-1">
-    <p class="narration" class.sr-only={writing.is_open} role="status">{narrate(game.lesson)}</p>
+    <p class="narration" class.sr-only={slate_state.is_open} role="status">
+      {narrate(game.lesson)}
+    </p>
     <CurrentAttempt/>
-    <div id="desk" class="desk" class.open={writing.is_open}>
-      if writing.is_open { <Chalkboard/> }
+    // The desk holds the buttons, and the slate when it's open. They then share its dark ground.
+    <div id="desk" class="desk" class.open={slate_state.is_open}>
+      if slate_state.is_open { <OpenSlate/> }
       <Pad/>
     </div>
   </div>
@@ -78,7 +81,7 @@ pub view Controls() {
 
 // A button that's really disabled would lose the focus at the end of every try.
 view Pad() {
-  is_writing = writing.is_open
+  is_writing = slate_state.is_open
   finish_label = if is_writing { "Perform" } else { "Ta-da!" }
 
   <div class="pad">
@@ -116,7 +119,7 @@ view Pad() {
       "Go easier"
       <shortcuts.KeyCaps keys={ask_key}/>
     </button>
-    <button class="slate-button" aria-expanded={is_writing} on.click={writing.toggle()}>
+    <button class="slate-button" aria-expanded={is_writing} on.click={slate_state.toggle()}>
       if is_writing { <Icon name={icons.x}/> } else { <Icon name={icons.pencil}/> }
       "Slate"
     </button>

@@ -3,7 +3,6 @@ import browser
 import widgets/tabs
 import ./chart { LearningCurve }
 import ./curtain_call
-import ./flourishes { mark_counted }
 import ./game
 import ./menu
 import ./moves { Move }
@@ -45,25 +44,16 @@ pub view Comparison() {
     if game.lesson.best_attempt() is some(best) {
       <h2>"Your version"</h2>
       <div class="yours">
-        <MarkedTiles attempt={best} playing={curtain_call.position_of(:player)}/>
+        <MarkedTiles routine={best.routine} moves={best.moves} is_barked={best.is_barked} playing={curtain_call.position_of(:player)}/>
       </div>
       <p>{tally(game.lesson.routine, best.moves)}</p>
     }
     if not game.slate.moves.is_empty() {
-      <LastSlate routine={game.lesson.routine} moves={game.slate.moves}/>
+      <h2>"Your slate"</h2>
+      <MarkedTiles class="last-slate" routine={game.lesson.routine} moves={game.slate.moves}/>
+      <p>{tally(game.lesson.routine, game.slate.moves)}</p>
     }
   </div>
-}
-
-// It was never a try, so it has no barks.
-view LastSlate(routine: [Move], moves: [Move]) {
-  is_counted = mark_counted(routine, moves)
-
-  <h2>"Your slate"</h2>
-  <ol class="tiles last-slate">
-    for at, move in moves key at { <Tile move={move} is_flourish={not is_counted[at]}/> }
-  </ol>
-  <p>{tally(routine, moves)}</p>
 }
 
 fn tally(routine: [Move], moves: [Move]) -> Text {
@@ -153,7 +143,7 @@ view Review() {
     for index, attempt in game.lesson.finished key index {
       <li class="entry" class.rewarded={attempt.is_rewarded()}>
         <p><b>"Try {index + 1}"</b>" · wanted {attempt.standard} · got {attempt.progress()}"</p>
-        <MarkedTiles attempt={attempt}/>
+        <MarkedTiles routine={attempt.routine} moves={attempt.moves} is_barked={attempt.is_barked}/>
       </li>
     }
   </ol>

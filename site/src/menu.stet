@@ -5,7 +5,7 @@ import widgets/dialog
 import widgets/toasts
 import ./game
 import ./history
-import ./notebook { HowToPlay }
+import ./how_to_play { HowToPlay }
 import ./sound
 import ./timing
 import ./trick { Level }

@@ -1,4 +1,4 @@
-// A row of moves to plan with, and the cursor at which they're written.
+// The rules for editing the slate: a row of moves to plan with, and a cursor to write them at.
 import ./moves { Move }
 
 pub type Edit = write(Move) | erase | replace(List<Move>)

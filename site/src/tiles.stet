@@ -1,6 +1,5 @@
 // A move is shown everywhere as a tile of its own color and icon.
 import icons { Icon }
-import ./attempt { Attempt }
 import ./flourishes { mark_counted }
 import ./moves { Move }
 
@@ -43,15 +42,22 @@ pub view Tile(
   </li>
 }
 
-// A try with its flourishes marked. That gives the routine away, so it's only for the ending.
-pub view MarkedTiles(attempt: Attempt, playing: Int? = none) {
-  is_counted = mark_counted(attempt.routine, attempt.moves)
+// Moves with their flourishes marked. That gives the routine away, so it's only for the ending. The
+// slate was never a try, so it leaves out `is_barked`.
+pub view MarkedTiles(
+  routine: [Move],
+  moves: [Move],
+  is_barked: [Bool] = [],
+  playing: Int? = none,
+  ...ol,
+) {
+  is_counted = mark_counted(routine, moves)
 
-  <ol class="tiles">
-    for at, move in attempt.moves key at {
+  <ol class="tiles" ...>
+    for at, move in moves key at {
       <Tile
         move={move}
-        is_barked={attempt.is_barked[at]}
+        is_barked={is_barked.get(at) == true}
         is_flourish={not is_counted[at]}
         is_playing={playing == at}
       />

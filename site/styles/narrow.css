@@ -114,7 +114,7 @@
   }
 
   .slate {
-    grid-template: "hint hint" "writing writing" "finding tools" / minmax(0, 1fr) auto;
+    grid-template: "hint hint" "row row" "finding tools" / minmax(0, 1fr) auto;
   }
 
   .finding {

@@ -1,4 +1,5 @@
-/* The move buttons join the open slate, and are drawn in chalk, since they then only write. */
+/* The desk is the box around the buttons and the open slate. The move buttons are then drawn in
+   chalk, since they only write. */
 .desk {
   display: grid;
   grid-template-columns: minmax(0, 1fr);
@@ -56,7 +57,7 @@
 
 .slate {
   display: grid;
-  grid-template: "hint finding finding" "writing writing tools" / minmax(0, 1fr) auto auto;
+  grid-template: "hint finding finding" "row row tools" / minmax(0, 1fr) auto auto;
   align-items: center;
   gap: 2px 10px;
 }
@@ -103,27 +104,27 @@
 }
 
 /* A step is a tile and its gap. Half of one is left at each end, for the first and last places. */
-.writing {
+.slate-row {
   --step: calc(100% / (var(--limit) + 1));
   position: relative;
-  grid-area: writing;
+  grid-area: row;
   max-width: calc(42px * (var(--limit) + 1));
   color: var(--ink);
 }
 
-.writing .tiles {
+.slate-row .tiles {
   align-items: center;
   justify-content: center;
   gap: 0;
   height: 46px;
 }
 
-.writing li {
+.slate-row li {
   flex: 0 0 calc(var(--step) - 5px);
   margin-inline: 2.5px;
 }
 
-.writing .slot {
+.slate-row .slot {
   border-color: rgb(255 255 255 / 0.3);
 }
 

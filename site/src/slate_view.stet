@@ -1,9 +1,9 @@
-// The open slate, with the buttons and keys that edit it.
+// The open slate as it's drawn, with the buttons and keys that edit it.
 import icons { Icon }
 import widgets/shortcuts { Command }
 import ./game
 import ./tiles { Tile }
-import ./writing
+import ./slate_state
 
 type Tool = back | forward | start | end | erase
 
@@ -24,29 +24,29 @@ pub fn press(event: KeyEvent) {
 
 fn use(tool: Tool) {
   match tool {
-    :back => writing.place_cursor(game.slate.cursor - 1)
-    :forward => writing.place_cursor(game.slate.cursor + 1)
-    :start => writing.place_cursor(0)
-    :end => writing.place_cursor(game.slate.moves.size)
-    :erase => writing.apply(:erase)
+    :back => slate_state.place_cursor(game.slate.cursor - 1)
+    :forward => slate_state.place_cursor(game.slate.cursor + 1)
+    :start => slate_state.place_cursor(0)
+    :end => slate_state.place_cursor(game.slate.moves.size)
+    :erase => slate_state.apply(:erase)
   }
 }
 
-pub view Chalkboard() {
+pub view OpenSlate() {
   slate = game.slate
 
   <section id="slate" class="slate" aria-label="Your slate" tabindex="-1">
-    <p id="slate-hint" class="hint" class.refusing={writing.is_refusing} role="status">
-      if writing.is_refusing {
+    <p id="slate-hint" class="hint" class.refusing={slate_state.is_refusing} role="status">
+      if slate_state.is_refusing {
         "The slate is full, at {slate.move_limit} moves."
       } else {
         "Writing on the slate, not performing."
       }
     </p>
-    if writing.reading is some(reading) {
+    if slate_state.reading is some(reading) {
       <p class="finding" role="status">{reading.finding.text(game.trick.level.routine_size)}</p>
     }
-    <Writing/>
+    <SlateRow/>
     <div class="tools">
       <button
         class="icon"
@@ -75,18 +75,19 @@ pub view Chalkboard() {
       >
         <Icon name={icons.delete}/>
       </button>
-      <button aria-disabled={slate.moves.is_empty()} on.click={writing.apply(:replace([]))}>
+      <button aria-disabled={slate.moves.is_empty()} on.click={slate_state.apply(:replace([]))}>
         "Clear"
       </button>
     </div>
   </section>
 }
 
-// A button lies over each gap, and reaches halfway across the tiles beside it.
-view Writing() {
+// The moves and the cursor. A button lies over each gap, and reaches halfway across the tiles
+// beside it.
+view SlateRow() {
   slate = game.slate
 
-  <div class="writing" style.--limit={slate.move_limit} style.--size={slate.moves.size}>
+  <div class="slate-row" style.--limit={slate.move_limit} style.--size={slate.moves.size}>
     <ol class="tiles" aria-label="On the slate">
       for at, move in slate.moves key at { <Tile move={move}/> }
       for _ in slate.moves.size..slate.move_limit { <li class="slot" aria-hidden="true"></li> }
@@ -98,7 +99,7 @@ view Writing() {
           tabindex="-1"
           aria-label="Put the cursor {place_name(place)}"
           aria-current={place == slate.cursor}
-          on.click={writing.place_cursor(place)}
+          on.click={slate_state.place_cursor(place)}
         ></button>
       }
     </div>

@@ -4,6 +4,7 @@ import ./game
 import ./hunches
 import ./moves { Move }
 import ./roles
+import ./scrolling
 import ./slate { Edit }
 import ./timing
 
@@ -30,7 +31,7 @@ fn open() {
   roles.catch_up()
   @is_opened = true
   place_cursor(@written.size)
-  Window.scroll_into_view("desk")
+  scrolling.jump_to_desk()
 }
 
 fn close() { @is_opened = false }
