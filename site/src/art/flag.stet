@@ -23,9 +23,9 @@ fn Flag.notch_y(self, notch: F64) -> F64 {
   -mix(56.0, pole_height - 34.0, (notch - 1.0) / F64(@notches - 1))
 }
 
-pub fn draw(pen: Pen, flag: Flag, now: F64, time: F64) {
+pub fn draw(pen: Pen, flag: Flag, now: F64, drift: F64) {
   y = flag.notch_y(flag.notch_at(now))
-  wave = 4.0 * (time * 3.0).sin()
+  wave = 4.0 * (drift * 3.0).sin()
   placed(pen, foot.x, foot.y, () => {
     oval(pen, "#84766d", 0.0, 0.0, 11.0, 4.0)
     line(pen, ink, 5.0, "M 0 0 V {-pole_height}")

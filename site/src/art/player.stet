@@ -20,12 +20,12 @@ pub fn mouth(pose: Pose) -> Point {
   Point { x: feet.x, y: feet.y - (hip_height + head_height - 10.0) * scale_at(feet) }
 }
 
-pub fn draw(pen: Pen, pose: Pose, time: F64, is_gaping: Bool = false, has_ball: Bool = true) {
+pub fn draw(pen: Pen, pose: Pose, drift: F64, is_gaping: Bool = false, has_ball: Bool = true) {
   feet = on_deck(pose.place)
 
   // The player looks and bows toward the seal. This is -1 if she's to the left, and 1 to the right.
   toward = ((rock.x - feet.x) / 30.0).clamp(-1.0, 1.0)
-  lean = 1.35 * pose.bend * toward + 0.025 * (time * 2.1).sin()
+  lean = 1.35 * pose.bend * toward + 0.025 * (drift * 2.1).sin()
 
   // A bow is seen from the side.
   turned = Pose { ..pose, turn: pose.turn + 1.15 * pose.bend * toward }
@@ -38,7 +38,7 @@ pub fn draw(pen: Pen, pose: Pose, time: F64, is_gaping: Bool = false, has_ball: 
         placed(pen, 0.0, -head_height, () => draw_head(pen, turned.turn + 0.4 * toward, is_gaping))
       })
 
-      if has_ball { balance_ball(pen, pose, lean, time) }
+      if has_ball { balance_ball(pen, pose, lean, drift) }
     })
   })
 }
@@ -87,8 +87,8 @@ fn draw_head(pen: Pen, turn: F64, is_gaping: Bool) {
 }
 
 // The ball stays on top of the head, however far that leans.
-fn balance_ball(pen: Pen, pose: Pose, lean: F64, time: F64) {
-  wobble = 2.5 * (time * 2.1 + 1.0).sin()
+fn balance_ball(pen: Pen, pose: Pose, lean: F64, drift: F64) {
+  wobble = 2.5 * (drift * 2.1 + 1.0).sin()
   x = head_height * lean.sin() + wobble
   y = -head_height * lean.cos() - head_radius - ball_radius - 95.0 * pose.ball_lift
   draw_ball(pen, x, y, wobble * 0.1 + pose.turn - lean + 2.0 * pose.ball_lift)

@@ -26,7 +26,7 @@ pub data Scene {
 // `now` is the time that the scene's acts go by. `drift` moves what only decorates the picture.
 pub fn draw(pen: Pen, scene: Scene, now: F64, drift: F64) {
   // The player sways by `drift` on both sides of the pool, and the tests look at just the near one.
-  claim before player.draw(time: time) { identical(time, drift) }
+  claim before player.draw(drift: given) { identical(given, drift) }
 
   pose = scene.player.pose(now)
   is_behind = on_deck(pose.place).y < rock.y
@@ -56,7 +56,7 @@ fn Scene.seal_at(self, now: F64) -> Seal {
 fn facing(feet: Point) -> F64 { ((feet.x - rock.x) / 30.0).clamp(-1.0, 1.0) }
 
 pub fn draw_finale(pen: Pen, show: Finale, now: F64, drift: F64, has_confetti: Bool = true) {
-  claim before player.draw(time: time) { identical(time, drift) }
+  claim before player.draw(drift: given) { identical(given, drift) }
 
   pose = show.player.pose(now)
   feet = on_deck(pose.place)

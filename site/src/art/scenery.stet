@@ -7,24 +7,24 @@ const horizon = 168.0
 pub const wall_top = 216.0
 const deck_top = 256.0
 
-// `time` is in seconds, and moves the clouds, the flags and the water.
-pub fn draw(pen: Pen, time: F64) {
-  draw_sky(pen, time)
-  draw_sea(pen, time)
+// `drift` is in seconds, and moves the clouds, the flags and the water.
+pub fn draw(pen: Pen, drift: F64) {
+  draw_sky(pen, drift)
+  draw_sea(pen, drift)
   draw_lighthouse(pen)
   draw_deck(pen)
   draw_wall(pen)
-  draw_pool(pen, time)
+  draw_pool(pen, drift)
   draw_rock(pen)
-  draw_bunting(pen, time)
+  draw_bunting(pen, drift)
 }
 
-fn draw_sky(pen: Pen, time: F64) {
+fn draw_sky(pen: Pen, drift: F64) {
   wash(pen, "#8fd3e8", "#ffedcf", 0.0, horizon + 1.0)
   disc(pen, "rgb(255 250 225 / 0.5)", 205.0, 128.0, 56.0)
   disc(pen, "#fff7d6", 205.0, 128.0, 36.0)
   for (start, y, size) in [(140.0, 96.0, 0.8), (480.0, 118.0, 0.55), (820.0, 88.0, 1.0)] {
-    x = (start + time * 5.0 * size).floor_mod(width + 200.0) - 100.0
+    x = (start + drift * 5.0 * size).floor_mod(width + 200.0) - 100.0
     placed(pen, x, y, scale: size, () => {
       slab(pen, "#fffdf8", -62.0, -8.0, 124.0, 24.0, corner: 12.0)
       disc(pen, "#fffdf8", -18.0, -10.0, 22.0)
@@ -33,10 +33,10 @@ fn draw_sky(pen: Pen, time: F64) {
   }
 }
 
-fn draw_sea(pen: Pen, time: F64) {
+fn draw_sea(pen: Pen, drift: F64) {
   wash(pen, "#63bccb", "#2f94b3", horizon, deck_top)
   for wave in 0..22 {
-    x = (F64(wave) * 167.0).floor_mod(width) + 7.0 * (time * 0.6 + F64(wave)).sin()
+    x = (F64(wave) * 167.0).floor_mod(width) + 7.0 * (drift * 0.6 + F64(wave)).sin()
     y = horizon + 7.0 + F64(wave * wave * 7 % 37)
     line(pen, "rgb(255 255 255 / 0.4)", 2.0, "M {x} {y} h {12 + wave % 3 * 8}")
   }
@@ -78,7 +78,7 @@ fn draw_deck(pen: Pen) {
   oval(pen, "#ee8a6c", mark.x, mark.y, 42.0, 13.0)
 }
 
-fn draw_pool(pen: Pen, time: F64) {
+fn draw_pool(pen: Pen, drift: F64) {
   oval(pen, "rgb(120 70 30 / 0.18)", pool.x, pool.y + 14.0, 290.0, 102.0)
   oval(pen, "#e3d5bd", pool.x, pool.y + 8.0, 284.0, 100.0)
   oval(pen, cream, pool.x, pool.y, 284.0, 98.0)
@@ -86,7 +86,7 @@ fn draw_pool(pen: Pen, time: F64) {
   oval(pen, "#35b6cc", pool.x, pool.y + 6.0, 259.0, 79.0)
   oval(pen, "#4cc6d6", pool.x, pool.y + 12.0, 214.0, 60.0)
   for ring in 0..3 {
-    age = (time / 7.0 + F64(ring) / 3.0).floor_mod(1.0)
+    age = (drift / 7.0 + F64(ring) / 3.0).floor_mod(1.0)
     (across, down) = (140.0 + 105.0 * age, 32.0 + 40.0 * age)
     arcs = "a {across} {down} 0 0 0 {2.0 * across} 0 a {across} {down} 0 0 0 {-2.0 * across} 0"
     path = "M {pool.x - across} {pool.y + 6.0} {arcs}"
@@ -103,14 +103,14 @@ fn draw_rock(pen: Pen) {
   })
 }
 
-fn draw_bunting(pen: Pen, time: F64) {
+fn draw_bunting(pen: Pen, drift: F64) {
   colors = [coral, gold, cream, "#2f94b3"]
   for swag in 0..2 {
     left = F64(swag) * 480.0
     line(pen, ink, 1.5, "M {left} 2 q 240 84 480 0")
     for flag in 1..12 {
       share = F64(flag) / 12.0
-      sway = 0.35 * (1.0 - 2.0 * share) + 0.1 * (time * 1.7 + F64(flag)).sin()
+      sway = 0.35 * (1.0 - 2.0 * share) + 0.1 * (drift * 1.7 + F64(flag)).sin()
       placed(pen, left + 480.0 * share, 2.0 + 168.0 * share * (1.0 - share), turn: sway, () => {
         shape(pen, colors[flag % 4], "M -12 0 H 12 L 0 27 Z")
       })

@@ -18,21 +18,21 @@ pub data Seal {
   has_ball: Bool = false,
 }
 
-pub fn draw(pen: Pen, seal: Seal, time: F64) {
+pub fn draw(pen: Pen, seal: Seal, drift: F64) {
   pose = seal.pose
   x = rock.x - 8.0 + 44.0 * pose.place
   oval(pen, "rgb(60 45 35 / 0.22)", x, rock.y - 3.0, 66.0, 10.0)
   placed(pen, x, rock.y - 2.0 - 22.0 * pose.jump - 8.0 * seal.bark, scale: 1.12, () => {
     // She keeps some thickness when she's edge on.
     across = seal.facing * pose.turn.cos()
-    pen.scale(max(across.abs(), 0.35).copysign(across), 1.0 + 0.012 * (time * 1.8).sin())
+    pen.scale(max(across.abs(), 0.35).copysign(across), 1.0 + 0.012 * (drift * 1.8).sin())
 
     lowered = max(pose.bend, 0.25 * seal.droop)
     (head_x, head_y) = (mix(20.0, 72.0, lowered), mix(-122.0, -48.0, lowered))
     lift = max(seal.bark, if seal.has_ball { 1.6 * (1.0 - pose.bend) } else { 0.0 })
     tilt = 0.45 * pose.bend + 0.3 * seal.droop - 0.45 * lift
-    draw_body(pen, head_x, head_y, max(seal.bark, pose.arms), time)
-    placed(pen, head_x, head_y, turn: tilt, () => draw_head(pen, seal, time))
+    draw_body(pen, head_x, head_y, max(seal.bark, pose.arms), drift)
+    placed(pen, head_x, head_y, turn: tilt, () => draw_head(pen, seal, drift))
     if seal.has_ball {
       (nose_x, nose_y) = (head_x + 47.0 * tilt.cos(), head_y + 47.0 * tilt.sin())
       draw_ball(
@@ -45,8 +45,8 @@ pub fn draw(pen: Pen, seal: Seal, time: F64) {
   })
 }
 
-fn draw_body(pen: Pen, head_x: F64, head_y: F64, flap: F64, time: F64) {
-  placed(pen, -66.0, -10.0, turn: 0.12 * (time * 2.4).sin() + 0.5 * flap, () => {
+fn draw_body(pen: Pen, head_x: F64, head_y: F64, flap: F64, drift: F64) {
+  placed(pen, -66.0, -10.0, turn: 0.12 * (drift * 2.4).sin() + 0.5 * flap, () => {
     shape(pen, shade, "M 8 0 Q -8 -32 -32 -30 Q -28 -14 -18 -7 Q -34 -6 -40 6 Q -14 14 8 7 Z")
   })
 
@@ -75,7 +75,7 @@ fn draw_flipper(pen: Pen, x: F64, y: F64, turn: F64) {
   })
 }
 
-fn draw_head(pen: Pen, seal: Seal, time: F64) {
+fn draw_head(pen: Pen, seal: Seal, drift: F64) {
   oval(pen, coat, 2.0, 0.0, 32.0, 29.0)
   placed(pen, 12.0, 12.0, turn: 0.75 * seal.bark, () => {
     shape(pen, "#a83a45", "M 0 0 L 26 {-20.0 * seal.bark} L 28 2 Z")
@@ -91,7 +91,7 @@ fn draw_head(pen: Pen, seal: Seal, time: F64) {
     "M 26 7 q -14 0 -26 8 M 27 11 q -12 4 -20 14 M 44 7 q 10 0 17 5 M 43 10 q 8 3 13 10",
   )
 
-  is_blinking = time.floor_mod(4.3) > 4.17
+  is_blinking = drift.floor_mod(4.3) > 4.17
   for x in [6.0, 25.0] {
     if seal.bark > 0.3 {
       line(pen, ink, 2.8, "M {x - 5.0} -8 q 5 -7 10 0")
