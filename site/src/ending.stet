@@ -44,7 +44,12 @@ pub view Comparison() {
     if game.lesson.best_attempt() is some(best) {
       <h2>"Your version"</h2>
       <div class="yours">
-        <MarkedTiles routine={best.routine} moves={best.moves} is_barked={best.is_barked} playing={curtain_call.position_of(:player)}/>
+        <MarkedTiles
+          routine={best.routine}
+          moves={best.moves}
+          is_barked={best.is_barked}
+          playing={curtain_call.position_of(:player)}
+        />
       </div>
       <p>{tally(game.lesson.routine, best.moves)}</p>
     }

@@ -35,8 +35,8 @@ pub action show(sight: Sight) {
   window.scroll_to(top: to)
 }
 
-// Shows the open slate and its buttons. It doesn't glide as `show` does, because the player is about
-// to press them, and any moves that are playing shouldn't wait for it.
+// Shows the open slate and its buttons. It doesn't glide as `show` does, because the player is
+// about to press them, and any moves that are playing shouldn't wait for it.
 pub fn jump_to_desk() { Window.scroll_into_view("desk") }
 
 // The nearest place to the top of the page that shows it all, or none if it's in view already.

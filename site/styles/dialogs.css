@@ -31,7 +31,7 @@ dialog .how {
   height: auto;
   padding: 12px 16px;
   border: 1.5px solid #e0c371;
-  background: #ffefc2;
+  background: var(--pale-gold);
   font-weight: 400;
   text-align: left;
   white-space: normal;
@@ -43,4 +43,16 @@ dialog .how {
 
 .level b {
   font: 700 1.25rem var(--font-heading);
+}
+
+/* The focus starts at one of the levels, so all three have to fit without scrolling. */
+@media (max-height: 400px) {
+  .levels[open] {
+    gap: 6px;
+    padding-block: 12px;
+  }
+
+  .level {
+    padding-block: 4px;
+  }
 }

@@ -5,7 +5,7 @@
   align-content: center;
   justify-content: center;
   gap: 6px 24px;
-  min-height: 201px;
+  min-height: var(--controls-height);
   padding: 14px 18px;
 }
 
@@ -67,7 +67,7 @@
   margin: 0;
   padding: 10px;
   border-radius: 12px;
-  background: #f5f0e6;
+  background: var(--pale-sand);
 }
 
 .belief .tiles {

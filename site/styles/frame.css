@@ -1,12 +1,16 @@
 html {
+  /* index.html gives the browser's own bars this color too. */
   background: #12384a;
 }
 
 .page {
-  /* The picture shrinks on a short screen, so that the buttons under it stay in view. */
-  max-width: max(1040px, (100dvh - 292px) * 960 / 560 + 426px);
+  /* picture.css works out the sizes of the page and the picture from these. */
+  --bar-height: 64px;
+  --page-margin: 20px;
+  --panel-width: 370px;
+  --panel-gap: 16px;
   margin-inline: auto;
-  padding: 0 20px 20px;
+  padding: 0 var(--page-margin) var(--page-margin);
   color: var(--ink);
   background: none;
 }
@@ -15,7 +19,7 @@ html {
   display: flex;
   align-items: center;
   gap: 8px;
-  min-height: 64px;
+  min-height: var(--bar-height);
   color: var(--paper);
 }
 
@@ -30,14 +34,21 @@ html {
 }
 
 .masthead button {
-  border-color: rgb(255 255 255 / 0.3);
+  border-color: var(--edge-on-dark);
   color: var(--paper);
   background: none;
   white-space: nowrap;
 }
 
 .masthead button:hover {
-  background: rgb(255 255 255 / 0.12);
+  background: var(--hover-on-dark);
+}
+
+/* A touch screen's larger text would run off the end of the bar. */
+@media (max-width: 739px) and (pointer: coarse) {
+  .masthead button span {
+    display: none;
+  }
 }
 
 .fish {
@@ -52,8 +63,8 @@ html {
 
 .page > main {
   display: grid;
-  grid-template-columns: minmax(0, 1fr) 370px;
-  gap: 16px;
+  grid-template-columns: minmax(0, 1fr) var(--panel-width);
+  gap: var(--panel-gap);
 }
 
 .arena {
@@ -61,16 +72,4 @@ html {
   overflow: hidden;
   border-radius: 18px;
   background: var(--paper);
-}
-
-.arena canvas {
-  --full-height: calc(100cqw * 560 / 960);
-  --sky: min(48px, 8cqw);
-  /* What the bar and the buttons leave. If that's less, the picture gets narrower too. */
-  --room: calc(100svh - 272px);
-  --picture: min(var(--full-height), max(var(--room), 190px));
-  display: block;
-  width: min(100%, var(--picture) * 960 / 560);
-  height: var(--picture);
-  margin-inline: auto;
 }

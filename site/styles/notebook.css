@@ -37,11 +37,11 @@
   margin: 0;
   padding: 6px 4px 10px 10px;
   border-radius: 12px;
-  background: #f5f0e6;
+  background: var(--pale-sand);
 }
 
 .entry.rewarded {
-  background: #ffefc2;
+  background: var(--pale-gold);
 }
 
 .entry p {
@@ -61,7 +61,7 @@
   grid-area: 1 / 2;
   margin-block: -4px;
   padding-inline: 6px;
-  color: #12708c;
+  color: var(--primary);
   font-size: 0.8rem;
 }
 

@@ -49,12 +49,6 @@
   color: var(--ink);
 }
 
-/* The picture gives up some sky, so that the buttons stay about where they were. */
-.arena:has(.slate) canvas {
-  height: calc(var(--picture) - var(--sky));
-  max-width: calc((var(--picture) - var(--sky)) * 2);
-}
-
 .slate {
   display: grid;
   grid-template: "hint finding finding" "row row tools" / minmax(0, 1fr) auto auto;
@@ -100,7 +94,7 @@
 }
 
 .tools button:hover {
-  background: rgb(255 255 255 / 0.12);
+  background: var(--hover-on-dark);
 }
 
 /* A step is a tile and its gap. Half of one is left at each end, for the first and last places. */
@@ -125,7 +119,7 @@
 }
 
 .slate-row .slot {
-  border-color: rgb(255 255 255 / 0.3);
+  border-color: var(--edge-on-dark);
 }
 
 .places {
