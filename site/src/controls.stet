@@ -1,15 +1,15 @@
 // The try in hand, and the buttons and keys that add to it.
 import icons { Icon }
 import widgets/shortcuts { Command, Keys }
-import ./slate_view { OpenSlate }
 import ./cues { Cue }
 import ./game
 import ./moves { Move }
 import ./narration { narrate }
+import ./slate_state
+import ./slate_view { OpenSlate }
 import ./sound
 import ./tiles { MoveIcon, Tile }
 import ./timing
-import ./slate_state
 
 const finish_key = "t"
 const ask_key = "e"

@@ -4,9 +4,9 @@ import ./attempt { Attempt }
 import ./game
 import ./how_to_play { HowToPlay }
 import ./hunches { Clash }
+import ./slate_state
 import ./tiles { Tile }
 import ./timing
-import ./slate_state
 
 pub view Notebook() {
   finished = game.lesson.finished

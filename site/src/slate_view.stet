@@ -2,8 +2,8 @@
 import icons { Icon }
 import widgets/shortcuts { Command }
 import ./game
-import ./tiles { Tile }
 import ./slate_state
+import ./tiles { Tile }
 
 type Tool = back | forward | start | end | erase
 
